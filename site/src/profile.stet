@@ -1,0 +1,40 @@
+// All that's known about one listener, which is a track for each kind of fault in each band.
+import json { Json }
+import ./fault { Kind, faintest, strongest }
+import ./pitch { Band }
+import ./track { Answer, Track }
+
+const band_count = 7
+const track_count = 2 * band_count
+
+pub type Profile { tracks: List<Track> }
+  claim @tracks.size == track_count
+
+pub Profile is Json
+
+pub fn Profile.new() -> Profile { Profile { tracks: List.filled(track_count, Track()) } }
+
+fn position(kind: Kind, band: Band) -> Int { Int(kind) * band_count + Int(band) }
+
+pub fn Profile.track(self, kind: Kind, band: Band) -> read Track { @tracks[position(kind, band)] }
+
+// This is the only function that changes a profile.
+pub fn Profile.record(edit self, kind: Kind, band: Band, answer: Answer) {
+  spec before = (old self).track(kind, band).strength
+  claim if answer.is_hit() {
+    @track(kind, band).strength < before or @track(kind, band).strength == before == faintest
+  } else {
+    @track(kind, band).strength > before or @track(kind, band).strength == before == strongest
+  }
+
+  claim every other_kind: Kind {
+    every other_band: Band {
+      (other_kind == kind and other_band == band)
+        or identical(@track(other_kind, other_band), (old self).track(other_kind, other_band))
+    }
+  }
+
+  @tracks[position(kind, band)].record(answer)
+}
+
+pub fn Profile.answers(self) -> List<Answer> { @tracks.flat_map(it => it.answers) }

@@ -1,0 +1,49 @@
+// A track follows one kind of fault in one band. It holds the strength that's due next, and the
+// answers that led there.
+import json { Json }
+import ./fault { Strength, faintest, strongest }
+import ./pitch { Pitch }
+import ./verdict { Verdict, judge }
+
+// This is one rung from the top, so that even a first miss brings some help.
+pub const first_strength = 14
+
+// Older answers are dropped, so that the chart shows how someone hears now.
+pub const answers_kept = 50
+
+pub data Answer is Json { truth: Pitch, strength: Strength, guess: Pitch? }
+
+pub fn Answer.verdict(self) -> Verdict { judge(@truth, @guess) }
+
+pub fn Answer.is_hit(self) -> Bool { @verdict() == :hit }
+
+// How many semitones too high the guess was.
+pub fn Answer.error(self) -> Int? { (try @guess) - @truth }
+
+pub type Track {
+  pub readonly strength: Strength = first_strength,
+  pub readonly answers: List<Answer> = [],
+}
+
+pub Track is Json
+
+pub fn Track.new() -> Track { Track {} }
+
+// One rung down for a hit and two up for a miss settles where two answers in three are right.
+// Until the first miss a hit goes down two, to get through the easy rungs quickly.
+pub fn Track.record(edit self, answer: Answer) {
+  claim if answer.is_hit() {
+    @strength < old @strength or @strength == old @strength == faintest
+  } else {
+    @strength > old @strength or @strength == old @strength == strongest
+  }
+
+  // No answer makes the next fault jump out at the listener.
+  claim (@strength - old @strength).abs() <= 2
+  claim @answers.last() == answer
+
+  step = if not answer.is_hit() { 2 } else if @answers.all(it => it.is_hit()) { -2 } else { -1 }
+  @strength = (@strength + step).clamp(faintest, strongest)
+  if @answers.size >= answers_kept { _ = @answers.remove(0) }
+  @answers.push(answer)
+}

@@ -1,0 +1,33 @@
+// Plays a run such as "hhm", of hits and misses, and gives the strength after each.
+fn strengths_after(run: Str) -> List<Int> {
+  var track = Track(), strengths = List<Int>()
+  for mark in run.bytes {
+    guess: Pitch = if mark == 'h' { 0 } else { 20 }
+    track.record(Answer { truth: 0, strength: track.strength, guess })
+    strengths.push(track.strength)
+  }
+
+  strengths
+}
+
+expect strengths_after("hhhmhhm") == [12, 10, 8, 10, 9, 8, 10]
+expect strengths_after("mmmh") == [15, 15, 15, 14]
+expect strengths_after("hhhhhhhhm") == [12, 10, 8, 6, 4, 2, 0, 0, 2]
+
+test "an octave mix-up and an unheard fault are both misses" {
+  var track = Track()
+  track.record(Answer {
+    truth: 0,
+    strength: track.strength,
+    guess: each(some(12), some(-12), none),
+  })
+
+  expect track.strength == strongest
+}
+
+test "only the latest answers are kept" {
+  var track = Track()
+  for truth in -30..30 { track.record(Answer { truth, strength: 5, guess: none }) }
+  expect track.answers.size == 50
+  expect track.answers[0].truth == -20 and track.answers[49].truth == 29
+}
