@@ -1,0 +1,71 @@
+// One round: a fault is hidden, listened for, and answered once.
+import ./dice { Dice }
+import ./fault { Fault, Strength, strongest }
+import ./pitch { Pitch }
+import ./profile { Profile }
+import ./scene { Scene, Volume }
+import ./track { Answer }
+
+// The listener switches between these. The last is the same fault, moved to where they pointed.
+pub type Side = plain | faulty | guessed
+
+pub type Round {
+  pub readonly dice: Dice,
+  pub readonly fault: Fault,
+  pub readonly has_played_fault: Bool = false,
+  pub readonly answer: Answer? = none,
+}
+  // The fault is in the band that the answer will be put down to.
+  claim @dice.band.covers(@fault.pitch) and @fault.kind == @dice.kind
+
+pub fn Round.new(profile: Profile, dice: Dice) -> Round {
+  claim result.dice == dice and result.answer is none
+  claim result.fault.strength == profile.track(dice.kind, dice.band).strength
+
+  strength = profile.track(dice.kind, dice.band).strength
+  Round { dice, fault: Fault { kind: dice.kind, pitch: dice.band.pitch_at(dice.offset), strength } }
+}
+
+pub fn Round.note_fault_played(edit self) { @has_played_fault = true }
+
+pub fn Round.can_answer(self) -> Bool { @has_played_fault and @answer is none }
+
+// Returns the answer to record. That's none if there's been one already, or if the fault hasn't
+// been played, since such an answer would say nothing about the listener's hearing.
+pub fn Round.settle(edit self, guess: Pitch?) -> Answer? {
+  claim (result is not none) == (old @has_played_fault and old @answer is none)
+  claim if result is some(given) {
+    @answer == given and given == Answer { truth: @fault.pitch, strength: @fault.strength, guess }
+  } else {
+    identical(self, old self)
+  }
+
+  if not @can_answer() { return none }
+  @answer = Answer { truth: @fault.pitch, strength: @fault.strength, guess }
+  @answer
+}
+
+// Once the round is answered, a fault can be exaggerated, to learn what it was that was missed.
+pub fn Round.strength(self, is_exaggerated: Bool) -> Strength {
+  if is_exaggerated and @answer is not none { strongest } else { @fault.strength }
+}
+
+pub fn Round.scene(self, side: Side, is_exaggerated: Bool, volume: Volume) -> Scene {
+  // The level is set by the dice and the listener, and owes nothing to the fault.
+  claim result.volume == volume and result.machine == @dice.machine
+  claim result.wobble == if side == :plain { @dice.plain_wobble } else { @dice.faulty_wobble }
+  claim if side == :plain { result.fault is none }
+  claim if side == :faulty and @answer is none { result.fault == @fault }
+
+  strength = @strength(is_exaggerated)
+  fault = match side {
+    :plain => none
+    :faulty => some(Fault { ..@fault, strength })
+    :guessed => @guess().map(pitch => Fault { kind: @fault.kind, pitch, strength })
+  }
+
+  wobble = if side == :plain { @dice.plain_wobble } else { @dice.faulty_wobble }
+  Scene { machine: @dice.machine, fault, wobble, volume }
+}
+
+pub fn Round.guess(self) -> Pitch? { (try @answer).guess }
