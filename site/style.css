@@ -1,6 +1,6 @@
 @import "stet/look";
 
-@palette { color: #2fc4d1 }
+@palette { color: #2fc4d1; gray: cool }
 
 :root {
   --radius: 10px;
@@ -25,7 +25,7 @@ span.peak, span.whine { color: var(--kind); }
 .page > * { max-width: 70rem; margin-inline: auto; }
 
 .masthead { display: flex; flex-wrap: wrap; align-items: center; justify-content: space-between; gap: 0.5rem 1.5rem; padding-block: 1rem; }
-.masthead h1 { display: flex; align-items: center; gap: 0.5rem; font-size: 1.2rem; }
+.masthead h1 { display: flex; align-items: center; gap: 0.5rem; margin: 0; font-size: 1.2rem; }
 .masthead h1 svg { color: var(--noise-lit); }
 .volume { display: flex; align-items: center; gap: 0.5rem; color: var(--muted-foreground); }
 .volume input { width: 8rem; }

@@ -16,9 +16,7 @@ text { fill: var(--muted-foreground); font: 600 11px var(--font-figures); text-a
 @media (prefers-reduced-motion: no-preference) {
   .running .body { animation: shake 0.12s linear infinite alternate; }
   .running .arm, .running .spray { animation: turn 1.1s ease-in-out infinite alternate; }
-  .running .spray path { animation: rise 0.25s linear infinite; }
 }
 
 @keyframes shake { to { translate: 0.5px 0; } }
 @keyframes turn { to { scale: -1 1; } }
-@keyframes rise { to { stroke-dashoffset: -20; } }

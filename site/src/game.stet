@@ -1,5 +1,6 @@
 // The state of the training screen.
 import ./dice
+import ./pitch { Pitch }
 import ./round { Round, Side }
 import ./saved
 
@@ -7,6 +8,9 @@ pub var round = deal()
 
 // This is none while the machine is stopped.
 pub var side: Side? = none
+
+// Where the listener is pointing, before they commit to it.
+pub var pointed: Pitch? = none
 
 pub live scene = @side.map(it => @round.scene(it, false, saved.settings.volume))
 
@@ -20,3 +24,5 @@ pub fn listen_to(side: Side) {
 }
 
 pub fn stop() { @side = none }
+
+pub fn point_at(pitch: Pitch) { @pointed = pitch }

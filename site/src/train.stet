@@ -1,8 +1,11 @@
 // The training screen.
 import icons { Icon }
+import ./analyzer { Analyzer, Marker, Zone }
 import ./dishwasher { Dishwasher }
 import ./game
+import ./pitch
 import ./round { Side }
+import ./verdict { hit_margin }
 
 pub view Train() {
   live kind = game.round.fault.kind
@@ -14,6 +17,23 @@ pub view Train() {
     </div>
     <Switches/>
   </div>
+  <Scale/>
+}
+
+view Scale() {
+  <Analyzer
+    machine={game.round.dice.machine}
+    fault={none}
+    pointed={game.pointed}
+    is_running={game.side is not none}
+    is_locked={false}
+    on.point={game.point_at(value)}
+  >
+    if game.pointed is some(at) {
+      <Zone center={at} margin={hit_margin} label=""/>
+      <Marker flag={:guess} at={at} label={pitch.label(at)}/>
+    }
+  </Analyzer>
 }
 
 view Switches() {
