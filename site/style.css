@@ -19,7 +19,11 @@
 /* Anything about one kind of fault takes that kind's color. */
 .peak { --kind: var(--peak); }
 .whine { --kind: var(--whine); }
-span.peak, span.whine { color: var(--kind); }
+em { color: var(--kind); font-style: normal; }
+
+.hit { --tint: var(--hit); }
+.mix-up, .octave_high, .octave_low { --tint: var(--mix-up); }
+.too_high, .too_low, .not_heard { --tint: var(--miss); }
 
 .page { min-height: 100dvh; padding: 0 clamp(0.75rem, 3vw, 2rem) 2rem; background: radial-gradient(80rem 30rem at 50% -8rem, #15323b, #0c171b) no-repeat #0c171b; }
 .page > * { max-width: 70rem; margin-inline: auto; }
@@ -34,8 +38,8 @@ span.peak, span.whine { color: var(--kind); }
 .deck { display: grid; grid-template: "picture prompt" 1fr "picture switches" auto / 9.5rem 1fr; gap: 0.75rem 2rem; margin-block: 0.5rem 1.25rem; }
 .deck > svg { grid-area: picture; align-self: end; }
 .prompt { grid-area: prompt; }
-.prompt h2 { font-size: clamp(1.25rem, 3vw, 1.9rem); line-height: 1.2; }
-.prompt p { max-width: 52rem; margin-top: 0.4rem; color: var(--muted-foreground); }
+.prompt h2 { margin: 0; color: var(--tint, inherit); font-size: clamp(1.25rem, 3vw, 1.9rem); line-height: 1.2; }
+.prompt p { max-width: 56rem; margin: 0.35rem 0 0; color: var(--muted-foreground); }
 .switches { grid-area: switches; display: flex; flex-wrap: wrap; align-items: center; gap: 0.6rem; }
 
 .switch, .stop { height: 3.4rem; }
@@ -43,3 +47,10 @@ span.peak, span.whine { color: var(--kind); }
 .switch { min-width: 10rem; justify-content: start; gap: 0.7rem; padding-inline: 0.7rem 1.1rem; font-size: 1.05rem; }
 .switch b { display: grid; place-items: center; width: 2.1rem; height: 2.1rem; border-radius: 50%; background: var(--screen); color: var(--noise-lit); }
 .switch[aria-pressed="true"] { background: var(--noise-lit); border-color: transparent; color: var(--screen); box-shadow: 0 0 1.5rem #4cc9d840; }
+
+.screen-note { position: absolute; inset: 0.55rem 0.8rem auto; margin: 0; color: var(--muted-foreground); font-size: 0.78rem; text-align: center; }
+
+.actions { display: flex; flex-wrap: wrap; align-items: center; justify-content: end; gap: 0.6rem; margin-top: 1rem; }
+.actions button { height: 2.9rem; padding-inline: 1.2rem; font-size: 1rem; }
+.actions .primary { min-width: 9.5rem; }
+.hint { margin: 0 0.5rem 0 0; color: var(--muted-foreground); }

@@ -1,4 +1,6 @@
-// A fake speaker, through which a page test hears what a listener would.
+// A fake speaker, through which a page test hears what a listener would, and some steps that use
+// it.
+import test_tabs { BrowserTab, css }
 import ./fault { Fault }
 import ./scene { Scene }
 import ./speaker { Speaker }
@@ -12,3 +14,45 @@ pub FakeSpeaker is Speaker {
 pub fn playing() -> Scene? { (try Speaker.play.calls.last()).args.scene }
 
 pub fn heard_fault() -> Fault? { (try playing()).fault }
+
+// Plays B, and returns its fault.
+pub fn listen(tab: BrowserTab) -> Fault {
+  tab.click("B: Faulty")
+  heard_fault() else panic("B has no fault")
+}
+
+pub fn point(tab: BrowserTab, at: Int) {
+  tab.press_in("Frequency", "home")
+  for _ in 0..(at + 48) / 12 { tab.press("pageup") }
+  for _ in 0..(at + 48) % 12 { tab.press("right") }
+}
+
+// Listens, and answers this many semitones too high.
+pub fn answer_off_by(tab: BrowserTab, error: Int) -> Fault {
+  hidden = listen(tab)
+  point(tab, hidden.pitch + error)
+  tab.click("Lock in")
+  hidden
+}
+
+// The heights of the analyzer's colored bars over its healthy ones, from pitch -48 up.
+fn drawn_lifts(tab: BrowserTab) -> List<F64> {
+  List.filled_by(97, i => {
+    bar = ".bar:nth-child({i + 10})"
+    percent(tab, "{bar} .faulty", "height") - percent(tab, "{bar} .healthy", "height")
+  })
+}
+
+// The pitch that's drawn with the most color, if any is.
+pub fn drawn_fault(tab: BrowserTab) -> Int? {
+  lifts = drawn_lifts(tab)
+  most = try lifts.max()
+  if most == 0.0 { none } else { (try lifts.find(most)) - 48 }
+}
+
+// Reads a percentage from an element's style.
+pub fn percent(tab: BrowserTab, selector: Str, property: Str) -> F64 {
+  style = tab.attribute(css(selector), "style") else panic("it has no style")
+  rest = style.cut_text("{property}:").1 else panic("its style lacks that property")
+  rest.cut('%').0.trim().to_float() else panic("that isn't a percentage")
+}

@@ -1,5 +1,6 @@
 // The state of the training screen.
 import ./dice
+import ./feedback { Shift }
 import ./pitch { Pitch }
 import ./round { Round, Side }
 import ./saved
@@ -12,13 +13,18 @@ pub var side: Side? = none
 // Where the listener is pointing, before they commit to it.
 pub var pointed: Pitch? = none
 
-pub live scene = @side.map(it => @round.scene(it, false, saved.settings.volume))
+// What this round's answer did to its band.
+pub var shift: Shift? = none
+pub var is_exaggerated = false
+
+pub live scene = @side.map(it => @round.scene(it, @is_exaggerated, saved.settings.volume))
 
 fn deal() -> Round {
   Round(saved.profile, dice.roll(saved.settings, Random.below(1 << 48)))
 }
 
 pub fn listen_to(side: Side) {
+  if side == :guessed and @round.guess() is none { return }
   @side = side
   if side == :faulty { @round.note_fault_played() }
 }
@@ -26,3 +32,20 @@ pub fn listen_to(side: Side) {
 pub fn stop() { @side = none }
 
 pub fn point_at(pitch: Pitch) { @pointed = pitch }
+
+pub fn exaggerate(is_on: Bool) { @is_exaggerated = is_on }
+
+pub fn answer(guess: Pitch?) {
+  given = @round.settle(guess) else return
+  @pointed = guess
+  @shift = saved.record(@round.dice.kind, @round.dice.band, given)
+}
+
+// A round begins on the healthy side, so that the ear has something to compare with.
+pub fn next_round() {
+  @round = deal()
+  @pointed = none
+  @shift = none
+  @is_exaggerated = false
+  if @side is not none { @side = :plain }
+}

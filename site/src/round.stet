@@ -69,3 +69,11 @@ pub fn Round.scene(self, side: Side, is_exaggerated: Bool, volume: Volume) -> Sc
 }
 
 pub fn Round.guess(self) -> Pitch? { (try @answer).guess }
+
+// The fault that may be drawn, which is the real one unless the guess is playing.
+pub fn Round.revealed(self, side: Side?, is_exaggerated: Bool) -> Fault? {
+  claim if @answer is none { result is none }
+
+  if @answer is none { return none }
+  @scene(if side == :guessed { :guessed } else { :faulty }, is_exaggerated, 0).fault
+}

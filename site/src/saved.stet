@@ -1,8 +1,12 @@
 // What's kept in the browser between visits.
 import storage
+import ./fault { Kind }
+import ./feedback { Shift }
+import ./pitch { Band }
 import ./profile { Profile }
 import ./scene { Volume }
 import ./settings { Settings }
+import ./track { Answer }
 
 live profile_slot = storage.slot("profile", Profile())
 live settings_slot = storage.slot("settings", Settings {})
@@ -11,3 +15,12 @@ pub live profile = @profile_slot.value
 pub live settings = @settings_slot.value
 
 pub fn set_volume(volume: Volume) { @settings_slot.change(it => it.volume = volume) }
+
+// Another tab may have moved the band since the round was dealt, so this says what really changed.
+pub fn record(kind: Kind, band: Band, answer: Answer) -> Shift {
+  @profile_slot.change(it => {
+    from = it.track(kind, band).strength
+    it.record(kind, band, answer)
+    Shift { from, to: it.track(kind, band).strength }
+  })
+}

@@ -2,47 +2,71 @@
 import icons { Icon }
 import ./analyzer { Analyzer, Marker, Zone }
 import ./dishwasher { Dishwasher }
+import ./fault { lift_label }
+import ./feedback
 import ./game
-import ./pitch
+import ./pitch { octave }
 import ./round { Side }
-import ./verdict { hit_margin }
+import ./track { Answer }
+import ./verdict { hit_margin, octave_margin }
 
 pub view Train() {
-  live kind = game.round.fault.kind
-
-  <div class="deck">
-    <Dishwasher program={game.round.dice.machine.label} is_running={game.side is not none}/>
-    <div class="prompt" role="status">
-      <h2>"There’s a " <span class={@kind.name}>{@kind.name}</span> " hiding in B."</h2>
+  <div class={game.round.fault.kind.name}>
+    <div class="deck">
+      <Dishwasher program={game.round.dice.machine.label} is_running={game.side is not none}/>
+      <div class="prompt" role="status">
+        if game.round.answer is some(answer) { <Outcome answer={answer}/> } else { <Question/> }
+      </div>
+      <Switches/>
     </div>
-    <Switches/>
+    <Scale/>
+    <Actions/>
   </div>
-  <Scale/>
 }
 
-view Scale() {
-  <Analyzer
-    machine={game.round.dice.machine}
-    fault={none}
-    pointed={game.pointed}
-    is_running={game.side is not none}
-    is_locked={false}
-    on.point={game.point_at(value)}
-  >
-    if game.pointed is some(at) {
-      <Zone center={at} margin={hit_margin} label=""/>
-      <Marker flag={:guess} at={at} label={pitch.label(at)}/>
-    }
-  </Analyzer>
+view Question() {
+  live kind = game.round.fault.kind
+
+  <h2>"There’s a " <em>{@kind.name}</em> " hiding in B. Where is it?"</h2>
+  <p>
+    "A is a healthy dishwasher. B is the same one, with "
+    if @kind == :peak { "one band of its noise boosted. " } else { "a thin, steady tone added. " }
+    "Switch between them, and then point at the frequency that changes. Headphones help."
+  </p>
+}
+
+view Outcome(answer: Answer) {
+  live dice = game.round.dice
+
+  <h2 class={answer.verdict().name}>{feedback.headline(answer)}</h2>
+  <p>
+    {feedback.distance(answer)}
+    if game.shift is some(shift) { " {feedback.consequence(@dice.kind, @dice.band, shift)}" }
+  </p>
+  <p class="suspect">
+    "On the bench, you might check for {feedback.suspect(@dice.kind, @dice.band)}."
+  </p>
 }
 
 view Switches() {
   <div class="switches" role="group" aria-label="Listen">
     <Switch side={:plain} letter="A" label="Healthy"/>
     <Switch side={:faulty} letter="B" label="Faulty"/>
+    if game.round.guess() is not none { <Switch side={:guessed} letter="C" label="Your guess"/> }
     <button class="stop" aria-label="Stop" disabled={game.side is none} on.click={game.stop()}>
       <Icon name={icons.square}/>
     </button>
+    if game.round.answer is not none and game.round.fault.strength < fault.strongest {
+      <label>
+        <input
+          type="checkbox"
+          role="switch"
+          checked={game.is_exaggerated}
+          on.change={game.exaggerate(checked)}
+        />
+        "Make it obvious"
+      </label>
+    }
   </div>
 }
 
@@ -56,4 +80,93 @@ view Switch(side: Side, letter: Str, label: Str) {
     <b>{letter}</b>
     {label}
   </button>
+}
+
+view Scale() {
+  live revealed = game.round.revealed(game.side, game.is_exaggerated)
+
+  <Analyzer
+    machine={game.round.dice.machine}
+    fault={@revealed}
+    pointed={game.pointed}
+    is_running={game.side is not none}
+    is_locked={game.round.answer is not none}
+    on.point={game.point_at(value)}
+    on.keydown.enter.prevent={if not event.repeat { lock_in() }}
+  >
+    if game.round.answer is some(answer) {
+      <Target answer={answer}/>
+    } else {
+      <p class="screen-note">
+        "This is A, whose spikes are the motor’s hum. B is hidden until you answer."
+      </p>
+      if game.pointed is some(at) { <Zone center={at} margin={hit_margin} label=""/> }
+    }
+    if game.pointed is some(at) {
+      <Marker flag={:guess} at={at} label={pitch.label(at)}/>
+    }
+  </Analyzer>
+}
+
+// Where the fault was, and the places that count as a hit or an octave mix-up.
+view Target(answer: Answer) {
+  live strength = game.round.strength(game.is_exaggerated)
+
+  <Zone class="hit" center={answer.truth} margin={hit_margin} label="hit"/>
+  for center in [answer.truth - octave, answer.truth + octave] {
+    <Zone class="mix-up" center={center} margin={octave_margin} label="octave"/>
+  }
+  <Marker
+    flag={:truth}
+    at={answer.truth}
+    label="{pitch.label(answer.truth)}, {lift_label(@strength)}"
+  />
+}
+
+fn lock_in() {
+  if game.pointed is not none { answer_with(game.pointed) }
+}
+
+fn answer_with(guess: pitch.Pitch?) {
+  game.answer(guess)
+  if game.round.answer is not none { Window.focus("next") }
+}
+
+fn go_on() {
+  game.next_round()
+  Window.focus("scale")
+}
+
+view Actions() {
+  <div class="actions">
+    if game.round.answer is not none {
+      // This takes the focus after an answer, so an Enter that's still held mustn't skip the result.
+      <button
+        id="next"
+        class="primary"
+        on.click={go_on()}
+        on.keydown.enter={if event.repeat { event.prevent_default() }}
+      >
+        "Next round"
+      </button>
+    } else {
+      <p class="hint">{next_step()}</p>
+      <button disabled={not game.round.can_answer()} on.click={answer_with(none)}>
+        "I can’t hear it"
+      </button>
+      <button
+        class="primary"
+        disabled={not game.round.can_answer() or game.pointed is none}
+        on.click={lock_in()}
+      >
+        "Lock in"
+      </button>
+    }
+  </div>
+}
+
+fn next_step() -> Str {
+  if not game.round.has_played_fault { return "Listen to B before you answer." }
+  if game.pointed is none { return "Now point at the scale." }
+  "Within a third of an octave counts."
 }
