@@ -50,7 +50,9 @@ em { color: var(--kind); font-style: normal; }
 
 .screen-note { position: absolute; inset: 0.55rem 0.8rem auto; margin: 0; color: var(--muted-foreground); font-size: 0.78rem; text-align: center; }
 
-.actions { display: flex; flex-wrap: wrap; align-items: center; justify-content: end; gap: 0.6rem; margin-top: 1rem; }
+.controls, .options { display: flex; flex-wrap: wrap; align-items: center; gap: 0.6rem; }
+.controls { margin-top: 1rem; }
+.actions { display: flex; flex-wrap: wrap; align-items: center; justify-content: end; gap: 0.6rem; margin-inline-start: auto; }
 .actions button { height: 2.9rem; padding-inline: 1.2rem; font-size: 1rem; }
 .actions .primary { min-width: 9.5rem; }
 .hint { margin: 0 0.5rem 0 0; color: var(--muted-foreground); }

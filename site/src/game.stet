@@ -4,6 +4,7 @@ import ./feedback { Shift }
 import ./pitch { Pitch }
 import ./round { Round, Side }
 import ./saved
+import ./settings { Hunt, Range }
 
 pub var round = deal()
 
@@ -48,4 +49,19 @@ pub fn next_round() {
   @shift = none
   @is_exaggerated = false
   if @side is not none { @side = :plain }
+}
+
+pub fn choose_hunt(hunt: Hunt) {
+  saved.set_hunt(hunt)
+  replace_open_round()
+}
+
+pub fn choose_range(range: Range) {
+  saved.set_range(range)
+  replace_open_round()
+}
+
+// This deals again even if the old round would still fit, since keeping it would be a clue.
+fn replace_open_round() {
+  if @round.answer is none { next_round() }
 }

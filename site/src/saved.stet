@@ -5,7 +5,7 @@ import ./feedback { Shift }
 import ./pitch { Band }
 import ./profile { Profile }
 import ./scene { Volume }
-import ./settings { Settings }
+import ./settings { Hunt, Range, Settings }
 import ./track { Answer }
 
 live profile_slot = storage.slot("profile", Profile())
@@ -15,6 +15,10 @@ pub live profile = @profile_slot.value
 pub live settings = @settings_slot.value
 
 pub fn set_volume(volume: Volume) { @settings_slot.change(it => it.volume = volume) }
+
+pub fn set_hunt(hunt: Hunt) { @settings_slot.change(it => it.hunt = hunt) }
+
+pub fn set_range(range: Range) { @settings_slot.change(it => it.range = range) }
 
 // Another tab may have moved the band since the round was dealt, so this says what really changed.
 pub fn record(kind: Kind, band: Band, answer: Answer) -> Shift {

@@ -1,12 +1,16 @@
 // The training screen.
 import icons { Icon }
 import ./analyzer { Analyzer, Marker, Zone }
+import ./choice { Choice }
 import ./dishwasher { Dishwasher }
 import ./fault { lift_label }
 import ./feedback
 import ./game
+import ./ladders { Ladders }
 import ./pitch { octave }
 import ./round { Side }
+import ./saved
+import ./settings { Hunt, Range }
 import ./track { Answer }
 import ./verdict { hit_margin, octave_margin }
 
@@ -20,7 +24,8 @@ pub view Train() {
       <Switches/>
     </div>
     <Scale/>
-    <Actions/>
+    <Ladders/>
+    <footer class="controls"><Options/><Actions/></footer>
   </div>
 }
 
@@ -135,6 +140,17 @@ fn answer_with(guess: pitch.Pitch?) {
 fn go_on() {
   game.next_round()
   Window.focus("scale")
+}
+
+view Options() {
+  <div class="options">
+    <Choice label="Faults" options={Hunt.all} chosen={saved.settings.hunt} on.choose={game.choose_hunt(value)}>
+      view name(hunt) { {hunt.label} }
+    </Choice>
+    <Choice label="Bands" options={Range.all} chosen={saved.settings.range} on.choose={game.choose_range(value)}>
+      view name(range) { {range.label} }
+    </Choice>
+  </div>
 }
 
 view Actions() {
