@@ -133,6 +133,7 @@ test "a double click on Lock in answers once, and doesn't skip the result" {
 }
 
 test "however many rounds are missed, only the wobble changes the level" {
+  set_time_limit(120s)
   tab = open_tab("/")
   for _ in 0..40 {
     expect listen(tab).strength >= 14

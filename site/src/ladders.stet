@@ -14,7 +14,10 @@ pub view Ladders() {
     }
   </ul>
   <p class="legend">
-    "How strong each band’s next " <em class="peak">"peak"</em> " and " <em class="whine">"whine"</em>
+    "How strong each band’s next "
+    <em class="peak">"peak"</em>
+    " and "
+    <em class="whine">"whine"</em>
     " will be, in dB. Hits make it fainter, and misses stronger."
   </p>
 }
@@ -23,7 +26,8 @@ view Ladder(kind: Kind, band: Band) {
   live strength = saved.profile.track(kind, band).strength
 
   // Lighting the band up any sooner would give the answer away.
-  live was_tested = game.round.answer is not none and game.round.dice.kind == kind and game.round.dice.band == band
+  live was_tested =
+    game.round.answer is not none and game.round.dice.kind == kind and game.round.dice.band == band
 
   <div class="ladder {kind.name}" class.tested={@was_tested}>
     <span class="sr-only">{kind.label}</span>

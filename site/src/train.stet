@@ -144,10 +144,20 @@ fn go_on() {
 
 view Options() {
   <div class="options">
-    <Choice label="Faults" options={Hunt.all} chosen={saved.settings.hunt} on.choose={game.choose_hunt(value)}>
+    <Choice
+      label="Faults"
+      options={Hunt.all}
+      chosen={saved.settings.hunt}
+      on.choose={game.choose_hunt(value)}
+    >
       view name(hunt) { {hunt.label} }
     </Choice>
-    <Choice label="Bands" options={Range.all} chosen={saved.settings.range} on.choose={game.choose_range(value)}>
+    <Choice
+      label="Bands"
+      options={Range.all}
+      chosen={saved.settings.range}
+      on.choose={game.choose_range(value)}
+    >
       view name(range) { {range.label} }
     </Choice>
   </div>
@@ -156,7 +166,8 @@ view Options() {
 view Actions() {
   <div class="actions">
     if game.round.answer is not none {
-      // This takes the focus after an answer, so an Enter that's still held mustn't skip the result.
+      // This takes the focus after an answer, so an Enter that's still held mustn't skip the
+      // result.
       <button
         id="next"
         class="primary"

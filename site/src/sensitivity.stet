@@ -1,0 +1,73 @@
+// Works out how faint a fault can be named in a band, from where its difficulty turned around.
+import math
+import ./fault { Strength, faintest, lift_db, strongest }
+import ./track { Answer }
+
+const turns_to_estimate = 2
+const turns_to_settle = 6
+
+// Each figure is a lift in decibels. While it's `searching`, that's the faintest hit so far.
+pub type Sensitivity =
+  | untested
+  | no_hits
+  | searching(F64)
+  | rough(F64)
+  | settled(F64)
+  | out_of_reach
+
+pub fn estimate(answers: [Answer]) -> Sensitivity {
+  claim (result is :untested) == answers.is_empty()
+
+  // Nobody is credited with hearing a fault that they've never named.
+  claim if result.lift() is not none { answers.any(answer => answer.is_hit()) }
+
+  if answers.is_empty() { return :untested }
+  if is_stuck_at_top(answers) { return :out_of_reach }
+  faintest_hit = answers.filter(it => it.is_hit()).min_by(it => it.strength) else return :no_hits
+  turns = turning_points(answers)
+  if turns.size < turns_to_estimate { return :searching(lift_db(faintest_hit.strength)) }
+  if turns.size < turns_to_settle { return :rough(typical_lift(turns)) }
+  :settled(typical_lift(turns[turns.size - turns_to_settle..]))
+}
+
+fn is_stuck_at_top(answers: [Answer]) -> Bool {
+  answers.size >= 3
+    and answers[answers.size - 3..].all(it => it.strength == strongest and not it.is_hit())
+}
+
+// The strengths at which hits gave way to misses, or misses to hits. A hit on the faintest rung
+// counts too, since the difficulty can go no further.
+fn turning_points(answers: [Answer]) -> List<Strength> {
+  var turns = List<Strength>()
+  for i, answer in answers {
+    has_turned = i > 0 and answer.is_hit() != answers[i - 1].is_hit()
+    if has_turned or (answer.is_hit() and answer.strength == faintest) {
+      turns.push(answer.strength)
+    }
+  }
+
+  turns
+}
+
+// The rungs are in a steady ratio, so this is the geometric mean.
+fn typical_lift(turns: [Strength]) -> F64 {
+  (math.sum_of(turns, strength => lift_db(strength).ln()) / F64(turns.size)).exp()
+}
+
+pub fn Sensitivity.lift(self) -> F64? {
+  match self {
+    :searching(lift) | :rough(lift) | :settled(lift) => lift
+    else => none
+  }
+}
+
+pub fn Sensitivity.label(self) -> Text {
+  match self {
+    :untested => "not tried"
+    :no_hits => "no hits yet"
+    :searching(lift) => "{lift.to_fixed(1)} dB so far"
+    :rough(lift) => "about {lift.to_fixed(1)} dB"
+    :settled(lift) => "{lift.to_fixed(1)} dB"
+    :out_of_reach => "over {lift_db(strongest).to_fixed(0)} dB"
+  }
+}

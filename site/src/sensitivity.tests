@@ -1,0 +1,44 @@
+import random
+import ./track { Track }
+
+fn answer(edit track: Track, is_hit: Bool) {
+  track.record(Answer { truth: 0, strength: track.strength, guess: if is_hit { 0 } else { none } })
+}
+
+// The label after a run such as "hhm", of hits and misses.
+fn after_run(run: Str) -> Text {
+  var track = Track()
+  for mark in run.bytes { answer(edit track, mark == 'h') }
+  estimate(track.answers).label()
+}
+
+expect after_run("") == "not tried"
+expect after_run("hhhm") == "5.0 dB so far"
+expect after_run("mmm") == "no hits yet"
+expect after_run("mmmm") == "over 15 dB"
+
+// This turns at 3.2 dB and 5 dB.
+expect after_run("hhhmh") == "about 4.0 dB"
+
+// This turns at 3.2, 5, 4, 6.5, 5 and 8 dB. Then 4 and 6.5 take the places of the first two.
+expect after_run("hhhmhmhmh") == "5.1 dB"
+expect after_run("hhhmhmhmhhhmh") == "5.5 dB"
+
+expect after_run("hhhhhhhhh") == "about 0.5 dB"
+expect after_run("hhhhhhhhhhhhh") == "0.5 dB"
+
+test "it finds the threshold of a listener who guesses blindly below it" {
+  threshold = each(1.1, 2.8, 7.0)
+  var rng = random.new(1), found = List<F64>()
+  for _ in 0..101 {
+    var track = Track()
+    for _ in 0..25 {
+      answer(edit track, lift_db(track.strength) > threshold or rng.chance(0.11))
+    }
+
+    found.push(estimate(track.answers).lift() else panic("there's no estimate"))
+  }
+
+  // A rung is a ratio of 1.25.
+  expect found.count(lift => threshold / 1.3 < lift < threshold * 1.3) > 90
+}
