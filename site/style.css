@@ -38,7 +38,7 @@ em { color: var(--kind); font-style: normal; }
 .deck { display: grid; grid-template: "picture prompt" 1fr "picture switches" auto / 9.5rem 1fr; gap: 0.75rem 2rem; margin-block: 0.5rem 1.25rem; }
 .deck > svg { grid-area: picture; align-self: end; }
 .prompt { grid-area: prompt; }
-.prompt h2 { margin: 0; color: var(--tint, inherit); font-size: clamp(1.25rem, 3vw, 1.9rem); line-height: 1.2; }
+.prompt h2, .results h2 { margin: 0; color: var(--tint, inherit); font-size: clamp(1.25rem, 3vw, 1.9rem); line-height: 1.2; }
 .prompt p { max-width: 56rem; margin: 0.35rem 0 0; color: var(--muted-foreground); }
 .switches { grid-area: switches; display: flex; flex-wrap: wrap; align-items: center; gap: 0.6rem; }
 
@@ -56,3 +56,23 @@ em { color: var(--kind); font-style: normal; }
 .actions button { height: 2.9rem; padding-inline: 1.2rem; font-size: 1rem; }
 .actions .primary { min-width: 9.5rem; }
 .hint { margin: 0 0.5rem 0 0; color: var(--muted-foreground); }
+
+/* The chart's screen. */
+.results { display: grid; grid-template-columns: repeat(auto-fit, minmax(min(100%, 24rem), 1fr)); gap: 1rem; }
+.results > header, .results > .full { grid-column: 1 / -1; }
+.results > header { display: flex; flex-wrap: wrap; align-items: center; justify-content: space-between; gap: 0.75rem; margin-top: 0.5rem; }
+.panel { min-width: 0; padding: 1.1rem clamp(0.75rem, 2.5vw, 1.4rem); border: 1px solid var(--grid); border-radius: var(--radius); background: var(--screen); }
+.panel h3 { margin: 0; font-size: 1.15rem; }
+.panel > p { margin: 0.25rem 0 0; color: var(--muted-foreground); }
+
+/* A plot's labels hang outside its drawing, in this padding. */
+.plot { height: 17rem; padding: 1.5rem 0.75rem 2.2rem 3.4rem; }
+.plot.tall { height: 21rem; }
+.plot > svg { display: block; width: 100%; height: 100%; overflow: visible; }
+.plot text { fill: var(--muted-foreground); font: 0.75rem var(--font-figures); }
+.plot .x { text-anchor: middle; }
+.plot .y { text-anchor: end; dominant-baseline: middle; }
+.plot .grid { stroke: var(--grid); }
+.key { display: flex; flex-wrap: wrap; justify-content: center; gap: 0.2rem 1.2rem; margin: 0.4rem 0 0; padding: 0; color: var(--muted-foreground); font-size: 0.82rem; list-style: none; }
+.key li { display: flex; align-items: center; gap: 0.35rem; margin: 0; }
+.key em { font-weight: 700; }

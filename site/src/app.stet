@@ -1,12 +1,28 @@
 // The page's frame, and the wire from its state to the speaker.
 import icons { Icon }
+import widgets/tabs
 import ./game
+import ./results { Results }
 import ./saved
 import ./scene { quietest }
 import ./speaker { BrowserSpeaker, Speaker }
 import ./train { Train }
 
 with Speaker = BrowserSpeaker {}
+
+table Screen | label: Str {
+  train      | "Train"
+  results    | "My chart"
+}
+
+var screen = Screen.train
+
+// Nothing goes on playing from a screen whose Stop button is out of sight.
+fn show(next: Screen) {
+  if next == @screen { return }
+  game.stop()
+  @screen = next
+}
 
 task play {
   restart on game.scene
@@ -18,6 +34,15 @@ view Page() {
   <div class="page dark">
     <header class="masthead">
       <h1><Icon name={icons.audio_lines}/>"Name That Frequency"</h1>
+      <tabs.Tabs
+        id="screens"
+        aria-label="Screens"
+        items={Screen.all}
+        selected={@screen}
+        on.select={show(value)}
+      >
+        view label(tab) { {tab.label} }
+      </tabs.Tabs>
       <VolumeSlider/>
     </header>
     <main>
@@ -26,7 +51,12 @@ view Page() {
           "This browser couldn’t start the sound. The page needs Web Audio, and an https address."
         </p>
       }
-      <Train/>
+      <tabs.Panel id="screens">
+        match @screen {
+          :train => <Train/>
+          :results => <Results on.train={show(:train)}/>
+        }
+      </tabs.Panel>
     </main>
   </div>
 }
