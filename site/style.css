@@ -23,7 +23,7 @@ em { color: var(--kind); font-style: normal; }
 
 .hit { --tint: var(--hit); }
 .mix-up, .octave_high, .octave_low { --tint: var(--mix-up); }
-.too_high, .too_low, .not_heard { --tint: var(--miss); }
+.miss, .too_high, .too_low, .not_heard { --tint: var(--miss); }
 
 .page { min-height: 100dvh; padding: 0 clamp(0.75rem, 3vw, 2rem) 2rem; background: radial-gradient(80rem 30rem at 50% -8rem, #15323b, #0c171b) no-repeat #0c171b; }
 .page > * { max-width: 70rem; margin-inline: auto; }

@@ -74,3 +74,7 @@ pub fn histogram(answers: [Answer]) -> List<Int> {
 
   counts
 }
+
+pub fn error_label(semitones: F64) -> Text {
+  "{if semitones > 0.0 { "+" } else { "" }}{semitones.to_fixed(1)}"
+}

@@ -1,4 +1,5 @@
 // The listener's chart.
+import ./habit_charts { LeanPanel, OctavePanel }
 import ./saved
 import ./sensitivity_chart { SensitivityChart }
 
@@ -31,5 +32,7 @@ pub view Results(on.train) {
       </p>
       <SensitivityChart profile={saved.profile}/>
     </section>
+    <OctavePanel answers={@answers}/>
+    <LeanPanel answers={@answers}/>
   </div>
 }

@@ -39,11 +39,14 @@ test "an empty chart leads to training, and the first hit is drawn" {
   tab = open_tab("/")
   tab.click("My chart")
   expect tab.count(css(".point")) == 0
+  expect tab.is_visible("It’s too soon to tell. That takes 10 more guesses.")
   tab.click("Start training")
   _ = answer_off_by(tab, 0)
   tab.click("My chart")
   expect tab.count(css(".point")) == 1
   expect tab.has_text(css("hgroup"), "You named 1 of 1 fault.")
+  expect tab.is_visible("None in 1 guess.")
+  expect tab.is_visible("It’s too soon to tell. That takes 9 more guesses.")
 }
 
 test "leaving a round stops its sound, and coming back finds the same one" {
@@ -67,4 +70,26 @@ test "each point is drawn at its band and its lift, and only neighbors are joine
   expect place(tab, ".link", ["x1", "y1", "x2", "y2"]) == ["35.7%", "61.1%", "50%", "68%"]
   expect place(tab, ".tall .y:nth-of-type(4)", ["y"]) == ["61.1%"]
   expect tab.texts(css(".tall .y")) == ["0.5 dB", "1 dB", "2 dB", "4 dB", "8 dB", "15 dB"]
+}
+
+test "octave mix-ups are counted, and are drawn by the dashed lines" {
+  tab = open_chart()
+  expect tab.is_visible("3 in 16 guesses: 2 an octave too high, and 1 an octave too low.")
+  expect tab.count(css(".dot")) == 16 and tab.count(css(".dot.octave_high")) == 2
+  expect place(tab, ".dot.octave_low", ["cx", "cy"]) == ["50%", "61%"]
+  expect place(tab, ".dot.too_high[cx='14%']", ["cy"]) == ["61%"]
+  expect place(tab, ".diagonal[x1='14%']", ["y1", "x2", "y2"]) == ["98%", "98%", "14%"]
+}
+
+test "a habit of guessing high is reported, without the mix-ups" {
+  tab = open_chart()
+
+  // The errors that count are -1, 0, 1, 1, 2, 2, 2, 2, 3, 3, 4, 6 and 25.
+  expect tab.is_visible(
+    "You tend to guess high, with 11 high, 1 low and 1 spot on. Your median error is +2.0 semitones."
+  )
+  expect tab.count(css(".column.hit")) == 6 and tab.count(css(".column.miss")) == 2
+  expect place(tab, ".column[x='54%']", ["y", "height"]) == ["0%", "100%"]
+  expect place(tab, ".column[x='46.5%']", ["y", "height"]) == ["75%", "25%"]
+  expect place(tab, ".column[x='94%']", ["height"]) == ["25%"]
 }
