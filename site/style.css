@@ -76,3 +76,4 @@ em { color: var(--kind); font-style: normal; }
 .key { display: flex; flex-wrap: wrap; justify-content: center; gap: 0.2rem 1.2rem; margin: 0.4rem 0 0; padding: 0; color: var(--muted-foreground); font-size: 0.82rem; list-style: none; }
 .key li { display: flex; align-items: center; gap: 0.35rem; margin: 0; }
 .key em { font-weight: 700; }
+.band-table { margin-top: 0.9rem; }

@@ -1,5 +1,6 @@
 // The page's frame, and the wire from its state to the speaker.
 import icons { Icon }
+import widgets/dialog
 import widgets/tabs
 import ./game
 import ./results { Results }
@@ -9,6 +10,8 @@ import ./speaker { BrowserSpeaker, Speaker }
 import ./train { Train }
 
 with Speaker = BrowserSpeaker {}
+
+claim before saved.erase() { dialog.confirm returned true }
 
 table Screen | label: Str {
   train      | "Train"
@@ -58,6 +61,7 @@ view Page() {
         }
       </tabs.Panel>
     </main>
+    <dialog.ConfirmDialog/>
   </div>
 }
 

@@ -93,3 +93,43 @@ test "a habit of guessing high is reported, without the mix-ups" {
   expect place(tab, ".column[x='46.5%']", ["y", "height"]) == ["75%", "25%"]
   expect place(tab, ".column[x='94%']", ["height"]) == ["25%"]
 }
+
+test "the table has each band's figures" {
+  tab = open_chart()
+  expect cells(tab, 1) == ["125 Hz", "not tried", "over 15 dB", "0 of 4", "0", "0", "+25.0 st"]
+  expect cells(tab, 2) == ["250 Hz", "not tried", "not tried", "0 of 0", "0", "0", "–"]
+  expect cells(tab, 3) == ["500 Hz", "about 4.0 dB", "not tried", "4 of 5", "1", "0", "+1.5 st"]
+  expect cells(tab, 4) == ["1 kHz", "5.1 dB", "not tried", "6 of 9", "1", "1", "+2.0 st"]
+  expect cells(tab, 6) == ["4 kHz", "12.0 dB so far", "not tried", "1 of 1", "0", "0", "+2.0 st"]
+}
+
+fn cells(tab: BrowserTab, row: Int) -> List<Text> {
+  tab.texts(css("tbody tr:nth-child({row}) > *"))
+}
+
+test "the download has a line for each answer" {
+  tab = open_chart()
+  tab.click("Download answers")
+  lines = tab.downloads()[0].text().lines()
+  expect lines.size == 20
+  expect lines[0] == "kind,fault_hz,lift_db,guess_hz,verdict"
+  expect lines[4] == "peak,500,3.2,1000,octave_high"
+  expect lines[16] == "whine,125,12.0,,not_heard"
+}
+
+test "starting over asks first, and then clears the chart and the round" {
+  tab = open_chart()
+  tab.click("Start over")
+  tab.click("Cancel")
+  expect tab.count(css(".point")) == 4
+
+  tab.click("Train")
+  _ = answer_off_by(tab, 0)
+  tab.click("My chart")
+  tab.click("Start over")
+  tab.click("Erase")
+  expect tab.count(css(".point")) == 0 and tab.count(css(".dot")) == 0
+  tab.click("Start training")
+  expect tab.is_disabled("Lock in")
+  expect tab.texts(css(".ladder b")).all(lift => lift == "12.0")
+}

@@ -28,3 +28,5 @@ pub fn record(kind: Kind, band: Band, answer: Answer) -> Shift {
     Shift { from, to: it.track(kind, band).strength }
   })
 }
+
+pub fn erase() { @profile_slot.set(Profile()) }

@@ -1,0 +1,54 @@
+// The chart's figures, with a row for each band.
+import csv
+import fields
+import ./fault { Kind, lift_db }
+import ./habits
+import ./pitch { Band, Pitch }
+import ./profile { Profile }
+import ./sensitivity
+
+pub data Row {
+  band: Text,
+  peak: Text,
+  whine: Text,
+  hits: Text,
+  octave_high: Int,
+  octave_low: Int,
+  median_error: Text,
+}
+
+pub Row is fields.Fields
+
+pub fn rows(profile: Profile) -> List<Row> { Band.all.map(band => row(profile, band)) }
+
+fn row(profile: Profile, band: Band) -> Row {
+  (peaks, whines) = (profile.track(:peak, band).answers, profile.track(:whine, band).answers)
+  answers = peaks + whines
+  (mix_ups, lean) = (habits.mix_ups(answers), habits.lean(answers))
+  Row {
+    band: band.label,
+    peak: sensitivity.estimate(peaks).label(),
+    whine: sensitivity.estimate(whines).label(),
+    hits: "{answers.count(it => it.is_hit())} of {answers.size}",
+    octave_high: mix_ups.high,
+    octave_low: mix_ups.low,
+    median_error: if lean.guesses() == 0 { "–" } else { "{habits.error_label(lean.typical)} st" },
+  }
+}
+
+// Every answer that's kept, for someone who wants to do their own sums.
+pub fn answers_as_csv(profile: Profile) -> Text {
+  var out = csv.Writer.for_programs(',', line_ending: :lf)
+  out.write_row(["kind", "fault_hz", "lift_db", "guess_hz", "verdict"])
+  for kind in Kind.all {
+    for answer in Band.all.flat_map(band => profile.track(kind, band).answers) {
+      guess = answer.guess.map(whole_hertz) else ""
+      lift = lift_db(answer.strength).to_fixed(1)
+      out.write_row([kind.name, whole_hertz(answer.truth), lift, guess, answer.verdict().name])
+    }
+  }
+
+  out.take_text()
+}
+
+fn whole_hertz(at: Pitch) -> Text { pitch.hertz(at).round().to_fixed(0) }
