@@ -52,6 +52,9 @@ em { color: var(--kind); font-style: normal; }
 
 .controls, .options { display: flex; flex-wrap: wrap; align-items: center; gap: 0.6rem; }
 .controls { margin-top: 1rem; }
+.strength { display: flex; align-items: center; gap: 0.6rem; margin-inline-start: auto; }
+.strength input { width: min(14rem, 42vw); accent-color: var(--kind); }
+.strength output { min-width: 8ch; color: var(--kind); font-family: var(--font-figures); text-align: end; }
 .actions { display: flex; flex-wrap: wrap; align-items: center; justify-content: end; gap: 0.6rem; margin-inline-start: auto; }
 .actions button { height: 2.9rem; padding-inline: 1.2rem; font-size: 1rem; }
 .actions .primary { min-width: 9.5rem; }

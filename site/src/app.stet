@@ -2,6 +2,7 @@
 import icons { Icon }
 import widgets/dialog
 import widgets/tabs
+import ./explore { Explore }
 import ./game
 import ./results { Results }
 import ./saved
@@ -15,6 +16,7 @@ claim before saved.erase() { dialog.confirm returned true }
 
 table Screen | label: Str {
   train      | "Train"
+  explore    | "Explore"
   results    | "My chart"
 }
 
@@ -24,13 +26,16 @@ var screen = Screen.train
 fn show(next: Screen) {
   if next == @screen { return }
   game.stop()
+  explore.stop()
   @screen = next
 }
 
-task play {
-  restart on game.scene
+live heard = if @screen == :explore { explore.scene } else { game.scene }
 
-  Speaker.play(game.scene)
+task play {
+  restart on @heard
+
+  Speaker.play(@heard)
 }
 
 view Page() {
@@ -57,6 +62,7 @@ view Page() {
       <tabs.Panel id="screens">
         match @screen {
           :train => <Train/>
+          :explore => <Explore/>
           :results => <Results on.train={show(:train)}/>
         }
       </tabs.Panel>

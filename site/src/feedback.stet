@@ -34,8 +34,12 @@ pub fn consequence(kind: Kind, band: Band, shift: Shift) -> Text {
   "{subject} stay at {lift_label(shift.to)}, which is as {limit} as they go."
 }
 
+pub fn advice(kind: Kind, band: Band) -> Text {
+  "On the bench, you might check for {suspect(kind, band)}."
+}
+
 // These are places to start looking, and not a diagnosis.
-pub table suspect(kind: Kind, band: Band) -> Str {
+table suspect(kind: Kind, band: Band) -> Str {
   :peak  | :hz125  => "a side panel or the cabinet booming"
   :peak  | :hz250  => "the tub drumming under the spray"
   :peak  | :hz500  => "water sloshing in the sump"

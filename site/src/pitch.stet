@@ -32,6 +32,15 @@ pub fn Band.pitch_at(self, offset: Offset) -> Pitch {
   @center - 6 + offset
 }
 
+pub fn within_bands(pitch: Pitch) -> Pitch {
+  pitch.clamp(Band.hz125.pitch_at(0), Band.hz8000.pitch_at(octave - 1))
+}
+
+// Returns the band that covers this pitch, or else the nearest.
+pub fn Band.of(pitch: Pitch) -> Band {
+  Band.all.first_where(band => band.covers(within_bands(pitch))) else panic("the bands have a gap")
+}
+
 // Returns the pitch on the scale that's nearest to this number of semitones.
 pub fn nearest(semitones: Int) -> Pitch { semitones.clamp(lowest, highest) }
 

@@ -18,3 +18,6 @@ test "the bands meet, from 88 Hz to 10.7 kHz" {
   expect label(Band.hz125.pitch_at(0)) == "88 Hz"
   expect label(Band.hz8000.pitch_at(11)) == "10.7 kHz"
 }
+
+expect Band.of(-6) == :hz1000 and Band.of(5) == :hz1000 and Band.of(6) == :hz2000
+expect Band.of(lowest) == :hz125 and Band.of(highest) == :hz8000

@@ -7,7 +7,11 @@ import ./scene { Scene, Volume }
 import ./track { Answer }
 
 // The listener switches between these. The last is the same fault, moved to where they pointed.
-pub type Side = plain | faulty | guessed
+pub table Side | letter: Str | label: Str {
+  plain        | "A"         | "Healthy"
+  faulty       | "B"         | "Faulty"
+  guessed      | "C"         | "Your guess"
+}
 
 pub type Round {
   pub readonly dice: Dice,

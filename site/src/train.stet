@@ -1,5 +1,4 @@
 // The training screen.
-import icons { Icon }
 import ./analyzer { Analyzer, Marker, Zone }
 import ./choice { Choice }
 import ./dishwasher { Dishwasher }
@@ -8,9 +7,9 @@ import ./feedback
 import ./game
 import ./ladders { Ladders }
 import ./pitch { octave }
-import ./round { Side }
 import ./saved
 import ./settings { Hunt, Range }
+import ./switches { Switches }
 import ./track { Answer }
 import ./verdict { hit_margin, octave_margin }
 
@@ -21,7 +20,7 @@ pub view Train() {
       <div class="prompt" role="status">
         if game.round.answer is some(answer) { <Outcome answer={answer}/> } else { <Question/> }
       </div>
-      <Switches/>
+      <Listening/>
     </div>
     <Scale/>
     <Ladders/>
@@ -48,19 +47,16 @@ view Outcome(answer: Answer) {
     {feedback.distance(answer)}
     if game.shift is some(shift) { " {feedback.consequence(@dice.kind, @dice.band, shift)}" }
   </p>
-  <p class="suspect">
-    "On the bench, you might check for {feedback.suspect(@dice.kind, @dice.band)}."
-  </p>
+  <p>{feedback.advice(@dice.kind, @dice.band)}</p>
 }
 
-view Switches() {
-  <div class="switches" role="group" aria-label="Listen">
-    <Switch side={:plain} letter="A" label="Healthy"/>
-    <Switch side={:faulty} letter="B" label="Faulty"/>
-    if game.round.guess() is not none { <Switch side={:guessed} letter="C" label="Your guess"/> }
-    <button class="stop" aria-label="Stop" disabled={game.side is none} on.click={game.stop()}>
-      <Icon name={icons.square}/>
-    </button>
+view Listening() {
+  <Switches
+    playing={game.side}
+    has_guess={game.round.guess() is not none}
+    on.choose={game.listen_to(value)}
+    on.stop={game.stop()}
+  >
     if game.round.answer is not none and game.round.fault.strength < fault.strongest {
       <label>
         <input
@@ -72,19 +68,7 @@ view Switches() {
         "Make it obvious"
       </label>
     }
-  </div>
-}
-
-view Switch(side: Side, letter: Str, label: Str) {
-  <button
-    class="switch"
-    aria-label="{letter}: {label}"
-    aria-pressed={game.side == side}
-    on.click={game.listen_to(side)}
-  >
-    <b>{letter}</b>
-    {label}
-  </button>
+  </Switches>
 }
 
 view Scale() {

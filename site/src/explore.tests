@@ -1,0 +1,33 @@
+import test_tabs { css, open_tab }
+import ./ears { FakeSpeaker, drawn_fault, heard_fault, playing }
+import ./speaker { Speaker }
+
+with test_tabs, Speaker = FakeSpeaker {}
+
+test "what's chosen is played, drawn and named, and nothing is saved" {
+  tab = open_tab("/")
+  tab.click("Explore")
+  expect playing() is none
+  tab.click("Whine")
+  tab.click("Draining")
+  tab.type("Strength", "10")
+  tab.press_in("Frequency", "pageup")
+  expect heard_fault() == Fault { kind: :whine, pitch: 12, strength: 10 }
+  expect playing()?.machine == :draining and drawn_fault(tab) == 12
+  expect tab.texts(css("h2")) == ["This is a whine at 2.00 kHz."]
+  expect tab.texts(css("output")) == ["+5.0 dB"]
+  expect tab.has_text(css(".prompt"), "the motor’s slots or a gear")
+
+  tab.click("A: Healthy")
+  expect heard_fault() is none and drawn_fault(tab) is none
+  tab.click("Train")
+  expect playing() is none and tab.stored(:local, "profile") is none
+}
+
+test "the fault stops at the ends of the bands" {
+  tab = open_tab("/")
+  tab.click("Explore")
+  (key, expected) = each(("home", -42), ("end", 41))
+  tab.press_in("Frequency", key)
+  expect heard_fault()?.pitch == expected
+}
