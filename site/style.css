@@ -26,9 +26,10 @@ em { color: var(--kind); font-style: normal; }
 .miss, .too_high, .too_low, .not_heard { --tint: var(--miss); }
 
 .page { min-height: 100dvh; padding: 0 clamp(0.75rem, 3vw, 2rem) 2rem; background: radial-gradient(80rem 30rem at 50% -8rem, #15323b, #0c171b) no-repeat #0c171b; }
-.page > * { max-width: 70rem; margin-inline: auto; }
+.masthead, main { max-width: 70rem; margin-inline: auto; }
 
-.masthead { display: flex; flex-wrap: wrap; align-items: center; justify-content: space-between; gap: 0.5rem 1.5rem; padding-block: 1rem; }
+.masthead { display: flex; flex-wrap: wrap; align-items: center; gap: 0.25rem 0.75rem; padding-block: 0.75rem; }
+.masthead [role="tablist"] { margin-inline: 1.5rem auto; }
 .masthead h1 { display: flex; align-items: center; gap: 0.5rem; margin: 0; font-size: 1.2rem; }
 .masthead h1 svg { color: var(--noise-lit); }
 .volume { display: flex; align-items: center; gap: 0.5rem; color: var(--muted-foreground); }
@@ -39,7 +40,7 @@ em { color: var(--kind); font-style: normal; }
 .deck > svg { grid-area: picture; align-self: end; }
 .prompt { grid-area: prompt; }
 .prompt h2, .results h2 { margin: 0; color: var(--tint, inherit); font-size: clamp(1.25rem, 3vw, 1.9rem); line-height: 1.2; }
-.prompt p { max-width: 56rem; margin: 0.35rem 0 0; color: var(--muted-foreground); }
+.prompt p { max-width: 56rem; margin: 0.35rem 0 0; font-size: 1rem; line-height: 1.4; color: var(--muted-foreground); }
 .switches { grid-area: switches; display: flex; flex-wrap: wrap; align-items: center; gap: 0.6rem; }
 
 .switch, .stop { height: 3.4rem; }
@@ -80,3 +81,27 @@ em { color: var(--kind); font-style: normal; }
 .key li { display: flex; align-items: center; gap: 0.35rem; margin: 0; }
 .key em { font-weight: 700; }
 .band-table { margin-top: 0.9rem; }
+
+.help { width: min(38rem, 100vw - 2rem); }
+.help li { margin-block: 0.4rem; }
+
+@media (max-width: 44rem) {
+  .masthead h1 { flex: 1; font-size: 1rem; white-space: nowrap; }
+  .masthead [role="tablist"] { order: 1; width: 100%; margin: 0; }
+  .volume input { width: 4.5rem; }
+
+  /* The prompt keeps its height, so that the scale doesn't move when the result comes. */
+  .deck { grid-template: "picture prompt" minmax(10.5rem, auto) "switches switches" auto / 4.5rem 1fr; gap: 0.5rem 0.9rem; margin-bottom: 0.75rem; }
+  .deck > svg { align-self: start; }
+  .prompt p { font-size: 0.875rem; }
+  .switches { gap: 0.4rem; }
+  .switch { flex: 1; flex-direction: column; justify-content: center; gap: 0; min-width: 0; padding: 0; font-size: 0.8rem; }
+  .switch b { width: 1.5rem; height: 1.5rem; }
+  .switches label { width: 100%; }
+
+  .controls { gap: 1rem; }
+  .actions { order: -1; width: 100%; }
+  .actions button { flex: 1; }
+  .hint { order: 1; width: 100%; text-align: center; }
+  .options { justify-content: center; width: 100%; }
+}

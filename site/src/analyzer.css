@@ -16,9 +16,10 @@
 .marker span { position: absolute; left: 1px; padding: 0.1rem 0.55rem; border-radius: 6px; background: var(--flag); color: var(--screen); font-size: 0.85rem; font-weight: 700; white-space: nowrap; }
 .marker { color: var(--flag); }
 .guess { --flag: #fff; top: 2.4rem; }
-.truth { --flag: var(--kind); top: 0.5rem; background: repeating-linear-gradient(currentColor 0 3px, transparent 0 7px); }
+.truth { --flag: var(--kind); inset-block: 0.5rem 1.6rem; background: repeating-linear-gradient(currentColor 0 3px, transparent 0 7px); }
 
-.zone { display: grid; place-content: end center; padding-bottom: 0.3rem; background: color-mix(in srgb, var(--tint, #fff) 13%, transparent); color: var(--tint); font-size: 0.72rem; font-weight: 700; white-space: nowrap; text-shadow: 0 0 4px var(--screen), 0 0 2px var(--screen); }
+.zone { display: grid; place-content: end center; padding-bottom: 0.3rem; background: color-mix(in srgb, var(--tint, #fff) 13%, transparent); color: var(--tint); font-size: 0.72rem; font-weight: 700; white-space: nowrap; }
+.zone span:not(:empty) { padding-inline: 0.3rem; border-radius: 4px; background: var(--screen); }
 
 .axis { position: relative; height: 1.9rem; border-top: 1px solid var(--grid); color: var(--muted-foreground); font-size: 0.8rem; }
 .axis span { position: absolute; top: 50%; translate: -50% -50%; }

@@ -101,6 +101,6 @@ pub view Marker(flag: Flag, at: Pitch, label: Str) {
 // Shades the semitones that are within `margin` of `center`.
 pub view Zone(center: Int, margin: Int, label: Str, ...div) {
   <div class="zone" style.left="{percent_across(center)}%" style.width="{2 * margin + 1}%" ...>
-    {label}
+    <span>{label}</span>
   </div>
 }

@@ -1,10 +1,13 @@
 // The page's frame, and the wire from its state to the speaker.
 import icons { Icon }
 import widgets/dialog
+import widgets/shortcuts
 import widgets/tabs
 import ./explore { Explore }
 import ./game
+import ./help { Help, Shortcut }
 import ./results { Results }
+import ./round { Side }
 import ./saved
 import ./scene { quietest }
 import ./speaker { BrowserSpeaker, Speaker }
@@ -21,13 +24,40 @@ table Screen | label: Str {
 }
 
 var screen = Screen.train
+var shows_help = false
+var listener = shortcuts.Listener()
 
 // Nothing goes on playing from a screen whose Stop button is out of sight.
 fn show(next: Screen) {
   if next == @screen { return }
+  stop()
+  @screen = next
+}
+
+fn stop() {
   game.stop()
   explore.stop()
-  @screen = next
+}
+
+fn run(shortcut: Shortcut) {
+  match shortcut {
+    :play_healthy => listen_to(:plain)
+    :play_faulty => listen_to(:faulty)
+    :play_guess => listen_to(:guessed)
+    :stop => stop()
+    :help => @shows_help = true
+  }
+}
+
+// Someone who listens by the keys will want to point by them too, so the scale gets the focus.
+fn listen_to(side: Side) {
+  match @screen {
+    :train => game.listen_to(side)
+    :explore => explore.listen_to(side)
+    :results => return
+  }
+
+  Window.focus("scale")
 }
 
 live heard = if @screen == :explore { explore.scene } else { game.scene }
@@ -39,7 +69,10 @@ task play {
 }
 
 view Page() {
-  <div class="page dark">
+  <div
+    class="page dark"
+    on.keydown={if @listener.press(event, help.commands) is some(shortcut) { run(shortcut) }}
+  >
     <header class="masthead">
       <h1><Icon name={icons.audio_lines}/>"Name That Frequency"</h1>
       <tabs.Tabs
@@ -52,6 +85,9 @@ view Page() {
         view label(tab) { {tab.label} }
       </tabs.Tabs>
       <VolumeSlider/>
+      <button class="ghost icon" aria-label="How it works" on.click={@shows_help = true}>
+        <Icon name={icons.circle_help}/>
+      </button>
     </header>
     <main>
       if speaker.is_broken {
@@ -67,6 +103,7 @@ view Page() {
         }
       </tabs.Panel>
     </main>
+    if @shows_help { <Help on.close={@shows_help = false}/> }
     <dialog.ConfirmDialog/>
   </div>
 }

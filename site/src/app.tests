@@ -128,8 +128,7 @@ test "a double click on Lock in answers once, and doesn't skip the result" {
   point(tab, listen(tab).pitch)
   tab.double_click("Lock in")
   expect tab.has_text(css(".prompt"), "get fainter, from +12.0 dB to +8.0 dB.")
-  tab.press_in("Frequency", "enter")
-  expect tab.has_text(css(".prompt"), "get fainter, from +12.0 dB to +8.0 dB.")
+  expect tab.texts(css(".tested b")) == ["8.0"]
 }
 
 test "however many rounds are missed, only the wobble changes the level" {
@@ -200,4 +199,33 @@ test "two tabs that answer at the same time both count" {
   kept = json.decode<Profile>(first.stored(:local, "profile") else "")
   expect kept.answers().count(answer => answer.is_hit()) == 2
   expect first.texts(css(".ladder b")) == second.texts(css(".ladder b"))
+}
+
+test "a round can be played by the keys alone" {
+  tab = open_tab("/")
+  tab.press("c")
+  expect playing() is none
+  tab.press("a")
+  expect playing() is not none and heard_fault() is none
+  tab.press("b")
+  hidden = heard_fault() else panic("B has no fault")
+  tab.press("pagedown")
+  tab.press("enter")
+  tab.press("c")
+  expect heard_fault() == Fault { ..hidden, pitch: -12 }
+  tab.press("s")
+  expect playing() is none
+  tab.press("enter")
+  expect tab.has_text(css("h2"), "hiding in B") and playing() is none
+  tab.click("My chart")
+  tab.press("b")
+  expect playing() is none
+}
+
+test "the help opens by its key, and closes" {
+  tab = open_tab("/")
+  tab.press("?")
+  expect tab.is_visible("Play the faulty machine")
+  tab.click("Close")
+  expect not tab.is_visible("Play the faulty machine")
 }

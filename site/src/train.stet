@@ -81,7 +81,7 @@ view Scale() {
     is_running={game.side is not none}
     is_locked={game.round.answer is not none}
     on.point={game.point_at(value)}
-    on.keydown.enter.prevent={if not event.repeat { lock_in() }}
+    on.keydown.enter.prevent={if not event.repeat { press_enter() }}
   >
     if game.round.answer is some(answer) {
       <Target answer={answer}/>
@@ -110,6 +110,10 @@ view Target(answer: Answer) {
     at={answer.truth}
     label="{pitch.label(answer.truth)}, {lift_label(@strength)}"
   />
+}
+
+fn press_enter() {
+  if game.round.answer is none { lock_in() } else { go_on() }
 }
 
 fn lock_in() {
