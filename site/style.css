@@ -5,9 +5,10 @@
 :root {
   --radius: 10px;
   --font-figures: ui-monospace, "SF Mono", Menlo, Consolas, "Liberation Mono", monospace;
+  --background: light-dark(#fff, #0c171b);
   --screen: #071317;
   --grid: #1b3038;
-  --noise: #2c5562;
+  --noise: #35707f;
   --noise-lit: #4cc9d8;
   --peak: #ffb84d;
   --whine: #f08cf5;
@@ -25,7 +26,7 @@ em { color: var(--kind); font-style: normal; }
 .mix-up, .octave_high, .octave_low { --tint: var(--mix-up); }
 .miss, .too_high, .too_low, .not_heard { --tint: var(--miss); }
 
-.page { min-height: 100dvh; padding: 0 clamp(0.75rem, 3vw, 2rem) 2rem; background: radial-gradient(80rem 30rem at 50% -8rem, #15323b, #0c171b) no-repeat #0c171b; }
+.page { min-height: 100dvh; padding: 0 clamp(0.75rem, 3vw, 2rem) 2rem; background: radial-gradient(80rem 30rem at 50% -8rem, #15323b, transparent) no-repeat; }
 .masthead, main { max-width: 70rem; margin-inline: auto; }
 
 .masthead { display: flex; flex-wrap: wrap; align-items: center; gap: 0.25rem 0.75rem; padding-block: 0.75rem; }
@@ -43,9 +44,11 @@ em { color: var(--kind); font-style: normal; }
 .prompt p { max-width: 56rem; margin: 0.35rem 0 0; font-size: 1rem; line-height: 1.4; color: var(--muted-foreground); }
 .switches { grid-area: switches; display: flex; flex-wrap: wrap; align-items: center; gap: 0.6rem; }
 
-.switch, .stop { height: 3.4rem; }
+.switch, .stop { height: 3.4rem; background: #16323b; border: 1px solid #2a5663; }
+.switch:hover, .stop:enabled:hover { border-color: var(--noise-lit); }
+.switch svg { margin-inline-start: auto; }
 .stop { width: 3.4rem; }
-.switch { min-width: 10rem; justify-content: start; gap: 0.7rem; padding-inline: 0.7rem 1.1rem; font-size: 1.05rem; }
+.switch { min-width: 11.5rem; justify-content: start; gap: 0.7rem; padding-inline: 0.7rem 1.1rem; font-size: 1.05rem; }
 .switch b { display: grid; place-items: center; width: 2.1rem; height: 2.1rem; border-radius: 50%; background: var(--screen); color: var(--noise-lit); }
 .switch[aria-pressed="true"] { background: var(--noise-lit); border-color: transparent; color: var(--screen); box-shadow: 0 0 1.5rem #4cc9d840; }
 
@@ -59,6 +62,7 @@ em { color: var(--kind); font-style: normal; }
 .actions { display: flex; flex-wrap: wrap; align-items: center; justify-content: end; gap: 0.6rem; margin-inline-start: auto; }
 .actions button { height: 2.9rem; padding-inline: 1.2rem; font-size: 1rem; }
 .actions .primary { min-width: 9.5rem; }
+.actions label { margin-inline-end: 0.75rem; }
 .hint { margin: 0 0.5rem 0 0; color: var(--muted-foreground); }
 
 /* The chart's screen. */
@@ -70,7 +74,7 @@ em { color: var(--kind); font-style: normal; }
 .panel > p { margin: 0.25rem 0 0; color: var(--muted-foreground); }
 
 /* A plot's labels hang outside its drawing, in this padding. */
-.plot { height: 17rem; padding: 1.5rem 0.75rem 2.2rem 3.4rem; }
+.plot { height: 19rem; padding: 1.5rem 0.75rem 2.2rem 3.4rem; }
 .plot.tall { height: 21rem; }
 .plot > svg { display: block; width: 100%; height: 100%; overflow: visible; }
 .plot text { fill: var(--muted-foreground); font: 0.75rem var(--font-figures); }
@@ -80,7 +84,7 @@ em { color: var(--kind); font-style: normal; }
 .key { display: flex; flex-wrap: wrap; justify-content: center; gap: 0.2rem 1.2rem; margin: 0.4rem 0 0; padding: 0; color: var(--muted-foreground); font-size: 0.82rem; list-style: none; }
 .key li { display: flex; align-items: center; gap: 0.35rem; margin: 0; }
 .key em { font-weight: 700; }
-.band-table { margin-top: 0.9rem; }
+.band-table { --background: var(--screen); margin-top: 0.9rem; }
 
 .help { width: min(38rem, 100vw - 2rem); }
 .help li { margin-block: 0.4rem; }
@@ -91,13 +95,13 @@ em { color: var(--kind); font-style: normal; }
   .volume input { width: 4.5rem; }
 
   /* The prompt keeps its height, so that the scale doesn't move when the result comes. */
-  .deck { grid-template: "picture prompt" minmax(10.5rem, auto) "switches switches" auto / 4.5rem 1fr; gap: 0.5rem 0.9rem; margin-bottom: 0.75rem; }
+  .deck { grid-template: "picture prompt" minmax(9.5rem, auto) "switches switches" auto / 4.5rem 1fr; gap: 0.5rem 0.9rem; margin-bottom: 0.75rem; }
   .deck > svg { align-self: start; }
   .prompt p { font-size: 0.875rem; }
   .switches { gap: 0.4rem; }
   .switch { flex: 1; flex-direction: column; justify-content: center; gap: 0; min-width: 0; padding: 0; font-size: 0.8rem; }
   .switch b { width: 1.5rem; height: 1.5rem; }
-  .switches label { width: 100%; }
+  .switch svg { display: none; }
 
   .controls { gap: 1rem; }
   .actions { order: -1; width: 100%; }

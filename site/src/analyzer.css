@@ -12,9 +12,11 @@
 .running .healthy { background: linear-gradient(var(--noise-lit), #14404b); }
 .faulty { margin-bottom: -1px; background: var(--kind); }
 
-.marker { width: 2px; background: currentColor; }
+/* A bar with nothing to add would still show as a fringe. */
+.flat { opacity: 0; }
+
+.marker { width: 2px; background: currentColor; color: var(--flag); }
 .marker span { position: absolute; left: 1px; padding: 0.1rem 0.55rem; border-radius: 6px; background: var(--flag); color: var(--screen); font-size: 0.85rem; font-weight: 700; white-space: nowrap; }
-.marker { color: var(--flag); }
 .guess { --flag: #fff; top: 2.4rem; }
 .truth { --flag: var(--kind); inset-block: 0.5rem 1.6rem; background: repeating-linear-gradient(currentColor 0 3px, transparent 0 7px); }
 
@@ -25,6 +27,10 @@
 .axis span { position: absolute; top: 50%; translate: -50% -50%; }
 .axis span:first-child { translate: -15% -50%; }
 .axis span:last-child { translate: -85% -50%; }
+
+@media (max-width: 44rem) {
+  #scale { height: 13rem; }
+}
 
 @media (prefers-reduced-motion: no-preference) {
   .bar i { transition: height 0.25s ease-out; }

@@ -83,7 +83,7 @@ view Spectrum(bars: [Bar]) {
       style.left="{percent_across(bar.pitch)}%"
       style.animation-duration="{170 + (bar.pitch * 89).floor_mod(230)}ms"
     >
-      <i class="faulty" style.height="{bar.faulty}%"></i>
+      <i class="faulty" class.flat={bar.faulty == bar.healthy} style.height="{bar.faulty}%"></i>
       <i class="healthy" style.height="{bar.healthy}%"></i>
     </div>
   }

@@ -229,3 +229,13 @@ test "the help opens by its key, and closes" {
   tab.click("Close")
   expect not tab.is_visible("Play the faulty machine")
 }
+
+test "every screen fits a small phone" {
+  tab = open_tab("/")
+  tab.resize(340, 700)
+  _ = answer_off_by(tab, 5)
+  for screen in ["Train", "Explore", "My chart"] {
+    tab.click(screen)
+    expect not tab.overflows_horizontally(css("html"))
+  }
+}

@@ -4,7 +4,7 @@ li { position: relative; display: grid; align-content: start; gap: 1px; margin: 
 .resting { opacity: 0.3; }
 
 .ladder { display: flex; align-items: center; gap: 0.4rem; padding: 0.1rem 0.45rem; border-radius: 6px; color: var(--muted-foreground); }
-.ladder b { min-width: 4ch; font: 500 0.78rem/1.4 var(--font-figures); text-align: end; }
+.ladder b { min-width: 4ch; font: 500 0.78rem/1.4 var(--font-figures); }
 .rail { flex: 1; height: 5px; border-radius: 3px; background: var(--grid); }
 .rail i { display: block; height: 100%; border-radius: inherit; background: var(--kind); opacity: 0.65; transition: width 0.6s; }
 

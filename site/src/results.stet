@@ -18,7 +18,7 @@ pub view Results(on.train) {
         <h2>"How you hear"</h2>
         if @answers.is_empty() {
           <p>
-            "Your chart fills in as you train. A band settles after a dozen or so of its own rounds."
+            "Your chart fills in as you train. A band settles after a dozen or two of its own rounds."
           </p>
         } else {
           <p>

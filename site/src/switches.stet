@@ -2,13 +2,7 @@
 import icons { Icon }
 import ./round { Side }
 
-pub view Switches(
-  playing: Side?,
-  has_guess: Bool,
-  on.choose: Side,
-  on.stop,
-  children: view() = view() {},
-) {
+pub view Switches(playing: Side?, has_guess: Bool, on.choose: Side, on.stop) {
   <div class="switches" role="group" aria-label="Listen">
     for side in Side.all {
       if side == :guessed and not has_guess { continue }
@@ -20,11 +14,11 @@ pub view Switches(
       >
         <b>{side.letter}</b>
         {side.label}
+        <Icon name={if playing == side { icons.volume_2 } else { icons.play }}/>
       </button>
     }
     <button class="stop" aria-label="Stop" disabled={playing is none} on.click={on.stop()}>
       <Icon name={icons.square}/>
     </button>
-    children()
   </div>
 }

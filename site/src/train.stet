@@ -20,7 +20,12 @@ pub view Train() {
       <div class="prompt" role="status">
         if game.round.answer is some(answer) { <Outcome answer={answer}/> } else { <Question/> }
       </div>
-      <Listening/>
+      <Switches
+        playing={game.side}
+        has_guess={game.round.guess() is not none}
+        on.choose={game.listen_to(value)}
+        on.stop={game.stop()}
+      />
     </div>
     <Scale/>
     <Ladders/>
@@ -48,27 +53,6 @@ view Outcome(answer: Answer) {
     if game.shift is some(shift) { " {feedback.consequence(@dice.kind, @dice.band, shift)}" }
   </p>
   <p>{feedback.advice(@dice.kind, @dice.band)}</p>
-}
-
-view Listening() {
-  <Switches
-    playing={game.side}
-    has_guess={game.round.guess() is not none}
-    on.choose={game.listen_to(value)}
-    on.stop={game.stop()}
-  >
-    if game.round.answer is not none and game.round.fault.strength < fault.strongest {
-      <label>
-        <input
-          type="checkbox"
-          role="switch"
-          checked={game.is_exaggerated}
-          on.change={game.exaggerate(checked)}
-        />
-        "Make it obvious"
-      </label>
-    }
-  </Switches>
 }
 
 view Scale() {
@@ -154,6 +138,17 @@ view Options() {
 view Actions() {
   <div class="actions">
     if game.round.answer is not none {
+      if game.round.fault.strength < fault.strongest {
+        <label>
+          <input
+            type="checkbox"
+            role="switch"
+            checked={game.is_exaggerated}
+            on.change={game.exaggerate(checked)}
+          />
+          "Make it obvious"
+        </label>
+      }
       // This takes the focus after an answer, so an Enter that's still held mustn't skip the
       // result.
       <button
