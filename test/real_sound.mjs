@@ -70,18 +70,23 @@ function connectTo(browser) {
   })
 }
 
-async function check(send, url) {
+// Opens the page in a new tab, and returns a function that runs another function in it.
+async function open(send, url, prepare) {
   const { targetId } = await send("Target.createTarget", { url: "about:blank" })
   const { sessionId } = await send("Target.attachToTarget", { targetId, flatten: true })
   await send("Page.enable", {}, sessionId)
-  await send("Page.addScriptToEvaluateOnNewDocument", { source: `(${installTap})()` }, sessionId)
+  await send("Page.addScriptToEvaluateOnNewDocument", { source: `(${prepare})()` }, sessionId)
   await send("Page.navigate", { url }, sessionId)
-  const press = async (label) => {
-    const expression = `(${pressAndMeasure})(${JSON.stringify(label)})`
+  return async (code, argument) => {
+    const expression = `(${code})(${JSON.stringify(argument)})`
     const options = { expression, awaitPromise: true, returnByValue: true, userGesture: true }
     return (await send("Runtime.evaluate", options, sessionId)).result.value
   }
+}
 
+async function checkSound(send, url) {
+  const run = await open(send, url, installTap)
+  const press = (label) => run(pressAndMeasure, label)
   const healthy = await press("A: Healthy"), faulty = await press("B: Faulty")
   for (const { peak } of [healthy, faulty]) assert(0.02 < peak && peak <= 0.5, `a peak of ${peak}`)
 
@@ -91,6 +96,27 @@ async function check(send, url) {
   assert(prominence(healthy, named) < 16, `A has a whine at ${named} Hz`)
 
   assert.equal((await press("Stop")).peak, 0)
+}
+
+// A page that can't make sound says so, and takes no answers.
+async function checkSilence(send, url, breakSound) {
+  const run = await open(send, url, breakSound)
+  const buttons = await run(async () => {
+    const until = async (selector) => {
+      while (!document.querySelector(selector)) await new Promise((resolve) => setTimeout(resolve, 20))
+      return document.querySelector(selector)
+    }
+    ;(await until("[aria-label='B: Faulty']")).click()
+    await until(".alert.danger")
+    return [...document.querySelectorAll(".actions button")].map((button) => button.disabled)
+  })
+  assert.deepEqual(buttons, [true, true])
+}
+
+async function check(send, url) {
+  await checkSound(send, url)
+  await checkSilence(send, url, () => delete window.AudioContext)
+  await checkSilence(send, url, () => delete BaseAudioContext.prototype.audioWorklet)
 }
 
 // How many decibels the spectrum stands above its surroundings at this frequency. The whine of a

@@ -90,11 +90,7 @@ view Page() {
       </button>
     </header>
     <main>
-      if speaker.is_broken {
-        <p class="alert danger" role="alert">
-          "This browser couldn’t start the sound. The page needs Web Audio, and an https address."
-        </p>
-      }
+      <Troubles/>
       <tabs.Panel id="screens">
         match @screen {
           :train => <Train/>
@@ -106,6 +102,19 @@ view Page() {
     if @shows_help { <Help on.close={@shows_help = false}/> }
     <dialog.ConfirmDialog/>
   </div>
+}
+
+view Troubles() {
+  if speaker.is_broken {
+    <p class="alert danger" role="alert">
+      "This browser couldn’t start the sound. The page needs Web Audio, and an https address."
+    </p>
+  }
+  if saved.is_damaged {
+    <p class="alert warning" role="alert">
+      "Your saved answers couldn’t be read, so the chart begins again."
+    </p>
+  }
 }
 
 view VolumeSlider() {

@@ -239,3 +239,29 @@ test "every screen fits a small phone" {
     expect not tab.overflows_horizontally(css("html"))
   }
 }
+
+test "a round that was waiting is played at the strength that another tab has reached" {
+  tab = open_tab("/")
+  tab.store(:local, "profile", json.encode(Profile()).replace(`"strength":14`, `"strength":3`))
+  expect listen(tab).strength == 3
+
+  // Once it's been heard, it stays as it was.
+  tab.store(:local, "profile", json.encode(Profile()))
+  tab.click("A: Healthy")
+  expect listen(tab).strength == 3
+}
+
+test "saved data can't make the sound louder or the fault stronger" {
+  tab = open_tab("/")
+  expect tab.count(css(".alert")) == 0
+  tab.store(:local, "settings", `{"volume":40}`)
+  tab.store(:local, "profile", json.encode(Profile()).replace(`"strength":14`, `"strength":99`))
+  tab.reload()
+  expect tab.has_text(css(".alert"), "couldn’t be read")
+  expect listen(tab).strength == 14 and playing()?.volume == -6
+}
+
+test "random use doesn't break the page" {
+  set_time_limit(120s)
+  open_tab("/").run_random_steps(150)
+}

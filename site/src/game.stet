@@ -5,6 +5,7 @@ import ./pitch { Pitch }
 import ./round { Round, Side }
 import ./saved
 import ./settings { Hunt, Range }
+import ./speaker
 
 pub var round = deal()
 
@@ -20,6 +21,9 @@ pub var is_exaggerated = false
 
 pub live scene = @side.map(it => @round.scene(it, @is_exaggerated, saved.settings.volume))
 
+// An answer that's given in silence would spoil the chart.
+pub live can_answer = @round.can_answer() and not speaker.is_broken
+
 fn deal() -> Round {
   Round(saved.profile, dice.roll(saved.settings, Random.below(1 << 48)))
 }
@@ -27,7 +31,11 @@ fn deal() -> Round {
 pub fn listen_to(side: Side) {
   if side == :guessed and @round.guess() is none { return }
   @side = side
-  if side == :faulty { @round.note_fault_played() }
+  if side == :faulty and not @round.has_played_fault {
+    // Another tab may have moved the band while this round was waiting.
+    @round = Round(saved.profile, @round.dice)
+    @round.note_fault_played()
+  }
 }
 
 pub fn stop() { @side = none }
@@ -37,6 +45,7 @@ pub fn point_at(pitch: Pitch) { @pointed = pitch }
 pub fn exaggerate(is_on: Bool) { @is_exaggerated = is_on }
 
 pub fn answer(guess: Pitch?) {
+  if not @can_answer { return }
   given = @round.settle(guess) else return
   @pointed = guess
   @shift = saved.record(@round.dice.kind, @round.dice.band, given)

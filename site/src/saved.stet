@@ -12,6 +12,7 @@ live profile_slot = storage.slot("profile", Profile())
 live settings_slot = storage.slot("settings", Settings {})
 
 pub live profile = @profile_slot.value
+pub live is_damaged = @profile_slot.is_unreadable
 pub live settings = @settings_slot.value
 
 pub fn set_volume(volume: Volume) { @settings_slot.change(it => it.volume = volume) }

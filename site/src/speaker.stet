@@ -32,6 +32,11 @@ fn ask_for(scene: Scene?) {
 }
 
 fn open() {
+  if not window.supports("AudioContext") {
+    @is_broken = true
+    return
+  }
+
   @audio = AudioContext(sample_rate: sample_rate) catch _ {
     @is_broken = true
     return

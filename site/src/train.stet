@@ -161,12 +161,10 @@ view Actions() {
       </button>
     } else {
       <p class="hint">{next_step()}</p>
-      <button disabled={not game.round.can_answer()} on.click={answer_with(none)}>
-        "I can’t hear it"
-      </button>
+      <button disabled={not game.can_answer} on.click={answer_with(none)}>"I can’t hear it"</button>
       <button
         class="primary"
-        disabled={not game.round.can_answer() or game.pointed is none}
+        disabled={not game.can_answer or game.pointed is none}
         on.click={lock_in()}
       >
         "Lock in"
