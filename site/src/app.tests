@@ -4,6 +4,7 @@ import ./ears {
   FakeSpeaker, answer_off_by, drawn_fault, heard_fault, listen, percent, playing, point,
 }
 import ./fault { Fault }
+import ./feedback
 import ./pitch
 import ./profile { Profile }
 
@@ -42,6 +43,15 @@ test "the keys move along the scale, and stop at its ends" {
     tab.press_in("Frequency", key)
     expect tab.texts(css(".marker")) == [expected]
   }
+}
+
+test "each label on the scale is under its own frequency" {
+  tab = open_tab("/")
+  (number, label, at) = each((2, "125", -36), (5, "1k", 0), (8, "8k", 36))
+  point(tab, at)
+  tick = ".axis span:nth-child({number})"
+  expect tab.texts(css(tick)) == [label]
+  expect percent(tab, tick, "left") == percent(tab, ".guess", "left")
 }
 
 test "the marker follows a drag, even past the edge, and stays where it's let go" {
@@ -92,6 +102,10 @@ test "the fault is hidden until the answer, and then is drawn where it was heard
   expect percent(tab, ".guess", "left") == F64(hidden.pitch + 46)
   expect percent(tab, ".zone.hit", "left") == F64(hidden.pitch + 50)
   expect percent(tab, ".zone.hit", "width") == 9.0
+  expect percent(tab, ".zone.hit + .zone", "left") == F64(hidden.pitch + 38)
+  expect percent(tab, ".zone.mix-up + .zone", "left") == F64(hidden.pitch + 62)
+  expect percent(tab, ".zone.mix-up + .zone", "width") == 5.0
+  expect tab.is_visible(feedback.advice(hidden.kind, pitch.Band.of(hidden.pitch)))
   expect tab.has_text(css(".prompt"), "get fainter, from +12.0 dB to +8.0 dB.")
   expect tab.is_focused("Next round")
 }
@@ -112,6 +126,8 @@ test "after a miss, the guess can be heard and exaggerated, but not moved" {
   expect playing() is not none and heard_fault() is none
   expect tab.count(css(".marker")) == 0 and tab.is_disabled("I can’t hear it")
   expect tab.is_focused("Frequency")
+  _ = answer_off_by(tab, 0)
+  expect not tab.is_checked("Make it obvious")
 }
 
 test "giving up drops the guess that was half made" {
@@ -155,11 +171,11 @@ test "an answer moves the band that was tested and no other, and that's remember
   expect tab.texts(css(".ladder b")) == expected and tab.count(css(".tested")) == 0
 
   // The wrong answer is in another band, which mustn't move either.
-  (error, lift) = each((0, "8.0"), (-12, "15.0"))
+  (error, lift, length) = each((0, "8.0", 81.0), (-12, "15.0", 100.0))
   hidden = answer_off_by(tab, error)
   expected[2 * band_index(hidden) + Int(hidden.kind)] = lift
   expect tab.texts(css(".ladder b")) == expected
-  expect tab.texts(css(".tested b")) == [lift]
+  expect tab.texts(css(".tested b")) == [lift] and percent(tab, ".tested i", "width") == length
   tab.reload()
   expect tab.texts(css(".ladder b")) == expected
 }
@@ -182,6 +198,9 @@ test "each round has the chosen kind and range, at the strength that's shown for
 
 test "a new choice replaces an open round, but leaves a result to be read" {
   tab = open_tab("/")
+  point(tab, listen(tab).pitch)
+  tab.click("500–8k")
+  expect heard_fault() is none and tab.count(css(".marker")) == 0
   point(tab, listen(tab).pitch)
   tab.click("Peaks")
   expect heard_fault() is none and tab.count(css(".marker")) == 0

@@ -11,8 +11,10 @@ test "what's chosen is played, drawn and named, and nothing is saved" {
   tab.click("Whine")
   tab.click("Draining")
   tab.type("Strength", "10")
+  tab.type("Volume", "-17")
   tab.press_in("Frequency", "pageup")
   expect heard_fault() == Fault { kind: :whine, pitch: 12, strength: 10 }
+  expect playing()?.volume == -17
   expect playing()?.machine == :draining and drawn_fault(tab) == 12
   expect tab.texts(css("h2")) == ["This is a whine at 2.00 kHz."]
   expect tab.texts(css("output")) == ["+5.0 dB"]

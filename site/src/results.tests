@@ -133,3 +133,12 @@ test "starting over asks first, and then clears the chart and the round" {
   expect tab.is_disabled("Lock in")
   expect tab.texts(css(".ladder b")).all(lift => lift == "12.0")
 }
+
+test "each chart's labels are where its data is drawn" {
+  tab = open_chart()
+  expect tab.texts(css(".tall .x[x='35.7%']")) == ["500"]
+  expect tab.texts(css(".octaves .x[x='14%']")) == ["125"]
+  expect tab.texts(css(".octaves .y[y='62%']")) == ["500"]
+  expect tab.texts(css(".lean .x[x='65%']")) == ["+6"]
+  expect tab.texts(css(".lean .y[y='0%']")) == ["4"]
+}

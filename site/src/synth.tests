@@ -75,7 +75,7 @@ fn mismatch(spectrum: meter.Spectrum, recipe: Recipe, from: Int, count: Int) -> 
 
 test "the strongest faults stay clear of the ceiling, so clipping doesn't give them away" {
   set_time_limit(120s)
-  fault = Fault { kind: each(Kind.all), pitch: each(-42, -36, -24, 12, 41), strength: 15 }
+  fault = Fault { kind: each(Kind.all), pitch: each(-48, -42, -36, -24, 12, 41), strength: 15 }
   expect 0.03 < largest(recording(loudest(each(Machine.all), fault), 5.0)) < 0.45
 }
 
