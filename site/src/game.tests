@@ -1,0 +1,77 @@
+import json
+import test_tabs { css, open_tab }
+import ./ears { FakeSpeaker, answer_off_by, heard_fault, listen, percent, point }
+import ./fault { Fault }
+import ./profile { Profile }
+import ./speaker { Speaker }
+
+with test_tabs, Speaker = FakeSpeaker {}
+
+fn band_index(hidden: Fault) -> Int { (hidden.pitch + 42) / 12 }
+
+test "an answer moves the band that was tested and no other, and that's remembered" {
+  tab = open_tab("/")
+  var expected: List<Text> = List.filled(14, "12.0")
+  _ = listen(tab)
+  expect tab.texts(css(".ladder b")) == expected and tab.count(css(".tested")) == 0
+
+  // The wrong answer is in another band, which mustn't move either.
+  (error, lift, length) = each((0, "8.0", 81.0), (-12, "15.0", 100.0))
+  hidden = answer_off_by(tab, error)
+  expected[2 * band_index(hidden) + Int(hidden.kind)] = lift
+  expect tab.texts(css(".ladder b")) == expected
+  expect tab.texts(css(".tested b")) == [lift] and percent(tab, ".tested i", "width") == length
+  tab.reload()
+  expect tab.texts(css(".ladder b")) == expected
+}
+
+test "each round has the chosen kind and range, at the strength that's shown for its band" {
+  tab = open_tab("/")
+  tab.click("Whines")
+  tab.click("125–1k")
+  expect tab.texts(css(".resting > span")) == ["2 kHz", "4 kHz", "8 kHz"]
+  for _ in 0..12 {
+    due = tab.texts(css(".ladder.whine b"))
+    hidden = answer_off_by(tab, 0)
+    expect hidden.kind == :whine and hidden.pitch < 6
+    expect due[band_index(hidden)] == fault.lift_db(hidden.strength).to_fixed(1)
+    tab.click("Next round")
+  }
+
+  expect tab.texts(css(".ladder.peak b")).all(lift => lift == "12.0")
+}
+
+test "a new choice replaces an open round, but leaves a result to be read" {
+  tab = open_tab("/")
+  point(tab, listen(tab).pitch)
+  tab.click("500–8k")
+  expect heard_fault() is none and tab.count(css(".marker")) == 0
+  point(tab, listen(tab).pitch)
+  tab.click("Peaks")
+  expect heard_fault() is none and tab.count(css(".marker")) == 0
+  expect answer_off_by(tab, 0).kind == :peak
+  tab.click("Whines")
+  expect tab.has_text(css("h2"), "Got it.")
+}
+
+test "two tabs that answer at the same time both count" {
+  (first, second) = (open_tab("/"), open_tab("/"))
+  point(first, listen(first).pitch)
+  point(second, listen(second).pitch)
+  first.click("Lock in")
+  second.click("Lock in")
+  kept = json.decode<Profile>(first.stored(:local, "profile") else "")
+  expect kept.answers().count(answer => answer.is_hit()) == 2
+  expect first.texts(css(".ladder b")) == second.texts(css(".ladder b"))
+}
+
+test "a round that was waiting is played at the strength that another tab has reached" {
+  tab = open_tab("/")
+  tab.store(:local, "profile", json.encode(Profile()).replace(`"strength":14`, `"strength":3`))
+  expect listen(tab).strength == 3
+
+  // Once it's been heard, it stays as it was.
+  tab.store(:local, "profile", json.encode(Profile()))
+  tab.click("A: Healthy")
+  expect listen(tab).strength == 3
+}

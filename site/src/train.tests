@@ -1,0 +1,101 @@
+import test_tabs { css, open_tab }
+import ./ears {
+  FakeSpeaker, answer_off_by, drawn_fault, heard_fault, listen, percent, playing, point,
+}
+import ./fault { Fault }
+import ./speaker { Speaker }
+
+with test_tabs, Speaker = FakeSpeaker {}
+
+test "nothing can be answered until B has been heard" {
+  tab = open_tab("/")
+  tab.click("A: Healthy")
+  point(tab, 0)
+  tab.press("enter")
+  expect tab.is_disabled("Lock in") and tab.is_disabled("I can’t hear it")
+  expect tab.is_visible("Listen to B before you answer.")
+  _ = listen(tab)
+  expect not tab.is_disabled("Lock in") and not tab.is_disabled("I can’t hear it")
+}
+
+test "Enter does nothing until there's a guess" {
+  tab = open_tab("/")
+  _ = listen(tab)
+  tab.press_in("Frequency", "enter")
+  expect tab.is_disabled("Lock in") and tab.is_visible("Now point at the scale.")
+}
+
+test "the fault is hidden until the answer, and then is drawn where it was heard" {
+  tab = open_tab("/")
+  hidden = listen(tab)
+  expect tab.texts(css(".prompt em")) == [hidden.kind.name]
+  point(tab, hidden.pitch - 4)
+  expect drawn_fault(tab) is none and tab.count(css(".truth")) == 0
+  tab.press("enter")
+  label = pitch.label(hidden.pitch)
+  expect tab.texts(css("h2")) == ["Got it. It was at {label}."]
+  expect tab.texts(css(".truth")) == ["{label}, +12.0 dB"]
+  expect drawn_fault(tab) == hidden.pitch
+  expect percent(tab, ".truth", "left") == F64(hidden.pitch + 50)
+  expect percent(tab, ".guess", "left") == F64(hidden.pitch + 46)
+  expect percent(tab, ".zone.hit", "left") == F64(hidden.pitch + 50)
+  expect percent(tab, ".zone.hit", "width") == 9.0
+  expect percent(tab, ".zone.hit + .zone", "left") == F64(hidden.pitch + 38)
+  expect percent(tab, ".zone.mix-up + .zone", "left") == F64(hidden.pitch + 62)
+  expect percent(tab, ".zone.mix-up + .zone", "width") == 5.0
+  expect tab.is_visible(feedback.advice(hidden.kind, pitch.Band.of(hidden.pitch)))
+  expect tab.has_text(css(".prompt"), "get fainter, from +12.0 dB to +8.0 dB.")
+  expect tab.is_focused("Next round")
+}
+
+test "after a miss, the guess can be heard and exaggerated, but not moved" {
+  tab = open_tab("/")
+  hidden = answer_off_by(tab, 5)
+  expect tab.has_text(css(".prompt"), "get stronger, from +12.0 dB to +15.0 dB.")
+  tab.press_in("Frequency", "left")
+  expect percent(tab, ".guess", "left") == F64(hidden.pitch + 55)
+  tab.click("C: Your guess")
+  expect heard_fault() == Fault { ..hidden, pitch: hidden.pitch + 5 }
+  expect drawn_fault(tab) == hidden.pitch + 5
+  tab.click("Make it obvious")
+  expect heard_fault()?.strength == 15
+
+  tab.click("Next round")
+  expect playing() is not none and heard_fault() is none
+  expect tab.count(css(".marker")) == 0 and tab.is_disabled("I can’t hear it")
+  expect tab.is_focused("Frequency")
+  _ = answer_off_by(tab, 0)
+  expect not tab.is_checked("Make it obvious")
+}
+
+test "giving up drops the guess that was half made" {
+  tab = open_tab("/")
+  hidden = listen(tab)
+  point(tab, hidden.pitch)
+  tab.click("I can’t hear it")
+  expect tab.has_text(css("h2"), "That one got away.")
+  expect tab.count(css(".guess")) == 0 and not tab.is_visible("C: Your guess")
+}
+
+test "a double click on Lock in answers once, and doesn't skip the result" {
+  tab = open_tab("/")
+  point(tab, listen(tab).pitch)
+  tab.double_click("Lock in")
+  expect tab.has_text(css(".prompt"), "get fainter, from +12.0 dB to +8.0 dB.")
+  expect tab.texts(css(".tested b")) == ["8.0"]
+}
+
+test "however many rounds are missed, only the wobble changes the level" {
+  set_time_limit(120s)
+  tab = open_tab("/")
+  for _ in 0..40 {
+    expect listen(tab).strength >= 14
+    tab.click("I can’t hear it")
+    tab.click("Next round")
+  }
+
+  scenes = Speaker.play.calls.filter_map(call => call.args.scene)
+  expect scenes.all(it => it.volume == -6)
+  expect Set.of(scenes.map(it => it.wobble)).size > 20
+  expect scenes.any(it => it.fault?.strength == 15)
+}
