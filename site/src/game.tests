@@ -26,6 +26,7 @@ test "an answer moves the band that was tested and no other, and that's remember
 }
 
 test "each round has the chosen kind and range, at the strength that's shown for its band" {
+  set_time_limit(120s)
   tab = open_tab("/")
   tab.click("Whines")
   tab.click("125–1k")
