@@ -3,11 +3,12 @@ import icons { Icon }
 import widgets/dialog
 import widgets/shortcuts
 import widgets/tabs
+import ./dice
 import ./explore { Explore }
 import ./game
 import ./help { Help, Shortcut }
 import ./results { Results }
-import ./round { Side }
+import ./round { Round, Side }
 import ./saved
 import ./scene { quietest }
 import ./speaker { BrowserSpeaker, Speaker }
@@ -16,6 +17,20 @@ import ./train { Train }
 with Speaker = BrowserSpeaker {}
 
 claim before saved.erase() { dialog.confirm returned true }
+
+// All that's played is at the listener's volume, moved only by what was rolled for that side.
+claim before Speaker.play(asked) {
+  if asked is some(sound) {
+    rolled = game.round.dice
+    wobble = if game.side == :plain { rolled.plain_wobble } else { rolled.faulty_wobble }
+    sound.volume == saved.settings.volume
+      and sound.wobble == if @screen == :explore { 0 } else { wobble }
+  }
+}
+
+// Rounds are only made by the two functions whose claims vouch for their dice.
+claim never uses Round.new except [game.deal, game.listen_to]
+claim never uses dice.roll except [game.deal]
 
 table Screen | label: Str {
   train      | "Train"

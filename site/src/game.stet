@@ -25,10 +25,15 @@ pub live scene = @side.map(it => @round.scene(it, @is_exaggerated, saved.setting
 pub live can_answer = @round.can_answer() and not speaker.is_broken
 
 fn deal() -> Round {
-  Round(saved.profile, dice.roll(saved.settings, Random.below(1 << 48)))
+  // Changing a die, or rolling again until one suits, could tie a level to the fault.
+  claim dice.roll.calls.size == 1 and last dice.roll returned rolled and result.dice == rolled
+
+  Round(saved.profile, dice.roll(saved.settings))
 }
 
 pub fn listen_to(side: Side) {
+  claim @round.dice == old @round.dice
+
   if side == :guessed and @round.guess() is none { return }
   @side = side
   if side == :faulty and not @round.has_played_fault {

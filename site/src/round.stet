@@ -23,7 +23,8 @@ pub type Round {
   claim @dice.band.covers(@fault.pitch) and @fault.kind == @dice.kind
 
 pub fn Round.new(profile: Profile, dice: Dice) -> Round {
-  claim result.dice == dice and result.answer is none
+  claim result.dice == dice and result.answer is none and not result.has_played_fault
+  claim result.fault.pitch == dice.band.center - 6 + dice.offset
   claim result.fault.strength == profile.track(dice.kind, dice.band).strength
 
   strength = profile.track(dice.kind, dice.band).strength
