@@ -2,7 +2,7 @@
 import json { Json }
 import ./fault { Kind, faintest, strongest }
 import ./pitch { Band }
-import ./track { Answer, Track }
+import ./track { Answer, Track, strength_after }
 
 const band_count = 7
 const track_count = 2 * band_count
@@ -12,7 +12,11 @@ pub type Profile { tracks: List<Track> }
 
 pub Profile is Json
 
-pub fn Profile.new() -> Profile { Profile { tracks: List.filled(track_count, Track()) } }
+pub fn Profile.new() -> Profile {
+  claim every track in result.tracks { track.strength == 14 and track.answers.is_empty() }
+
+  Profile { tracks: List.filled(track_count, Track()) }
+}
 
 fn position(kind: Kind, band: Band) -> Int { Int(kind) * band_count + Int(band) }
 
@@ -21,6 +25,8 @@ pub fn Profile.track(self, kind: Kind, band: Band) -> read Track { @tracks[posit
 // This is the only function that changes a profile.
 pub fn Profile.record(edit self, kind: Kind, band: Band, answer: Answer) {
   spec before = (old self).track(kind, band).strength
+  claim @track(kind, band).strength == strength_after((old self).track(kind, band), answer)
+  claim @track(kind, band).answers.last() == answer
   claim if answer.is_hit() {
     @track(kind, band).strength < before or @track(kind, band).strength == before == faintest
   } else {

@@ -15,7 +15,11 @@ pub data Answer is Json { truth: Pitch, strength: Strength, guess: Pitch? }
 
 pub fn Answer.verdict(self) -> Verdict { judge(@truth, @guess) }
 
-pub fn Answer.is_hit(self) -> Bool { @verdict() == :hit }
+pub fn Answer.is_hit(self) -> Bool {
+  claim result == (@guess is some(at) and @truth - 4 <= at <= @truth + 4)
+
+  @verdict() == :hit
+}
 
 // How many semitones too high the guess was.
 pub fn Answer.error(self) -> Int? { (try @guess) - @truth }
@@ -29,9 +33,17 @@ pub Track is Json
 
 pub fn Track.new() -> Track { Track {} }
 
+// The rule for the ladder, in README.md's own figures.
+pub spec fn strength_after(track: Track, answer: Answer) -> Int {
+  if not answer.is_hit() { return min(track.strength + 2, 15) }
+  has_missed = any earlier in track.answers { not earlier.is_hit() }
+  max(track.strength - (if has_missed { 1 } else { 2 }), 0)
+}
+
 // One rung down for a hit and two up for a miss settles where two answers in three are right.
 // Until the first miss a hit goes down two, to get through the easy rungs quickly.
 pub fn Track.record(edit self, answer: Answer) {
+  claim @strength == strength_after(old self, answer)
   claim if answer.is_hit() {
     @strength < old @strength or @strength == old @strength == faintest
   } else {
@@ -41,6 +53,10 @@ pub fn Track.record(edit self, answer: Answer) {
   // No answer makes the next fault jump out at the listener.
   claim (@strength - old @strength).abs() <= 2
   claim @answers.last() == answer
+
+  // Only the oldest answer is ever dropped, and only to stay at 50.
+  spec earlier = old @answers
+  claim @answers == earlier[(if earlier.size < 50 { 0 } else { 1 })..] + [answer]
 
   step = if not answer.is_hit() { 2 } else if @answers.all(it => it.is_hit()) { -2 } else { -1 }
   @strength = (@strength + step).clamp(faintest, strongest)

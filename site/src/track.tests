@@ -14,6 +14,30 @@ expect strengths_after("hhhmhhm") == [12, 10, 8, 10, 9, 8, 10]
 expect strengths_after("mmmh") == [15, 15, 15, 14]
 expect strengths_after("hhhhhhhhm") == [12, 10, 8, 6, 4, 2, 0, 0, 2]
 
+type RunLength = Int where 1 <= it <= 60
+
+// A track only remembers its latest 50 answers, but the rule speaks of its first miss ever.
+test "a track agrees with a plain ladder, long after a miss has been dropped" (
+  runs: List<(Bool, RunLength)>,
+) {
+  var track = Track(), rung = 14, has_missed = false
+  for (is_hit, length) in runs {
+    for _ in 0..length {
+      track.record(Answer { truth: 0, strength: track.strength, guess: if is_hit { 4 } else { 5 } })
+      if not is_hit { has_missed = true }
+      rung = if not is_hit {
+        min(rung + 2, 15)
+      } else {
+        max(rung - (if has_missed { 1 } else { 2 }), 0)
+      }
+
+      expect track.strength == rung
+    }
+  }
+}
+
+expect strengths_after("m{"h".repeat(60)}mh")[59..] == [0, 0, 2, 1]
+
 test "an octave mix-up and an unheard fault are both misses" {
   var track = Track()
   track.record(Answer {
