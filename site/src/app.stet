@@ -7,6 +7,7 @@ import ./dice
 import ./explore { Explore }
 import ./game
 import ./help { Help, Shortcut }
+import ./profile { Profile }
 import ./results { Results }
 import ./round { Round, Side }
 import ./saved
@@ -31,6 +32,22 @@ claim before Speaker.play(asked) {
 // Rounds are only made by the two functions whose claims vouch for their dice.
 claim never uses Round.new except [game.deal, game.listen_to]
 claim never uses dice.roll except [game.deal]
+
+// What's recorded is the answer that the round has just taken, under its fault's kind and band.
+claim before saved.record(kind, band, given) {
+  hidden = game.round.fault
+  kind == hidden.kind
+    and band.covers(hidden.pitch)
+    and game.round.answer == given
+    and given.truth == hidden.pitch
+    and given.strength == hidden.strength
+    and game.round.has_played_fault
+}
+
+// Only playing B opens a round to an answer, and an answer has only one way into the profile.
+claim never uses Round.note_fault_played except [game.listen_to]
+claim never uses saved.record except [game.answer]
+claim never uses Profile.record except [saved.record]
 
 table Screen | label: Str {
   train      | "Train"

@@ -78,6 +78,20 @@ test "saved data can't make the sound louder or the fault stronger" {
   expect listen(tab).strength == 14 and playing()?.volume == -6
 }
 
+test "a saved 10.1 kHz answer in the 125 Hz band is reported, and set aside" {
+  misfiled = json.encode(Profile()).cut_text(`"answers":[]`)
+  text = misfiled.0 + `"answers":[{"truth":40,"strength":14,"guess":40}]` + (misfiled.1 else "")
+  tab = open_tab("/")
+  tab.store(:local, "profile", text)
+  tab.reload()
+  expect tab.has_text(css(".alert"), "couldn’t be read")
+  tab.click("My chart")
+  expect tab.count(css(".point")) == 0
+  tab.click("Start training")
+  _ = answer_off_by(tab, 0)
+  expect tab.stored(:local, "profile.unread") == text and tab.count(css(".alert")) == 0
+}
+
 test "random use doesn't break the page" {
   set_time_limit(120s)
   open_tab("/").run_random_steps(150)

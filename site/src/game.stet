@@ -32,7 +32,9 @@ fn deal() -> Round {
 }
 
 pub fn listen_to(side: Side) {
-  claim @round.dice == old @round.dice
+  claim @round.dice == old @round.dice and @round.answer == old @round.answer
+  claim @round.has_played_fault == (old @round.has_played_fault or side == :faulty)
+  claim if side == :faulty { @side == :faulty }
 
   if side == :guessed and @round.guess() is none { return }
   @side = side

@@ -10,6 +10,21 @@ const track_count = 2 * band_count
 pub type Profile { tracks: List<Track> }
   claim @tracks.size == track_count
 
+  // Every answer is kept under the band that its fault was in. A saved profile is held to this too.
+  claim every i, track in @tracks {
+    every answer in track.answers { Band.all[i % band_count].covers(answer.truth) }
+  }
+
+  // No method changes two tracks, even one that's added later.
+  claim every method {
+    every later in 0..track_count {
+      every earlier in 0..later {
+        identical(@tracks[earlier], old @tracks[earlier])
+          or identical(@tracks[later], old @tracks[later])
+      }
+    }
+  }
+
 pub Profile is Json
 
 pub fn Profile.new() -> Profile {
@@ -20,10 +35,16 @@ pub fn Profile.new() -> Profile {
 
 fn position(kind: Kind, band: Band) -> Int { Int(kind) * band_count + Int(band) }
 
-pub fn Profile.track(self, kind: Kind, band: Band) -> read Track { @tracks[position(kind, band)] }
+pub fn Profile.track(self, kind: Kind, band: Band) -> read Track {
+  claim every answer in result.answers { band.center - 6 <= answer.truth <= band.center + 5 }
+
+  @tracks[position(kind, band)]
+}
 
 // This is the only function that changes a profile.
 pub fn Profile.record(edit self, kind: Kind, band: Band, answer: Answer) {
+  proved require band.covers(answer.truth)
+
   spec before = (old self).track(kind, band).strength
   claim @track(kind, band).strength == strength_after((old self).track(kind, band), answer)
   claim @track(kind, band).answers.last() == answer

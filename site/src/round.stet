@@ -21,6 +21,7 @@ pub type Round {
 }
   // The fault is in the band that the answer will be put down to.
   claim @dice.band.covers(@fault.pitch) and @fault.kind == @dice.kind
+  claim @has_played_fault or @answer is none
 
 pub fn Round.new(profile: Profile, dice: Dice) -> Round {
   claim result.dice == dice and result.answer is none and not result.has_played_fault

@@ -23,6 +23,8 @@ pub fn set_range(range: Range) { @settings_slot.change(it => it.range = range) }
 
 // Another tab may have moved the band since the round was dealt, so this says what really changed.
 pub fn record(kind: Kind, band: Band, answer: Answer) -> Shift {
+  proved require band.covers(answer.truth)
+
   @profile_slot.change(it => {
     from = it.track(kind, band).strength
     it.record(kind, band, answer)

@@ -28,6 +28,7 @@ pub type Track {
   pub readonly strength: Strength = first_strength,
   pub readonly answers: List<Answer> = [],
 }
+  claim @answers.size <= answers_kept
 
 pub Track is Json
 
