@@ -46,12 +46,13 @@ pub fn Spectrum.power_between(self, low: F64, high: F64) -> F64 {
   @weighted(hertz => if low <= hertz < high { 1.0 } else { 0.0 })
 }
 
-pub fn Spectrum.a_weighted_db(self) -> F64 {
-  db(@weighted(hertz => {
-    f2 = hertz * hertz
-    below = (f2 + 424.36) * ((f2 + 11_599.29) * (f2 + 544_496.41)).sqrt() * (f2 + 148_693_636.0)
-    (148_693_636.0 * f2 * f2 / below).powi(2)
-  })) + 2.0
+pub fn Spectrum.a_weighted_db(self) -> F64 { db(@weighted(a_weight)) }
+
+// What A-weighting multiplies the power at this frequency by.
+pub fn a_weight(hertz: F64) -> F64 {
+  f2 = hertz * hertz
+  below = (f2 + 424.36) * ((f2 + 11_599.29) * (f2 + 544_496.41)).sqrt() * (f2 + 148_693_636.0)
+  (148_693_636.0 * f2 * f2 / below).powi(2) * F64(10.0).pow(0.2)
 }
 
 fn Spectrum.weighted(self, weight: fn(F64) -> F64) -> F64 {

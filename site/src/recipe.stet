@@ -84,14 +84,37 @@ pub fn Recipe.power_at(self, semitone: Int) -> F64 {
 // Scales the whole sound to an A-weighted level, in decibels from full scale. A sound with a fault
 // is then no louder than one without.
 pub fn Recipe.at_level(self, db: F64) -> Recipe {
+  spec gain = gain_between(@a_weighted_power(), power_of_db(db))
+
+  // One gain moves the noise and every tone together, so a fault keeps its lift and its frequency.
+  claim identical(result, Recipe { ..self, noise: @noise * gain, tones: result.tones })
+  claim result.tones.size == @tones.size
+  claim every i, tone in @tones {
+    identical(result.tones[i], Tone { hertz: tone.hertz, amplitude: tone.amplitude * gain })
+  }
+
+  factor = gain_between(@a_weighted_power(), power_of_db(db))
+  tones = @tones.map(tone => Tone { ..tone, amplitude: tone.amplitude * factor })
+  Recipe { ..self, noise: @noise * factor, tones }
+}
+
+// What to multiply a sound by, to take it from one power to another.
+fn gain_between(from: F64, to: F64) -> F64 {
+  // A test finds that every sound and level of the page is inside these ranges.
+  claim if 1e-3 <= from <= 1e3 and 1e-8 <= to <= 1e-2 {
+    (result * result * from - to).abs() <= 1e-12 * to
+  }
+
+  (to / from).sqrt()
+}
+
+fn Recipe.a_weighted_power(self) -> F64 {
   var power = 0.0
   for semitone in lowest_heard..=highest_heard {
     power += @power_at(semitone) * a_weight(hertz(semitone))
   }
 
-  gain = (power_of_db(db) / power).sqrt()
-  tones = @tones.map(tone => Tone { ..tone, amplitude: tone.amplitude * gain })
-  Recipe { ..self, noise: @noise * gain, tones }
+  power
 }
 
 // How much the ear makes of the power at a frequency, by the formula in IEC 61672.

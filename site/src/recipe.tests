@@ -19,3 +19,19 @@ test "no whine comes within 2 Hz of the hum" {
     for semitone in -42..=41 { expect (tone.hertz - hertz(semitone)).abs() > 2.0 }
   }
 }
+
+test "every sound and every level is in the range that the gain is proved for" {
+  machine = each(Machine.all)
+  expect 1e-3 <= Recipe(machine, none).a_weighted_power() <= 1e3
+  for kind in fault.Kind.all {
+    for at in pitch.lowest..=pitch.highest {
+      for strength in 0..=15 {
+        expect 1e-3
+          <= Recipe(machine, Fault { kind, pitch: at, strength }).a_weighted_power()
+          <= 1e3
+      }
+    }
+  }
+
+  expect 1e-8 <= power_of_db(-68.0) and power_of_db(-34.0) <= 1e-2
+}

@@ -19,7 +19,18 @@ pub type Wobble = Int where -widest_wobble <= it <= widest_wobble
 
 pub data Scene { machine: Machine, fault: Fault?, wobble: Wobble, volume: Volume }
 
-// The level has nothing to do with the fault, or with the machine.
+// The A-weighted level to play at. It has nothing to do with the fault, or with the machine.
+fn Scene.level(self) -> F64 {
+  claim (10.0 * result - F64(-360 + 10 * @volume + @wobble)).abs() <= 1e-9
+
+  // Chance moves it by 2 dB at most, and nothing takes it past -34 dB.
+  claim (result - F64(-36 + @volume)).abs() <= 2.0 + 1e-9 and result <= -34.0 + 1e-9
+
+  full_level + F64(@volume) + F64(@wobble) / 10.0
+}
+
 pub fn Scene.recipe(self) -> Recipe {
-  Recipe(@machine, @fault).at_level(full_level + F64(@volume) + F64(@wobble) / 10.0)
+  claim identical(result, Recipe(@machine, @fault).at_level(@level()))
+
+  Recipe(@machine, @fault).at_level(@level())
 }

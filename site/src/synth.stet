@@ -29,7 +29,7 @@ pub fn Synth.play(edit self, take recipe: Recipe?) {
 
 // Every sample that the page plays is written here.
 pub fn Synth.fill(edit self, edit block: [F32]) {
-  claim every sample in block { -ceiling <= sample <= ceiling }
+  claim every sample in block { -0.5 <= sample <= 0.5 }
 
   for i in 0..block.size { block[i] = limit(F32(@next_sample())) }
 }

@@ -49,6 +49,25 @@ test "the strongest fault makes the sound no louder, in any band" {
   expect spectrum_of(recording(recipe, 4.0)).a_weighted_db().is_near(-36.0, 0.3)
 }
 
+// The offset and the rung take turns, so that every one comes up, with each kind of fault.
+test "B measures the same as A on every machine, across the bands and down the ladder" {
+  set_time_limit(120s)
+  machine = each(Machine.all)
+  healthy = measured_level(machine, none)
+  for i, band in pitch.Band.all {
+    turn = 7 * Int(machine) + i
+    for kind in Kind.all {
+      hidden = Fault { kind, pitch: band.pitch_at(5 * turn % 12), strength: 15 - 3 * turn % 16 }
+      expect measured_level(machine, hidden).is_near(healthy, 0.3)
+    }
+  }
+}
+
+fn measured_level(machine: Machine, fault: Fault?) -> F64 {
+  recipe = Scene { machine, fault, wobble: 0, volume: 0 }.recipe()
+  spectrum_of(recording(recipe, 4.0)).a_weighted_db()
+}
+
 test "the level follows the volume and the wobble, on every machine" {
   set_time_limit(120s)
   (wobble, volume, expected) = each((0, 0, -36.0), (-15, -10, -47.5))
@@ -75,7 +94,7 @@ fn mismatch(spectrum: meter.Spectrum, recipe: Recipe, from: Int, count: Int) -> 
 
 test "the strongest faults stay clear of the ceiling, so clipping doesn't give them away" {
   set_time_limit(120s)
-  fault = Fault { kind: each(Kind.all), pitch: each(-48, -42, -36, -24, 12, 41), strength: 15 }
+  fault = Fault { kind: each(Kind.all), pitch: each(-48, -42, -36, -24, 12, 41, 48), strength: 15 }
   expect 0.03 < largest(recording(loudest(each(Machine.all), fault), 5.0)) < 0.45
 }
 
