@@ -9,6 +9,18 @@ An ear trainer for people who quiet appliances. It synthesizes a dishwasher, hid
 
 It's written in Stet, whose pages are experimental, and it has only been tried in Chromium. It needs Node 22.15 to build, and https or localhost to make sound. There's no server, and your answers stay in your browser.
 
+## A question for the owner
+
+**Is it acceptable that a strong fault turns the rest of B down?** The brief says that loudness gives nothing away. That holds for the overall A-weighted level, but to keep that level, B's noise and hum have to dip, and the dip depends on the pitch. On Drying, a +15 dB peak costs them 0.3 dB at 88 Hz, and 7.7 dB at 1 kHz.
+
+| The fault's lift | 1 dB | 2 dB | 4 dB | 8 dB | 12 dB | 15 dB |
+|-|-|-|-|-|-|-|
+| The deepest dip | 0.2 dB | 0.45 dB | 1 dB | 2.8 dB | 5.5 dB | 8 dB |
+
+A perfect listener who went by that dip alone would hit up to 30% of the strongest faults, where a blind guess hits 11%. With the bands set to 125–1k it's up to 52%, against 19%. That's short of the two in three that it takes to work down the ladder, and at lifts of 4 dB or less they gain under 5 points. Tests hold the page to all of these figures.
+
+It's been left as it is. Holding the background still would move the same clue into the overall level, and hiding it would take far more than "a little" random volume, or a lower top rung.
+
 ## Using it
 
 - **Train.** Switch between A, which is healthy, and B, which has the fault. Point at the scale and lock in your guess. The fault is then drawn, and C plays it where you pointed. Headphones help, and on a laptop's speakers choose the 500–8k bands.

@@ -26,8 +26,9 @@ pub view Help(on.close) {
         "That’s how much it lifts the third of an octave of noise around it."
       </li>
       <li>
-        <b>"Loudness is no clue. "</b>
-        "A and B are matched in A-weighted level, and then each is moved by up to 2 dB at random."
+        <b>"Overall loudness is no clue. "</b>
+        "A and B are matched in A-weighted level, and then each is moved by up to 2 dB at random. "
+        "A strong fault takes a share of that level, so the rest of B can be up to 8 dB quieter."
       </li>
       <li>
         <b>"Misses don’t turn it up. "</b>

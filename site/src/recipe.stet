@@ -1,5 +1,5 @@
 // A recipe says what a sound is made of. The synthesizer plays it and the analyzer draws it, so
-// what's shown is what's heard.
+// what's shown is what's heard, apart from its level.
 import math
 import ./fault { Fault, lift_db }
 import ./filter { Filter, sample_rate }
@@ -82,7 +82,7 @@ pub fn Recipe.power_at(self, semitone: Int) -> F64 {
 }
 
 // Scales the whole sound to an A-weighted level, in decibels from full scale. A sound with a fault
-// is then no louder than one without.
+// is then no louder than one without, so the rest of it is quieter (loudness.tests).
 pub fn Recipe.at_level(self, db: F64) -> Recipe {
   spec gain = gain_between(@a_weighted_power(), power_of_db(db))
 

@@ -68,6 +68,17 @@ fn measured_level(machine: Machine, fault: Fault?) -> F64 {
   spectrum_of(recording(recipe, 4.0)).a_weighted_db()
 }
 
+// loudness.tests bounds this for every fault.
+test "far from a +15 dB peak, the noise is turned down by what README.md says" {
+  set_time_limit(120s)
+  (at, dip) = each((-42, 0.3), (0, 7.7))
+  far_noise = [none, some(Fault { kind: :peak, pitch: at, strength: 15 })].map(fault => {
+    spectrum_of(recording(loudest(:drying, fault), 2.0)).power_between(12_000.0, 20_000.0)
+  })
+
+  expect db(far_noise[0] / far_noise[1]).is_near(dip, 0.1)
+}
+
 test "the level follows the volume and the wobble, on every machine" {
   set_time_limit(120s)
   (wobble, volume, expected) = each((0, 0, -36.0), (-15, -10, -47.5))
