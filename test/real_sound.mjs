@@ -4,50 +4,120 @@
 import assert from "node:assert/strict"
 import { spawn, spawnSync } from "node:child_process"
 import { once } from "node:events"
-import { existsSync, mkdtempSync, readFileSync, rmSync, writeFileSync } from "node:fs"
+import { existsSync, mkdtempSync, readFileSync, writeFileSync } from "node:fs"
+import { rm } from "node:fs/promises"
 import { createServer } from "node:http"
 import { tmpdir } from "node:os"
 import { join } from "node:path"
+import { aWeightedLevel, prominence, spectrumOf } from "./meter.mjs"
 
 const { SITE, SKIP_FILE, CHROME_PATH = "chromium" } = process.env
 
-// Runs in the page before its own script, and puts an analyzer on whatever is sent to the output.
-function installTap() {
-  localStorage.settings = JSON.stringify({ hunt: "whines", range: "high", volume: 0 })
-  const connect = AudioNode.prototype.connect
-  AudioNode.prototype.connect = function (target) {
-    window.tap = new AnalyserNode(this.context, { fftSize: 16384, smoothingTimeConstant: 0 })
-    connect.call(this, window.tap)
-    return connect.call(this, target)
+// Runs on the audio thread. It watches every sample for the largest, and when it's asked, waits a
+// second for the sound to settle and records the next 2.7. It keeps time by counting samples, so a
+// slow machine only makes it slower.
+function defineRecorder() {
+  registerProcessor("recorder", class extends AudioWorkletProcessor {
+    samples = null
+    largest = 0
+
+    constructor() {
+      super()
+      this.port.onmessage = () => { this.samples = [] }
+    }
+
+    process([[block = new Float32Array(128)]]) {
+      this.largest = Math.max(this.largest, ...block.map(Math.abs))
+      if (this.samples?.push(...block) >= sampleRate + 2 ** 17) {
+        const samples = this.samples.slice(-(2 ** 17))
+        this.port.postMessage({ samples, largest: this.largest, rate: sampleRate })
+        this.samples = null
+      }
+      return true
+    }
+  })
+}
+
+// Runs in the page before its own script. The page is handed a mixer in place of the real output, so
+// the recorder hears the sum of all that's played, after anything that's been done to it.
+function prepare({ settings, draws }) {
+  if (settings) localStorage.settings = JSON.stringify(settings)
+
+  const realOutput = Object.getOwnPropertyDescriptor(BaseAudioContext.prototype, "destination").get
+  let mixer
+  Object.defineProperty(BaseAudioContext.prototype, "destination", {
+    get() {
+      if (mixer) return mixer
+      mixer = new GainNode(this)
+      mixer.connect(realOutput.call(this))
+      this.audioWorklet.addModule("/recorder.js").then(() => {
+        window.recorder = mixer.connect(new AudioWorkletNode(this, "recorder", { numberOfOutputs: 0 }))
+      })
+      return mixer
+    },
+  })
+
+  // This loads the first round's dice. The page asks for a batch of words, and takes each draw as
+  // the remainder of one, from the last backward. Every die's size divides the padding.
+  if (draws) {
+    const padding = 5 * 7 * 12 * 41 * 1000
+    crypto.getRandomValues = (words) => {
+      words.fill(padding).set(draws.map((draw) => padding + draw))
+      return words.reverse()
+    }
+  }
+
+  window.until = async (find) => {
+    while (!find()) await new Promise((resolve) => setTimeout(resolve, 20))
+    return find()
   }
 }
 
-// Runs in the page. It waits by the audio's own clock, so a slow machine only makes it slower.
-async function pressAndMeasure(label) {
-  const until = async (isDone) => {
-    while (!isDone()) await new Promise((resolve) => setTimeout(resolve, 20))
-  }
-  const find = () => [...document.querySelectorAll("button")]
-    .find((button) => (button.ariaLabel ?? button.textContent) === label)
-  await until(find)
-  find().click()
-  await until(() => window.tap)
-  const start = tap.context.currentTime
-  await until(() => tap.context.currentTime > start + 1.5)
-
-  const samples = new Float32Array(tap.fftSize), levels = new Float32Array(tap.fftSize / 2)
-  tap.getFloatTimeDomainData(samples)
-  tap.getFloatFrequencyData(levels)
+// Opens the page, and returns the things that a listener can do with it.
+async function openPlayer(send, url, options) {
+  const run = await open(send, url, prepare, options)
   return {
-    peak: Math.max(...samples.map(Math.abs)),
-    levels: [...levels].map((level) => Math.max(level, -200)),
-    binWidth: tap.context.sampleRate / tap.fftSize,
-    heading: document.querySelector("h2").textContent,
+    press: (label) => run(async (label) => {
+      const button = await until(() => [...document.querySelectorAll("button:enabled")]
+        .find((it) => (it.ariaLabel ?? it.textContent) === label))
+      button.click()
+    }, label),
+
+    pressOnScale: (key) => run((key) => {
+      document.querySelector("#scale").dispatchEvent(new KeyboardEvent("keydown", { key, bubbles: true }))
+    }, key),
+
+    setVolume: (value) => run((value) => {
+      const slider = Object.assign(document.querySelector("[aria-label=Volume]"), { value })
+      slider.dispatchEvent(new Event("input", { bubbles: true }))
+    }, value),
+
+    revealedHertz: () => run(async () => {
+      const heading = () => document.querySelector("h2").textContent
+      const [, figure, kilo] = await until(() => heading().match(/at ([\d.]+) (k?)Hz/))
+      return figure * (kilo ? 1000 : 1)
+    }),
+
+    async record() {
+      const { samples, largest, rate } = await run(async () => {
+        const { port } = await until(() => window.recorder)
+        port.postMessage("record")
+        return new Promise((resolve) => { port.onmessage = (message) => resolve(message.data) })
+      })
+      assert(largest <= 0.5, `a sample of ${largest} passed the ceiling`)
+      const spectrum = spectrumOf(samples, rate)
+      const peak = samples.reduce((most, sample) => Math.max(most, Math.abs(sample)), 0)
+      return { peak, spectrum, level: aWeightedLevel(spectrum) }
+    },
   }
 }
 
 function serveSite() {
   return createServer((request, response) => {
+    if (request.url === "/recorder.js") {
+      return response.writeHead(200, { "content-type": "text/javascript" }).end(`(${defineRecorder})()`)
+    }
+
     const file = join(SITE, request.url === "/" ? "index.html" : request.url)
     if (!existsSync(file)) return response.writeHead(404).end()
     response.setHeader("content-type", file.endsWith(".js") ? "text/javascript" : "text/html")
@@ -70,32 +140,84 @@ function connectTo(browser) {
   })
 }
 
-// Opens the page in a new tab, and returns a function that runs another function in it.
-async function open(send, url, prepare) {
-  const { targetId } = await send("Target.createTarget", { url: "about:blank" })
+// Opens the page in a new tab with its own storage, and returns a function that runs another in it.
+async function open(send, url, setUp, options) {
+  const call = (code, argument) => `(${code})(${JSON.stringify(argument)})`
+  const { browserContextId } = await send("Target.createBrowserContext", {})
+  const { targetId } = await send("Target.createTarget", { url: "about:blank", browserContextId })
   const { sessionId } = await send("Target.attachToTarget", { targetId, flatten: true })
   await send("Page.enable", {}, sessionId)
-  await send("Page.addScriptToEvaluateOnNewDocument", { source: `(${prepare})()` }, sessionId)
+  await send("Page.addScriptToEvaluateOnNewDocument", { source: call(setUp, options) }, sessionId)
   await send("Page.navigate", { url }, sessionId)
   return async (code, argument) => {
-    const expression = `(${code})(${JSON.stringify(argument)})`
-    const options = { expression, awaitPromise: true, returnByValue: true, userGesture: true }
-    return (await send("Runtime.evaluate", options, sessionId)).result.value
+    const expression = call(code, argument)
+    const request = { expression, awaitPromise: true, returnByValue: true, userGesture: true }
+    const { result, exceptionDetails } = await send("Runtime.evaluate", request, sessionId)
+    assert(!exceptionDetails, result.description)
+    return result.value
   }
 }
 
-async function checkSound(send, url) {
-  const run = await open(send, url, installTap)
-  const press = (label) => run(pressAndMeasure, label)
-  const healthy = await press("A: Healthy"), faulty = await press("B: Faulty")
+// A recording of noise this short is out by about 0.1 dB.
+async function expectLevel(player, what, expected, margin = 0.5) {
+  const recording = await player.record()
+  console.log(`${what}: ${recording.level.toFixed(2)} dB`)
+  assert(Math.abs(recording.level - expected) <= margin, `${what} should be at ${expected} dB`)
+  return recording
+}
+
+// With the browser's own dice, each side is within 2 dB of -36, and the whine is where the page says.
+async function checkRandomRound(send, url) {
+  const player = await openPlayer(send, url, { settings: { hunt: "whines", range: "high", volume: 0 } })
+  await player.press("A: Healthy")
+  const healthy = await expectLevel(player, "A, by chance", -36, 2.5)
+  await player.press("B: Faulty")
+  const faulty = await expectLevel(player, "B, by chance", -36, 2.5)
   for (const { peak } of [healthy, faulty]) assert(0.02 < peak && peak <= 0.5, `a peak of ${peak}`)
 
-  const [, figure, kilo] = (await press("I can’t hear it")).heading.match(/at ([\d.]+) (k?)Hz/)
-  const named = figure * (kilo ? 1000 : 1)
-  assert(prominence(faulty, named) > 16, `B has no whine at ${named} Hz`)
-  assert(prominence(healthy, named) < 16, `A has a whine at ${named} Hz`)
+  // The whine of a first round stands out by at least 23 dB, and noise alone by about 10 at most.
+  await player.press("I can’t hear it")
+  const named = await player.revealedHertz()
+  assert(prominence(faulty.spectrum, named) > 16, `B has no whine at ${named} Hz`)
+  assert(prominence(healthy.spectrum, named) < 16, `A has a whine at ${named} Hz`)
 
-  assert.equal((await press("Stop")).peak, 0)
+  await player.press("Stop")
+  assert.equal((await player.record()).peak, 0)
+}
+
+// With loaded dice, each side is at -36 dB, plus the volume, plus just what was rolled for it.
+async function checkLoadedRound(send, url, { name, fault, machine, hertz, volume, a, b }) {
+  const draws = [...fault, machine, 10 * a + 20, 10 * b + 20]
+  const player = await openPlayer(send, url, { settings: { volume }, draws })
+  await player.press("A: Healthy")
+  await expectLevel(player, `A, for ${name}`, -36 + volume + a)
+  await player.press("B: Faulty")
+  await expectLevel(player, `B, for ${name}`, -36 + volume + b)
+
+  await player.pressOnScale("End")
+  await player.press("Lock in")
+  assert.equal(await player.revealedHertz(), hertz, "the dice weren't loaded as this script expects")
+  await player.press("C: Your guess")
+  await expectLevel(player, `C, for ${name}`, -36 + volume + b)
+}
+
+// A fault is its kind, band and offset, and like the machine, each is a position in its list.
+const loadedRounds = [
+  { name: "a whine", fault: [1, 3, 9], machine: 1, hertz: 1190, volume: 0, a: 2, b: -2 },
+  { name: "a peak", fault: [0, 6, 1], machine: 2, hertz: 5990, volume: -11, a: -1.5, b: 1 },
+]
+
+// Explore has no random amount, so it shows the slider by itself, from its default to both its ends.
+async function checkVolume(send, url) {
+  const player = await openPlayer(send, url, {})
+  for (const label of ["Explore", "Whine", "A: Healthy"]) await player.press(label)
+  await expectLevel(player, "A, at the default volume", -42)
+  await player.setVolume(-30)
+  await expectLevel(player, "A, turned right down", -66)
+  await player.press("B: Faulty")
+  await expectLevel(player, "B, turned right down", -66)
+  await player.setVolume(0)
+  await expectLevel(player, "B, turned right up", -36)
 }
 
 // A page that can't make sound says so, and takes no answers.
@@ -114,19 +236,13 @@ async function checkSilence(send, url, breakSound) {
 }
 
 async function check(send, url) {
-  await checkSound(send, url)
+  await Promise.all([
+    checkRandomRound(send, url),
+    ...loadedRounds.map((round) => checkLoadedRound(send, url, round)),
+    checkVolume(send, url),
+  ])
   await checkSilence(send, url, () => delete window.AudioContext)
   await checkSilence(send, url, () => delete BaseAudioContext.prototype.audioWorklet)
-}
-
-// How many decibels the spectrum stands above its surroundings at this frequency. The whine of a
-// first round gives at least 23, and noise alone about 10 at most.
-function prominence({ levels, binWidth }, hertz) {
-  const within = (share) => levels
-    .slice(Math.round(hertz * (1 - share) / binWidth), Math.round(hertz * (1 + share) / binWidth) + 1)
-    .sort((a, b) => a - b)
-  const around = within(0.25)
-  return within(0.005).at(-1) - around[around.length >> 1]
 }
 
 if (spawnSync(CHROME_PATH, ["--version"]).error) {
@@ -135,9 +251,12 @@ if (spawnSync(CHROME_PATH, ["--version"]).error) {
 }
 
 const server = serveSite(), profile = mkdtempSync(join(tmpdir(), "real-sound-"))
-const flags = ["--headless", "--no-sandbox", "--remote-debugging-pipe", `--user-data-dir=${profile}`]
+const flags = [
+  "--headless", "--no-sandbox", "--remote-debugging-pipe", `--user-data-dir=${profile}`,
+  "--force-prefers-reduced-motion",  // Several pages play at once, and drawing them would be slow.
+]
 const browser = spawn(CHROME_PATH, flags, { stdio: ["ignore", "ignore", "ignore", "pipe", "pipe"] })
-const tooLong = new Promise((_, reject) => setTimeout(reject, 120_000, new Error("timed out")).unref())
+const tooLong = new Promise((_, reject) => setTimeout(reject, 240_000, new Error("timed out")).unref())
 try {
   await once(server, "listening")
   const url = `http://127.0.0.1:${server.address().port}/`
@@ -146,5 +265,7 @@ try {
   browser.kill()
   await once(browser, "exit")
   server.close()
-  rmSync(profile, { recursive: true, force: true, maxRetries: 10 })
+
+  // Chromium's helpers may still be writing here, and rmSync doesn't look again for new files.
+  await rm(profile, { recursive: true, force: true, maxRetries: 10 })
 }
