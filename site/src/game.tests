@@ -1,9 +1,11 @@
 import json
 import test_tabs { css, open_tab }
 import ./ears { FakeSpeaker, answer_off_by, heard_fault, listen, percent, point }
-import ./fault { Fault }
+import ./fault { Fault, Kind }
+import ./pitch { Band }
 import ./profile { Profile }
 import ./speaker { Speaker }
+import ./track { Answer }
 
 with test_tabs, Speaker = FakeSpeaker {}
 
@@ -75,4 +77,48 @@ test "a round that was waiting is played at the strength that another tab has re
   tab.store(:local, "profile", json.encode(Profile()))
   tab.click("A: Healthy")
   expect listen(tab).strength == 3
+}
+
+// Every track is full, and has a strength of its own, so a slip in any of them shows.
+fn well_used() -> Profile {
+  var profile = Profile()
+  for kind in Kind.all {
+    for i, band in Band.all {
+      for turn in 0..50 {
+        is_hit = turn >= 50 - i - 7 * Int(kind)
+        guess: pitch.Pitch? = if is_hit { band.center } else { none }
+        profile.record(kind, band, Answer { truth: band.pitch_at(turn % 12), strength: 9, guess })
+      }
+    }
+  }
+
+  profile
+}
+
+test "through a long session, what's saved changes by each answer and by nothing else" {
+  set_time_limit(120s)
+  tab = open_tab("/")
+  var expected = well_used()
+  tab.store(:local, "profile", json.encode(expected))
+  for turn in 0..60 {
+    if turn % 6 == 0 {
+      tab.click(["Peaks", "125–1k", "Whines", "500–8k", "Both", "All bands"][turn / 6 % 6])
+      tab.type("Volume", "{-turn / 6}")
+    }
+
+    hidden = listen(tab)
+    guess = [some(0), none, some(5)][turn % 3].map(error => pitch.nearest(hidden.pitch + error))
+    if guess is some(at) { point(tab, at) }
+    tab.click(if guess is none { "I can’t hear it" } else { "Lock in" })
+    band = Band.of(hidden.pitch)
+    expect hidden.strength == expected.track(hidden.kind, band).strength
+    expected.record(hidden.kind, band, Answer {
+      truth: hidden.pitch,
+      strength: hidden.strength,
+      guess,
+    })
+
+    tab.click("Next round")
+    expect tab.stored(:local, "profile") == json.encode(expected)
+  }
 }
