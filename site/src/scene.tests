@@ -13,6 +13,13 @@ fn faults_at(strength: fault.Strength) -> List<Fault> {
   Kind.all.flat_map(kind => List.filled_by(97, i => Fault { kind, pitch: i - 48, strength }))
 }
 
+// The noise's power in a narrow slice of the spectrum.
+fn noise_between(recipe: Recipe, bottom: F64, top: F64) -> F64 {
+  var power = recipe.noise.powi(2) * (top - bottom) / 24_000.0
+  for stage in recipe.filters { power *= stage.power_gain((bottom + top) / 2.0) }
+  power
+}
+
 // Adds up the spectrum from 10 Hz to 24 kHz, three times as finely as a recipe does, and with the
 // meter's own weighting.
 fn a_weighted_db(recipe: Recipe) -> F64 {
@@ -21,10 +28,7 @@ fn a_weighted_db(recipe: Recipe) -> F64 {
   for step in 0..404 {
     (top, bottom) =
       (24_000.0 * (F64(-step) / 36.0).exp2(), 24_000.0 * (F64(-step - 1) / 36.0).exp2())
-    middle = (top + bottom) / 2.0
-    var slice = recipe.noise.powi(2) * (top - bottom) / 24_000.0
-    for stage in recipe.filters { slice *= stage.power_gain(middle) }
-    power += slice * meter.a_weight(middle)
+    power += noise_between(recipe, bottom, top) * meter.a_weight((bottom + top) / 2.0)
   }
 
   db(power)
@@ -56,6 +60,36 @@ test "every volume and wobble moves a sound by just that much" {
     for wobble in -20..=20 {
       level = a_weighted_db(Scene { machine, fault, wobble, volume }.recipe())
       expect level.is_near(full + F64(volume) + F64(wobble) / 10.0, 1e-6)
+    }
+  }
+}
+
+// The noise's power in the third of an octave around a pitch, in sixteen slices.
+fn noise_around(recipe: Recipe, at: Int) -> F64 {
+  var power = 0.0
+  for step in -8..8 {
+    (bottom, top) = (quarter_semitone(4 * at + step), quarter_semitone(4 * at + step + 1))
+    power += noise_between(recipe, bottom, top)
+  }
+
+  power
+}
+
+fn quarter_semitone(count: Int) -> F64 { 1000.0 * (F64(count) / 48.0).exp2() }
+
+test "every fault, on every machine and rung, has the lift that the page says" {
+  set_time_limit(120s)
+  machine = each(Machine.all)
+  healthy = at_full_level(machine, none)
+  for strength in 0..=15 {
+    for hidden in faults_at(strength) {
+      faulty = at_full_level(machine, hidden)
+      whine = math.sum_of(faulty.tones[healthy.tones.size..], tone => tone.amplitude.powi(2) / 2.0)
+
+      // The lift is over B's own noise, which is quieter than A's.
+      around = noise_around(Recipe { ..healthy, noise: faulty.noise }, hidden.pitch)
+      lift = db((noise_around(faulty, hidden.pitch) + whine) / around)
+      expect lift.is_near(fault.lift_db(strength), 0.05)
     }
   }
 }

@@ -99,3 +99,21 @@ test "however many rounds are missed, only the wobble changes the level" {
   expect Set.of(scenes.map(it => it.wobble)).size > 20
   expect scenes.any(it => it.fault?.strength == 15)
 }
+
+test "until the answer, the screen's words are the same wherever the fault is" {
+  set_time_limit(120s)
+  tab = open_tab("/")
+  tab.click("Whines")
+  var screens = Map<Text, Text>(), bands = Set<pitch.Band>()
+  for _ in 0..20 {
+    // Each new choice deals another round.
+    tab.click("500–8k")
+    tab.click("All bands")
+    bands.add(pitch.Band.of(listen(tab).pitch))
+    point(tab, 0)
+    program = playing()?.machine.label else panic("nothing is playing")
+    expect screens.get_or_insert(program, tab.screen()) == tab.screen()
+  }
+
+  expect bands.size >= 5
+}
