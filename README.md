@@ -31,28 +31,35 @@ Press `?` for the keys.
 
 ## The rules, and how they're checked
 
+The proofs about the page's state assume that Stet's pages, which are experimental, behave as its model says.
+
 **Output never exceeds a fixed ceiling, however many answers are missed.**
-- Proved: every sample that the synthesizer writes is within half of full scale, whatever it's asked to play. No fault's lift is set above 15 dB, and one answer moves a band by two rungs at most.
-- The compiler lets only site/src/speaker.stet use the browser's audio. That it passes the samples on unchanged isn't proved, but a script checks that a real round's output is under the ceiling.
-- Tested: the strongest faults stay clear of the ceiling, so they aren't clipped.
+- Proved: every sample that the synthesizer writes is within half of full scale, whatever it's asked to play. No fault's lift is set above 15 dB, and no level above -34 dB, A-weighted, from full scale.
+- The compiler lets only site/src/speaker.stet use the browser's audio. That it passes the samples on unchanged isn't proved, but a script holds every sample of three real rounds to the ceiling.
+- Tested: at seven pitches, the strongest faults stay clear of the ceiling, so they aren't clipped.
 - The ceiling is on the signal. How loud that is at your ear depends on your device's volume.
 
-**Overall volume varies a little at random, so loudness gives nothing away.** A and B are brought to the same A-weighted level, and then each is moved by its own random amount, of up to 2 dB.
-- Proved: in a round, the level that's asked for is the listener's volume and that side's random amount, whatever the fault. A round gives the analyzer no fault to draw until it's answered.
-- Tested, by measuring the samples: the strongest fault leaves the A-weighted level within 0.3 dB at each band's center. B is as often the quieter as the louder. A-weighting is only a model of loudness, and the random amount is there to cover the difference.
+**Overall volume varies a little at random, so loudness gives nothing away.** A and B are brought to the same A-weighted level, and then each is moved by its own random amount, of up to 2 dB. The level of B's background is still a clue to a strong fault, as the question above explains.
+- Proved: each side's random amount comes from a draw of its own, among the 41 tenths of a decibel from -2 to +2. The fault and the machine come from other draws, and a round keeps its dice as they fell. That the browser's draws are fair is assumed.
+- Proved: whatever the page sends to the speaker has the listener's volume and that side's random amount, or none in Explore. The level that's asked for is those two added to -36 dB, whatever the fault. One gain then scales the noise and every tone together, and is the right one for the power that was worked out.
+- Working out that power, and turning decibels into a power, are only tested. On all four machines, every fault on every rung leaves the A-weighted level within 0.02 dB, by a second, finer sum of its spectrum. Seventy of them are also measured from their samples, to 0.3 dB.
+- The speaker is only tested. test/real_sound.mjs measures the built page's output in Chromium to 0.5 dB: on A, B and C with known dice, and with the volume at its default and at both ends.
+- A-weighting is only a model of loudness, and the random amount is there to cover the difference.
 
 **An answer changes the difficulty of the band being tested, and no other.**
-- Proved: recording a hit makes that kind of fault fainter in that band, and a miss makes it stronger, unless it's at the end of the ladder. The other thirteen pairs of kind and band are untouched. A round's fault lies in its band, is dealt at that band's strength, and takes one answer at most.
-- That the page waits for B to be played, and records each answer under its round's band, is only tested.
+- Proved: a miss moves that kind of fault up two rungs in that band. A hit moves it down one, or two if none of its kept answers is a miss. Both stop at the ends of the ladder. The other thirteen pairs of kind and band are untouched.
+- Proved: a round's fault lies in its band, at that band's strength in the profile that it's dealt from. The round takes one answer at most, and only once B has been chosen. The page records nothing but that answer, and hands it over under the fault's own kind and band.
+- Proved: every answer in a profile is under the band that its fault was in. That's also checked whenever a saved profile is read. If one fails, the page says so and begins again, and the old text is set aside in the browser's storage.
+- The last step into storage is only tested: that each answer is saved once and as it was handed over, that the next round is dealt from what was saved, and that no other control changes it.
 
-**Also proved:** which guesses are hits and which are octave mix-ups, that no band gets a sensitivity figure without a hit, and that the page calls for your answers to be erased only after you confirm.
+**Also proved:** which guesses are hits and which are octave mix-ups, that no band gets a sensitivity figure without a hit, that a round gives the analyzer no fault to draw until it's answered, and that the page calls for your answers to be erased only after you confirm.
 
-**Only tested:** the sensitivity figures, the lean, all that's drawn, and that a fault has the lift and the frequency that the page says. Page tests listen through a fake speaker, and test/real_sound.mjs measures the built page's real output. Nobody has listened to it by ear yet.
+**Only tested:** the sensitivity figures, the lean, all that's drawn, and that a fault has the lift and the frequency that the page says. The lift is checked for every fault from its spectrum, and for a few from their samples. Page tests listen through a fake speaker. Nobody has listened to it by ear yet.
 
 ## What the brief left open
 
 - Faults fall on any semitone from 88 Hz to 10.7 kHz, in seven octave bands. Peaks and whines each have their own difficulty in each band.
-- A fault's strength is its *lift*: how much it raises the noise in the third of an octave around it, from 0.5 to 15 dB, in sixteen rungs. The motor's hum isn't counted in that noise, and makes the low bands harder.
+- A fault's strength is its *lift*: how much it raises B's own noise in the third of an octave around it, from 0.5 to 15 dB, in sixteen rungs. The motor's hum isn't counted in that noise, and makes the low bands harder.
 - A guess within four semitones is a hit. One that's 10 to 14 out is an octave mix-up. That's a miss, as is "I can't hear it", so the chart shows what you can *name*, and not just what you can detect.
 - A hit goes down one rung, or two before a band's first miss, and a miss goes up two. Sensitivity is the geometric mean of the last six turning points.
 - The lean leaves out octave mix-ups. It's reported after ten guesses, if a sign test says that it's more than luck.
