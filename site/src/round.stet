@@ -23,6 +23,11 @@ pub type Round {
   claim @dice.band.covers(@fault.pitch) and @fault.kind == @dice.kind
   claim @has_played_fault or @answer is none
 
+  // Nothing changes a round's dice or its fault, or takes back its answer.
+  claim every method {
+    @dice == old @dice and @fault == old @fault and (old @answer is none or @answer == old @answer)
+  }
+
 pub fn Round.new(profile: Profile, dice: Dice) -> Round {
   claim result.dice == dice and result.answer is none and not result.has_played_fault
   claim result.fault.pitch == dice.band.center - 6 + dice.offset
