@@ -17,6 +17,9 @@ expect after_run("hhhm") == "5.0 dB so far"
 expect after_run("mmm") == "no hits yet"
 expect after_run("mmmm") == "over 15 dB"
 
+// Three hits in 29 is what pointing blindly gets.
+expect after_run("{"mmmmmmmmh".repeat(3)}mm") == "over 15 dB"
+
 // This turns at 3.2 dB and 5 dB.
 expect after_run("hhhmh") == "about 4.0 dB"
 
