@@ -45,3 +45,32 @@ test "it finds the threshold of a listener who guesses blindly below it" {
   // A rung is a ratio of 1.25.
   expect found.count(lift => threshold / 1.3 < lift < threshold * 1.3) > 90
 }
+
+// What the chart says to each of 500 listeners after this many rounds in one band. `hit_rate` is
+// their chance of a hit at a lift.
+fn charts_after(rounds: Int, hit_rate: fn(F64) -> F64) -> List<Sensitivity> {
+  var rng = random.new(1), charts = List<Sensitivity>()
+  for _ in 0..500 {
+    var track = Track()
+    for _ in 0..rounds {
+      answer(edit track, rng.chance(hit_rate(lift_db(track.strength))))
+    }
+
+    charts.push(estimate(track.answers))
+  }
+
+  charts
+}
+
+// A blind guess covers nine semitones, of the 84, 60 or 48 in the chosen bands.
+test "a listener who only guesses is told that the band is beyond them, 19 times in 20" {
+  luck = 9.0 / each(84.0, 60.0, 48.0)
+  charts = charts_after(each(12, 25, 50, 80), _ => luck)
+  expect charts.count(chart => chart is :out_of_reach) >= 475
+}
+
+test "a listener who can name only the strongest faults is given a figure, 19 times in 20" {
+  threshold = each(9.0, 11.0, 14.0)
+  charts = charts_after(each(12, 25, 80), lift => if lift > threshold { 0.95 } else { 0.11 })
+  expect charts.count(chart => chart.lift() is not none) >= 475
+}
