@@ -23,16 +23,34 @@ pub fn estimate(answers: [Answer]) -> Sensitivity {
 
   if answers.is_empty() { return :untested }
   if is_stuck_at_top(answers) { return :out_of_reach }
-  faintest_hit = answers.filter(it => it.is_hit()).min_by(it => it.strength) else return :no_hits
-  turns = turning_points(answers)
+  current = since_stuck_at_top(answers)
+  faintest_hit = current.filter(it => it.is_hit()).min_by(it => it.strength) else return :no_hits
+  turns = turning_points(current)
   if turns.size < turns_to_estimate { return :searching(lift_db(faintest_hit.strength)) }
   if turns.size < turns_to_settle { return :rough(typical_lift(turns)) }
   :settled(typical_lift(turns[turns.size - turns_to_settle..]))
 }
 
+// Whether the strongest fault has been missed three times in the last twelve answers, with no hit
+// below the top two rungs since. Hits on those two don't count against it: a guesser gets some by
+// luck, and each turns the ladder around without showing a threshold.
 fn is_stuck_at_top(answers: [Answer]) -> Bool {
-  answers.size >= 3
-    and answers[answers.size - 3..].all(it => it.strength == strongest and not it.is_hit())
+  var misses = 0
+  for answer in reverse answers[max(answers.size - 12, 0)..] {
+    if answer.is_hit() and answer.strength < strongest - 1 { break }
+    if not answer.is_hit() and answer.strength == strongest { misses += 1 }
+  }
+
+  misses >= 3
+}
+
+// The turns that were made while a band was out of reach were luck, so its figure begins afresh.
+fn since_stuck_at_top(answers: [Answer]) -> [Answer] {
+  for i, answer in reverse answers {
+    if not answer.is_hit() and is_stuck_at_top(answers[..i + 1]) { return answers[i + 1..] }
+  }
+
+  answers
 }
 
 // The strengths at which hits gave way to misses, or misses to hits. A hit on the faintest rung

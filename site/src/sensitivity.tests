@@ -20,6 +20,11 @@ expect after_run("mmmm") == "over 15 dB"
 // Three hits in 29 is what pointing blindly gets.
 expect after_run("{"mmmmmmmmh".repeat(3)}mm") == "over 15 dB"
 
+// Two hits may be luck too, but a third is on a fainter fault.
+expect after_run("mmmmhh") == "over 15 dB"
+expect after_run("mmmmhhh") == "10.0 dB so far"
+expect after_run("{"mmmmmmmmh".repeat(3)}mmhhh") == "10.0 dB so far"
+
 // This turns at 3.2 dB and 5 dB.
 expect after_run("hhhmh") == "about 4.0 dB"
 
@@ -62,11 +67,13 @@ fn charts_after(rounds: Int, hit_rate: fn(F64) -> F64) -> List<Sensitivity> {
   charts
 }
 
-// A blind guess covers nine semitones, of the 84, 60 or 48 in the chosen bands.
-test "a listener who only guesses is told that the band is beyond them, 19 times in 20" {
-  luck = 9.0 / each(84.0, 60.0, 48.0)
-  charts = charts_after(each(12, 25, 50, 80), _ => luck)
-  expect charts.count(chart => chart is :out_of_reach) >= 475
+// A blind guess covers nine semitones, of the 84, 60 or 48 in the chosen bands. With 48, one
+// guesser in 25 has just had three lucky hits, as someone would who was beginning to hear it.
+test "a listener who only guesses is told that the band is beyond them" {
+  (semitones, told) = each((84.0, 475), (60.0, 475), (48.0, 460))
+  charts = charts_after(each(12, 25, 50, 80), _ => 9.0 / semitones)
+  expect charts.count(chart => chart is :out_of_reach) >= told
+  expect charts.count(chart => chart is :settled(_)) <= 10
 }
 
 test "a listener who can name only the strongest faults is given a figure, 19 times in 20" {
