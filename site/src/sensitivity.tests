@@ -32,6 +32,10 @@ expect after_run("hhhmh") == "about 4.0 dB"
 expect after_run("hhhmhmhmh") == "5.1 dB"
 expect after_run("hhhmhmhmhhhmh") == "5.5 dB"
 
+// Eleven hits running go from 12 dB to 1.3 dB, and nine misses running go from 0.5 dB to the top.
+expect after_run("hhmhmhmh{"h".repeat(10)}") == "1.3 dB so far"
+expect after_run("{"h".repeat(13)}{"m".repeat(9)}") == "no recent hits"
+
 expect after_run("hhhhhhhhh") == "about 0.5 dB"
 expect after_run("hhhhhhhhhhhhh") == "0.5 dB"
 
