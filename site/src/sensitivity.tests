@@ -85,3 +85,29 @@ test "a listener who can name only the strongest faults is given a figure, 19 ti
   charts = charts_after(each(12, 25, 80), lift => if lift > threshold { 0.95 } else { 0.11 })
   expect charts.count(chart => chart.lift() is not none) >= 475
 }
+
+type RunLength = Int where 1 <= it <= 16
+
+// Five rungs are a ratio of about three.
+test "after any runs of hits and misses, a figure is within five rungs of the latest fault" (
+  runs: List<(Bool, RunLength)>,
+) {
+  var track = Track()
+  for (is_hit, length) in runs {
+    for _ in 0..length {
+      rung = Int(track.strength)
+      answer(edit track, is_hit)
+      found = estimate(track.answers)
+      if found is :no_hits { expect not track.answers.any(it => it.is_hit()) }
+      lift = found.lift() else continue
+      expect lift_db(max(rung - 5, 0)) - 1e-9 <= lift <= lift_db(min(rung + 5, 15)) + 1e-9
+    }
+  }
+}
+
+// This listener hits half of the faults at their threshold, and slips on one easy one in 30.
+test "a listener whose hearing is steady keeps a settled figure, 19 times in 20" {
+  threshold = each(0.7, 2.0, 5.0)
+  charts = charts_after(each(30, 80), lift => 0.11 + 0.86 / (1.0 + (threshold / lift).powi(4)))
+  expect charts.count(chart => chart is :settled(_)) >= 475
+}
