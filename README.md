@@ -61,7 +61,7 @@ The proofs about the page's state assume that Stet's pages, which are experiment
 - Faults fall on any semitone from 88 Hz to 10.7 kHz, in seven octave bands. Peaks and whines each have their own difficulty in each band.
 - A fault's strength is its *lift*: how much it raises B's own noise in the third of an octave around it, from 0.5 to 15 dB, in sixteen rungs. The motor's hum isn't counted in that noise, and makes the low bands harder.
 - A guess within four semitones is a hit. One that's 10 to 14 out is an octave mix-up. That's a miss, as is "I can't hear it", so the chart shows what you can *name*, and not just what you can detect.
-- A hit goes down one rung, or two before a band's first miss, and a miss goes up two. Sensitivity is the geometric mean of the last six turning points.
+- A hit goes down one rung, or two before a band's first miss, and a miss goes up two. Sensitivity is the geometric mean of the last six turning points. It only goes back to where the ladder was last more than six rungs from its latest fault, so after a long run of hits or misses, the figure begins afresh.
 - A band reads "over 15 dB" once the strongest fault has been missed three times in its last twelve answers, with no hit at 10 dB or less since. So a lucky guess or two doesn't earn it a figure, and when it does get one, that begins afresh.
 - The lean leaves out octave mix-ups. It's reported after ten guesses, if a sign test says that it's more than luck.
 - The latest 50 answers are kept for each kind in each band.

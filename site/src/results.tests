@@ -72,6 +72,18 @@ test "each point is drawn at its band and its lift, and only neighbors are joine
   expect tab.texts(css(".tall .y")) == ["0.5 dB", "1 dB", "2 dB", "4 dB", "8 dB", "15 dB"]
 }
 
+test "a band that's slipping loses its point, until it has a hit again" {
+  var profile = Profile()
+  practice(edit profile, :peak, :hz125, [0, 0, 0, 0, none, none, none, none, none])
+  tab = open_tab("/")
+  tab.store(:local, "profile", json.encode(profile))
+  tab.click("My chart")
+  expect tab.count(css(".point")) == 0 and cells(tab, 1)[1] == "no recent hits"
+  practice(edit profile, :peak, :hz125, [0])
+  tab.store(:local, "profile", json.encode(profile))
+  expect tab.count(css(".point")) == 1 and cells(tab, 1)[1] == "15.0 dB so far"
+}
+
 test "octave mix-ups are counted, and are drawn by the dashed lines" {
   tab = open_chart()
   expect tab.is_visible("3 in 16 guesses: 2 an octave too high, and 1 an octave too low.")

@@ -6,10 +6,14 @@ import ./track { Answer }
 const turns_to_estimate = 2
 const turns_to_settle = 6
 
-// Each figure is a lift in decibels. While it's `searching`, that's the faintest hit so far.
+// Three misses move the ladder this many rungs, and a steady listener seldom moves it further.
+const widest_swing = 6
+
+// Each figure is a lift in decibels. While it's `searching`, that's the faintest recent hit.
 pub type Sensitivity =
   | untested
   | no_hits
+  | no_recent_hits
   | searching(F64)
   | rough(F64)
   | settled(F64)
@@ -23,8 +27,10 @@ pub fn estimate(answers: [Answer]) -> Sensitivity {
 
   if answers.is_empty() { return :untested }
   if is_stuck_at_top(answers) { return :out_of_reach }
-  current = since_stuck_at_top(answers)
-  faintest_hit = current.filter(it => it.is_hit()).min_by(it => it.strength) else return :no_hits
+  if not answers.any(it => it.is_hit()) { return :no_hits }
+  current = since_moving(since_stuck_at_top(answers))
+  faintest_hit =
+    current.filter(it => it.is_hit()).min_by(it => it.strength) else return :no_recent_hits
   turns = turning_points(current)
   if turns.size < turns_to_estimate { return :searching(lift_db(faintest_hit.strength)) }
   if turns.size < turns_to_settle { return :rough(typical_lift(turns)) }
@@ -51,6 +57,13 @@ fn since_stuck_at_top(answers: [Answer]) -> [Answer] {
   }
 
   answers
+}
+
+// Once the ladder has moved far from an answer, that says nothing about how the listener hears now.
+fn since_moving(answers: [Answer]) -> [Answer] {
+  latest = answers.last() else return answers
+  left_behind = answers.find_last_where(it => (it.strength - latest.strength).abs() > widest_swing)
+  if left_behind is some(i) { answers[i + 1..] } else { answers }
 }
 
 // The strengths at which hits gave way to misses, or misses to hits. A hit on the faintest rung
@@ -83,6 +96,7 @@ pub fn Sensitivity.label(self) -> Text {
   match self {
     :untested => "not tried"
     :no_hits => "no hits yet"
+    :no_recent_hits => "no recent hits"
     :searching(lift) => "{lift.to_fixed(1)} dB so far"
     :rough(lift) => "about {lift.to_fixed(1)} dB"
     :settled(lift) => "{lift.to_fixed(1)} dB"

@@ -88,8 +88,8 @@ test "a listener who can name only the strongest faults is given a figure, 19 ti
 
 type RunLength = Int where 1 <= it <= 16
 
-// Five rungs are a ratio of about three.
-test "after any runs of hits and misses, a figure is within five rungs of the latest fault" (
+// Six rungs are a ratio of about four.
+test "after any runs of hits and misses, a figure is within six rungs of the latest fault" (
   runs: List<(Bool, RunLength)>,
 ) {
   var track = Track()
@@ -100,7 +100,7 @@ test "after any runs of hits and misses, a figure is within five rungs of the la
       found = estimate(track.answers)
       if found is :no_hits { expect not track.answers.any(it => it.is_hit()) }
       lift = found.lift() else continue
-      expect lift_db(max(rung - 5, 0)) - 1e-9 <= lift <= lift_db(min(rung + 5, 15)) + 1e-9
+      expect lift_db(max(rung - 6, 0)) - 1e-9 <= lift <= lift_db(min(rung + 6, 15)) + 1e-9
     }
   }
 }

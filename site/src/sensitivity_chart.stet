@@ -55,7 +55,7 @@ view Series(profile: Profile, kind: Kind) {
       />
     }
     for i, band in Band.all key i {
-      if @found[i] is :untested | :no_hits { continue }
+      if @found[i] is :untested | :no_hits | :no_recent_hits { continue }
       <svg class="point" x="{across(band)}%" y="{down(@found[i].lift() else lift_db(strongest))}%">
         <title>"{kind.label}s at {band.label}: {@found[i].label()}"</title>
         <Symbol found={@found[i]}/>
