@@ -57,6 +57,14 @@ test "a new choice replaces an open round, but leaves a result to be read" {
   expect tab.has_text(css("h2"), "Got it.")
 }
 
+test "a choice in another tab replaces an open round too" {
+  (first, second) = (open_tab("/"), open_tab("/"))
+  first.click("Peaks")
+  second.click("Whines")
+  expect first.attribute("Whines", "aria-pressed") == "true"
+  expect listen(first).kind == :whine
+}
+
 test "two tabs that answer at the same time both count" {
   (first, second) = (open_tab("/"), open_tab("/"))
   point(first, listen(first).pitch)
