@@ -1,5 +1,5 @@
 import json
-import test_tabs { css, open_tab }
+import test_tabs { BrowserTab, css, open_tab }
 import ./ears { FakeSpeaker, answer_off_by, heard_fault, listen, percent, point }
 import ./fault { Fault, Kind }
 import ./pitch { Band }
@@ -63,6 +63,43 @@ test "a choice in another tab replaces an open round too" {
   second.click("Whines")
   expect first.attribute("Whines", "aria-pressed") == "true"
   expect listen(first).kind == :whine
+}
+
+type Move = choose_hunt(Hunt) | choose_range(Range) | answer | turn_down
+
+test "whatever two tabs do, each hides a fault of a kind and in a band that it shows as chosen" (
+  moves: [(Bool, Move); 4],
+) {
+  set_time_limit(120s)
+  tabs = [open_tab("/"), open_tab("/")]
+  for (is_first, move) in moves {
+    (mover, other) = if is_first { (tabs[0], tabs[1]) } else { (tabs[1], tabs[0]) }
+    waiting = heard_in(other)
+    match move {
+      :choose_hunt(hunt) => mover.click(hunt.label)
+      :choose_range(range) => mover.click(range.label)
+      :turn_down => mover.type("Volume", "-20")
+      :answer => {
+        _ = listen(mover)
+        mover.click("I can’t hear it")
+        mover.click("Next round")
+      }
+    }
+
+    if move is :answer | :turn_down { expect heard_in(other) == waiting }
+    for tab in tabs {
+      hidden = heard_in(tab)
+      expect not tab.texts(css(".resting > span")).has(Band.of(hidden.pitch).label)
+      expect tab.attribute(if hidden.kind == :peak { "Whines" } else { "Peaks" }, "aria-pressed")
+        == "false"
+    }
+  }
+}
+
+// The tabs share one fake speaker, so this switches, to be sure that it played last.
+fn heard_in(tab: BrowserTab) -> Fault {
+  tab.click("A: Healthy")
+  listen(tab)
 }
 
 test "two tabs that answer at the same time both count" {
