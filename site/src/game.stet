@@ -4,7 +4,6 @@ import ./feedback { Shift }
 import ./pitch { Pitch }
 import ./round { Round, Side }
 import ./saved
-import ./settings { Hunt, Range }
 import ./speaker
 
 pub var round = deal()
@@ -67,17 +66,14 @@ pub fn next_round() {
   if @side is not none { @side = :plain }
 }
 
-pub fn choose_hunt(hunt: Hunt) {
-  saved.set_hunt(hunt)
-  replace_open_round()
-}
+live choices = (saved.settings.hunt, saved.settings.range)
 
-pub fn choose_range(range: Range) {
-  saved.set_range(range)
-  replace_open_round()
-}
-
-// This deals again even if the old round would still fit, since keeping it would be a clue.
-fn replace_open_round() {
-  if @round.answer is none { next_round() }
+// A new choice, from this tab or another, replaces an open round. It does so even if the old round
+// would still fit, since keeping it would be a clue.
+task follow_choices {
+  loop {
+    chosen = @choices
+    await until @choices != chosen
+    if @round.answer is none { next_round() }
+  }
 }

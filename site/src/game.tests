@@ -1,9 +1,11 @@
 import json
+import random
 import test_tabs { BrowserTab, css, open_tab }
 import ./ears { FakeSpeaker, answer_off_by, heard_fault, listen, percent, point }
 import ./fault { Fault, Kind }
 import ./pitch { Band }
 import ./profile { Profile }
+import ./settings { Hunt, Range }
 import ./speaker { Speaker }
 import ./track { Answer }
 
@@ -67,18 +69,21 @@ test "a choice in another tab replaces an open round too" {
 
 type Move = choose_hunt(Hunt) | choose_range(Range) | answer | turn_down
 
-test "whatever two tabs do, each hides a fault of a kind and in a band that it shows as chosen" (
-  moves: [(Bool, Move); 4],
-) {
+test "whatever two tabs do, each hides a fault of a kind and in a band that it shows as chosen" {
   set_time_limit(120s)
+  moves = Hunt.all.map(hunt => Move.choose_hunt(hunt))
+    + Range.all.map(range => Move.choose_range(range))
+    + [Move.answer, Move.turn_down]
   tabs = [open_tab("/"), open_tab("/")]
-  for (is_first, move) in moves {
+  var rng = random.new(each(1, 2))
+  for _ in 0..25 {
+    (is_first, move) = (rng.chance(0.5), moves[rng.below(moves.size)])
     (mover, other) = if is_first { (tabs[0], tabs[1]) } else { (tabs[1], tabs[0]) }
     waiting = heard_in(other)
     match move {
       :choose_hunt(hunt) => mover.click(hunt.label)
       :choose_range(range) => mover.click(range.label)
-      :turn_down => mover.type("Volume", "-20")
+      :turn_down => mover.type("Volume", "{-rng.below(31)}")
       :answer => {
         _ = listen(mover)
         mover.click("I can’t hear it")

@@ -120,7 +120,7 @@ view Options() {
       label="Faults"
       options={Hunt.all}
       chosen={saved.settings.hunt}
-      on.choose={game.choose_hunt(value)}
+      on.choose={saved.set_hunt(value)}
     >
       view name(hunt) { {hunt.label} }
     </Choice>
@@ -128,7 +128,7 @@ view Options() {
       label="Bands"
       options={Range.all}
       chosen={saved.settings.range}
-      on.choose={game.choose_range(value)}
+      on.choose={saved.set_range(value)}
     >
       view name(range) { {range.label} }
     </Choice>
