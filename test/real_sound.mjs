@@ -77,6 +77,8 @@ function prepare({ settings, draws }) {
 async function openPlayer(send, url, options) {
   const run = await open(send, url, prepare, options)
   return {
+    run,
+
     press: (label) => run(async (label) => {
       const button = await until(() => [...document.querySelectorAll("button:enabled")]
         .find((it) => (it.ariaLabel ?? it.textContent) === label))
@@ -220,6 +222,25 @@ async function checkVolume(send, url) {
   await expectLevel(player, "B, turned right up", -36)
 }
 
+// Waits until something is true in the page.
+async function expectSoon(player, what, condition, argument) {
+  const deadline = Date.now() + 20_000
+  while (!await player.run(condition, argument)) {
+    assert(Date.now() < deadline, what)
+    await new Promise((resolve) => setTimeout(resolve, 50))
+  }
+}
+
+// A phone suspends the sound for a call.
+async function checkInterruption(send, url) {
+  const player = await openPlayer(send, url, {})
+  await player.press("B: Faulty")
+  await player.record()
+  await player.run(() => recorder.context.suspend())
+  await player.press("B: Faulty")
+  await expectSoon(player, "B should play again", () => recorder.context.state === "running")
+}
+
 // A page that can't make sound says so, and takes no answers.
 async function checkSilence(send, url, breakSound) {
   const run = await open(send, url, breakSound)
@@ -241,6 +262,7 @@ async function check(send, url) {
     ...loadedRounds.map((round) => checkLoadedRound(send, url, round)),
     checkVolume(send, url),
   ])
+  await checkInterruption(send, url)
   await checkSilence(send, url, () => delete window.AudioContext)
   await checkSilence(send, url, () => delete BaseAudioContext.prototype.audioWorklet)
 }
