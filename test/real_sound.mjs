@@ -223,22 +223,72 @@ async function checkVolume(send, url) {
 }
 
 // Waits until something is true in the page.
-async function expectSoon(player, what, condition, argument) {
+async function expectSoon(player, what, condition) {
   const deadline = Date.now() + 20_000
-  while (!await player.run(condition, argument)) {
+  while (!await player.run(`() => Boolean((${condition})())`)) {
     assert(Date.now() < deadline, what)
     await new Promise((resolve) => setTimeout(resolve, 50))
   }
 }
 
-// A phone suspends the sound for a call.
-async function checkInterruption(send, url) {
+// Each of these runs in the page, and keeps it silent for a while. Those that won't pass by
+// themselves set `mend`.
+const mishaps = [
+  { name: "a call", isMidRound: true, begin: () => recorder.context.suspend() },
+  {
+    name: "a call that won't give way",
+    isMidRound: true,
+    begin: async () => {
+      const { context } = recorder
+      await context.suspend()
+      context.resume = () => Promise.reject(new DOMException("interrupted", "InvalidStateError"))
+      window.mend = () => delete context.resume
+    },
+  },
+  {
+    name: "a slow download of the synthesizer",
+    begin: () => {
+      const { addModule } = AudioWorklet.prototype
+      const mended = new Promise((resolve) => { window.mend = resolve })
+      AudioWorklet.prototype.addModule = function (...args) {
+        return mended.then(() => addModule.apply(this, args))
+      }
+    },
+  },
+  {
+    name: "a busy device",
+    begin: () => {
+      const real = AudioContext
+      window.AudioContext = function () { throw new DOMException("busy", "NotSupportedError") }
+      window.mend = () => { window.AudioContext = real }
+    },
+  },
+]
+
+// No answer is taken in silence. Once the trouble is over, pressing B is enough to carry on.
+async function checkMishap(send, url, { name, isMidRound, begin }) {
   const player = await openPlayer(send, url, {})
+  if (isMidRound) {
+    await player.press("B: Faulty")
+    await player.record()
+  }
+
+  await player.run(begin)
+  if (await player.run(() => "mend" in window)) {
+    await player.press("A: Healthy")
+    await player.press("B: Faulty")
+  }
+
+  await expectSoon(player, `no answer should be taken during ${name}`, () =>
+    document.querySelector("[aria-label='B: Faulty'][aria-pressed=true]")
+      && document.querySelector(".actions button").disabled)
+
+  await player.run(() => { window.mend?.() })
   await player.press("B: Faulty")
-  await player.record()
-  await player.run(() => recorder.context.suspend())
-  await player.press("B: Faulty")
-  await expectSoon(player, "B should play again", () => recorder.context.state === "running")
+  await expectSoon(player, `the round should go on after ${name}`, () =>
+    window.recorder?.context.state === "running"
+      && !document.querySelector(".actions button").disabled && !document.querySelector(".alert"))
+  assert((await player.record()).peak > 0.01, `B should be heard after ${name}`)
 }
 
 // A page that can't make sound says so, and takes no answers.
@@ -262,7 +312,7 @@ async function check(send, url) {
     ...loadedRounds.map((round) => checkLoadedRound(send, url, round)),
     checkVolume(send, url),
   ])
-  await checkInterruption(send, url)
+  await Promise.all(mishaps.map((mishap) => checkMishap(send, url, mishap)))
   await checkSilence(send, url, () => delete window.AudioContext)
   await checkSilence(send, url, () => delete BaseAudioContext.prototype.audioWorklet)
 }
