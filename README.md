@@ -54,7 +54,7 @@ The proofs about the page's state assume that Stet's pages, which are experiment
 
 **Also proved:** which guesses are hits and which are octave mix-ups, that no band gets a sensitivity figure without a hit, that a round gives the analyzer no fault to draw until it's answered, and that the page calls for your answers to be erased only after you confirm.
 
-**Only tested:** the sensitivity figures, the lean, all that's drawn, and that a fault has the lift and the frequency that the page says. The lift is checked for every fault from its spectrum, and for a few from their samples. Page tests listen through a fake speaker. Nobody has listened to it by ear yet.
+**Only tested:** the sensitivity figures, the lean, all that's drawn, and that a fault has the lift and the frequency that the page says. The lift is checked for every fault from its spectrum, and for a few from their samples. So is the rule that no answer is taken while the sound is loading, paused or broken, which the script tries in Chromium. Page tests listen through a fake speaker. Nobody has listened to it by ear yet.
 
 ## What the brief left open
 

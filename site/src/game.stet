@@ -21,7 +21,7 @@ pub var is_exaggerated = false
 pub live scene = @side.map(it => @round.scene(it, @is_exaggerated, saved.settings.volume))
 
 // An answer that's given in silence would spoil the chart.
-pub live can_answer = @round.can_answer() and not speaker.is_broken
+pub live can_answer = @round.can_answer() and not speaker.is_silenced
 
 fn deal() -> Round {
   // Changing a die, or rolling again until one suits, could tie a level to the fault.

@@ -22,33 +22,60 @@ var wanted: Scene? = none
 // A browser allows sound only after a click or a key press, so this is made for the first scene.
 var audio: AudioContext? = none
 
+var is_loading = false
+var is_paused = false
 pub var is_broken = false
+
+// Whether sound has been asked for and can't be heard, for now or for good.
+pub live is_silenced = @is_broken or @is_loading or @is_paused
 
 fn ask_for(scene: Scene?) {
   @wanted = scene
-  if scene is none { return }
-  if @audio is none { open() }
+  start()
+}
+
+fn start() {
+  if @wanted is none { return }
+  if @audio is none {
+    @audio = open()
+    @is_broken = @audio is none
+    @is_loading = true
+  }
+
   wake()
 }
 
-fn open() {
-  if not window.supports("AudioContext") {
-    @is_broken = true
-    return
-  }
-
-  @audio = AudioContext(sample_rate: sample_rate) catch _ {
-    @is_broken = true
-    return
-  }
+fn open() -> AudioContext? {
+  if not window.supports("AudioContext") { return none }
+  AudioContext(sample_rate: sample_rate) catch _ { return none }
 }
 
-// A phone suspends the context for a call, and doesn't always bring it back.
+// If the browser refuses, the context stays as it was, and the next press tries again.
 action wake() {
   overlap if running
 
   context = @audio else return
-  await context.resume() catch _ { @is_broken = true }
+  await context.resume() catch _ {}
+}
+
+// A phone suspends the context for a call, and doesn't always bring it back. Pressing the side
+// that's already lit asks for no new scene, so any press has to do.
+task start_on_press {
+  run while @wanted is not none and @is_silenced
+
+  document.on_click(_ => start())
+  document.on_keydown(_ => start())
+  await until not @is_silenced
+}
+
+task follow_state {
+  run while @audio is not none
+
+  context = @audio else return
+  loop {
+    @is_paused = context.state != :running
+    _ = await context.next_statechange()
+  }
 }
 
 task follow_scenes {
@@ -61,6 +88,7 @@ task follow_scenes {
   }
 
   node.connect(context.destination)
+  @is_loading = false
   loop {
     scene = @wanted
     recipe = scene.map(it => it.recipe())

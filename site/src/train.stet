@@ -9,6 +9,7 @@ import ./ladders { Ladders }
 import ./pitch { octave }
 import ./saved
 import ./settings { Hunt, Range }
+import ./speaker
 import ./switches { Switches }
 import ./track { Answer }
 import ./verdict { hit_margin, octave_margin }
@@ -175,6 +176,7 @@ view Actions() {
 
 fn next_step() -> Str {
   if not game.round.has_played_fault { return "Listen to B before you answer." }
+  if speaker.is_silenced { return "Waiting for sound. Try pressing B." }
   if game.pointed is none { return "Now point at the scale." }
   "Within a third of an octave counts."
 }
