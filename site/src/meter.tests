@@ -46,6 +46,13 @@ pub fn Spectrum.power_between(self, low: F64, high: F64) -> F64 {
   @weighted(hertz => if low <= hertz < high { 1.0 } else { 0.0 })
 }
 
+// A tone, or a narrow slice of noise.
+pub data Part { hertz: F64, power: F64 }
+
+pub fn Spectrum.parts(self) -> List<Part> {
+  List.filled_by(@powers.size - 1, i => Part { hertz: F64(i + 1) * rate / F64(window_size), power: @powers[i + 1] })
+}
+
 pub fn Spectrum.a_weighted_db(self) -> F64 { db(@weighted(a_weight)) }
 
 // What A-weighting multiplies the power at this frequency by.

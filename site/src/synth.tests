@@ -1,5 +1,6 @@
 // These tests measure the samples themselves, as someone with a meter at the speaker would.
 import ./fault { Fault, Kind }
+import ./loudness_meter
 import ./machine { Machine }
 import ./meter { db, spectrum_of }
 import ./pitch { hertz }
@@ -47,6 +48,18 @@ test "the strongest fault makes the sound no louder, in any band" {
   fault = Fault { kind: each(Kind.all), pitch: at, strength: 15 }
   recipe = Scene { machine: :draining, fault, wobble: 0, volume: 0 }.recipe()
   expect spectrum_of(recording(recipe, 4.0)).a_weighted_db().is_near(-36.0, 0.3)
+}
+
+test "the strongest fault seems as loud as none, low on the scale and in its middle" {
+  set_time_limit(120s)
+  hidden = Fault { kind: each(Kind.all), pitch: each(-36, 0), strength: 15 }
+  expect measured_phons(:drying, hidden).is_near(measured_phons(:drying, none), 1.0)
+}
+
+// The healthy machine is at 55 dB, A-weighted, which is about a dishwasher across the kitchen.
+fn measured_phons(machine: Machine, fault: Fault?) -> F64 {
+  recipe = Scene { machine, fault, wobble: 0, volume: 0 }.recipe()
+  loudness_meter.phons(spectrum_of(recording(recipe, 4.0)).parts(), 55.0 + 36.0)
 }
 
 // The offset and the rung take turns, so that every one comes up, with each kind of fault.
