@@ -2,7 +2,9 @@
 // measures the samples of some.
 import math
 import ./fault { Kind }
+import ./loudness_meter
 import ./meter { db }
+import ./recipe_meter { a_weighted_db, noise_between, parts_of }
 
 fn at_full_level(machine: Machine, fault: Fault?) -> Recipe {
   Scene { machine, fault, wobble: 0, volume: 0 }.recipe()
@@ -13,25 +15,27 @@ fn faults_at(strength: fault.Strength) -> List<Fault> {
   Kind.all.flat_map(kind => List.filled_by(97, i => Fault { kind, pitch: i - 48, strength }))
 }
 
-// The noise's power in a narrow slice of the spectrum.
-fn noise_between(recipe: Recipe, bottom: F64, top: F64) -> F64 {
-  var power = recipe.noise.powi(2) * (top - bottom) / 24_000.0
-  for stage in recipe.filters { power *= stage.power_gain((bottom + top) / 2.0) }
-  power
+// `listening_level` is the healthy machine's A-weighted level at the ear.
+fn phons(machine: Machine, fault: Fault?, listening_level: F64) -> F64 {
+  loudness_meter.phons(parts_of(at_full_level(machine, fault)), listening_level + 36.0)
 }
 
-// Adds up the spectrum from 10 Hz to 24 kHz, three times as finely as a recipe does, and with the
-// meter's own weighting.
-fn a_weighted_db(recipe: Recipe) -> F64 {
-  var power =
-    math.sum_of(recipe.tones, tone => tone.amplitude.powi(2) / 2.0 * meter.a_weight(tone.hertz))
-  for step in 0..404 {
-    (top, bottom) =
-      (24_000.0 * (F64(-step) / 36.0).exp2(), 24_000.0 * (F64(-step - 1) / 36.0).exp2())
-    power += noise_between(recipe, bottom, top) * meter.a_weight((bottom + top) / 2.0)
+test "every fault, on every machine and rung, seems as loud as none" {
+  set_time_limit(120s)
+  machine = each(Machine.all)
+  healthy = phons(machine, none, 55.0)
+  for strength in 0..=15 {
+    for hidden in faults_at(strength) {
+      expect phons(machine, hidden, 55.0).is_near(healthy, if strength <= 9 { 0.25 } else { 1.0 })
+    }
   }
+}
 
-  db(power)
+test "the strongest faults seem as loud as none, at a lower or a higher volume too" {
+  set_time_limit(120s)
+  (machine, level) = (each(Machine.all), each(45.0, 65.0))
+  healthy = phons(machine, none, level)
+  for hidden in faults_at(15) { expect phons(machine, hidden, level).is_near(healthy, 1.0) }
 }
 
 test "every fault, on every machine and rung, leaves the A-weighted level as it was" {
