@@ -11,15 +11,16 @@ It's written in Stet, whose pages are experimental, and it has only been tried i
 
 ## A question for the owner
 
-**Is it acceptable that a strong fault turns the rest of B down?** The brief says that loudness gives nothing away. That holds for the overall A-weighted level, but to keep that level, B's noise and hum have to dip, and the dip depends on the pitch. On Drying, a +15 dB peak costs them 0.3 dB at 88 Hz, and 7.7 dB at 1 kHz.
+**Is it right that A and B are matched in how loud they seem, and not in dB(A)?** The brief says that loudness gives nothing away, and a strong fault leaves no way to match everything at once. So the page matches loudness as Zwicker's method (ISO 532-1) gives it. Two other levels then move, by amounts that depend on the pitch: B's noise and hum dip, and a sound level meter reads more. On Drying, a +15 dB peak dips them by 0.8 dB at 88 Hz, and 4.3 dB at 1 kHz.
 
 | The fault's lift | 1 dB | 2 dB | 4 dB | 8 dB | 12 dB | 15 dB |
 |-|-|-|-|-|-|-|
-| The deepest dip | 0.2 dB | 0.45 dB | 1 dB | 2.8 dB | 5.5 dB | 8 dB |
+| The deepest dip | 0.15 dB | 0.3 dB | 0.7 dB | 1.7 dB | 3.1 dB | 4.6 dB |
+| The most that dB(A) rises | 0.1 dB | 0.2 dB | 0.4 dB | 1.3 dB | 2.5 dB | 3.9 dB |
 
-A perfect listener who went by that dip alone would hit up to 30% of the strongest faults, where a blind guess hits 11%. With the bands set to 125–1k it's up to 52%, against 19%. That's short of the two in three that it takes to work down the ladder, and at lifts of 4 dB or less they gain under 5 points. Tests hold the page to all of these figures.
+A perfect listener who went by the dip alone would hit up to 20% of the strongest faults, where a blind guess hits 11%. With the bands set to 125–1k it's up to 34%, against 19%. That's far short of the two in three that it takes to work down the ladder, and at lifts of 4 dB or less they gain under 3 points. Tests hold the page to all of these figures.
 
-It's been left as it is. Holding the background still would move the same clue into the overall level, and hiding it would take far more than "a little" random volume, or a lower top rung.
+Matching dB(A) would make B seem up to 4 phons quieter, and deepen the dip to 8 dB. Holding the background still would make it seem up to 4 phons louder. Hiding the rest would take far more than "a little" random volume, or a lower top rung.
 
 ## Using it
 
@@ -34,17 +35,17 @@ Press `?` for the keys.
 The proofs about the page's state assume that Stet's pages, which are experimental, behave as its model says.
 
 **Output never exceeds a fixed ceiling, however many answers are missed.**
-- Proved: every sample that the synthesizer writes is within half of full scale, whatever it's asked to play. No fault's lift is set above 15 dB, and no level above -34 dB, A-weighted, from full scale.
+- Proved: every sample that the synthesizer writes is within half of full scale, whatever it's asked to play. No fault's lift is set above 15 dB, and no sound is asked to seem louder than a healthy machine at -34 dB, A-weighted, from full scale.
 - The compiler lets only site/src/speaker.stet use the browser's audio. That it passes the samples on unchanged isn't proved, but a script holds every sample of three real rounds to the ceiling.
-- Tested: at seven pitches, the strongest faults stay clear of the ceiling, so they aren't clipped.
+- Tested: the strongest faults stay clear of the ceiling, so clipping doesn't give them away. That's worked out at every pitch, and measured at seven.
 - The ceiling is on the signal. How loud that is at your ear depends on your device's volume.
 
-**Overall volume varies a little at random, so loudness gives nothing away.** A and B are brought to the same A-weighted level, and then each is moved by its own random amount, of up to 2 dB. The level of B's background is still a clue to a strong fault, as the question above explains.
+**Overall volume varies a little at random, so loudness gives nothing away.** B is made to seem as loud as A, and then each is moved by its own random amount, of up to 2 dB. The level of B's background is still some clue to a strong fault, as the question above explains.
 - Proved: each side's random amount comes from a draw of its own, among the 41 tenths of a decibel from -2 to +2. The fault and the machine come from other draws, and a round keeps its dice as they fell. That the browser's draws are fair is assumed.
 - Proved: whatever the page sends to the speaker has the listener's volume and that side's random amount, or none in Explore. The level that's asked for is those two added to -36 dB, whatever the fault. One gain then scales the noise and every tone together, and is the right one for the power that was worked out.
-- Working out that power, and turning decibels into a power, are only tested. On all four machines, every fault on every rung leaves the A-weighted level within 0.02 dB, by a second, finer sum of its spectrum. Seventy of them are also measured from their samples, to 0.3 dB.
+- Working out that power, which is the whole of the match, is only tested, and so is turning decibels into a power. On all four machines, every fault on every rung seems as loud as none to within 0.8 phon, or 0.15 at lifts of 4 dB or less, when A is heard at 55 dB(A). The strongest are within 1 phon at 45 and 65 dB(A). Eighty-four are also measured from their samples.
 - The speaker is only tested. test/real_sound.mjs measures the built page's output in Chromium to 0.5 dB: on A, B and C with known dice, and with the volume at its default and at both ends.
-- A-weighting is only a model of loudness, and the random amount is there to cover the difference.
+- The tests' loudness meter is a model of the ear too, and the page's simpler one was fitted to it. Its tables were written from memory of ISO 532-1, with no copy to check them against. It has the right answer for a 1 kHz tone, and for three of the standard's examples as they were remembered.
 
 **An answer changes the difficulty of the band being tested, and no other.**
 - Proved: a miss moves that kind of fault up two rungs in that band. A hit moves it down one, or two if none of its kept answers is a miss. Both stop at the ends of the ladder. The other thirteen pairs of kind and band are untouched.

@@ -50,7 +50,10 @@ pub fn Spectrum.power_between(self, low: F64, high: F64) -> F64 {
 pub data Part { hertz: F64, power: F64 }
 
 pub fn Spectrum.parts(self) -> List<Part> {
-  List.filled_by(@powers.size - 1, i => Part { hertz: F64(i + 1) * rate / F64(window_size), power: @powers[i + 1] })
+  List.filled_by(@powers.size - 1, i => Part {
+    hertz: F64(i + 1) * rate / F64(window_size),
+    power: @powers[i + 1],
+  })
 }
 
 pub fn Spectrum.a_weighted_db(self) -> F64 { db(@weighted(a_weight)) }

@@ -81,10 +81,10 @@ pub fn Recipe.power_at(self, semitone: Int) -> F64 {
   @noise_near(center) + math.sum_of(inside, tone => tone.amplitude * tone.amplitude / 2.0)
 }
 
-// Scales the whole sound to an A-weighted level, in decibels from full scale. A sound with a fault
-// is then no louder than one without, so the rest of it is quieter (loudness.tests).
+// Scales the whole sound to seem as loud as its machine would with no fault, at this A-weighted
+// level from full scale. A fault takes a share of that, so the rest is quieter (loudness.tests).
 pub fn Recipe.at_level(self, db: F64) -> Recipe {
-  spec gain = gain_between(@a_weighted_power(), power_of_db(db))
+  spec gain = gain_between(@apparent_power(), power_of_db(db))
 
   // One gain moves the noise and every tone together, so a fault keeps its lift and its frequency.
   claim identical(result, Recipe { ..self, noise: @noise * gain, tones: result.tones })
@@ -93,7 +93,7 @@ pub fn Recipe.at_level(self, db: F64) -> Recipe {
     identical(result.tones[i], Tone { hertz: tone.hertz, amplitude: tone.amplitude * gain })
   }
 
-  factor = gain_between(@a_weighted_power(), power_of_db(db))
+  factor = gain_between(@apparent_power(), power_of_db(db))
   tones = @tones.map(tone => Tone { ..tone, amplitude: tone.amplitude * factor })
   Recipe { ..self, noise: @noise * factor, tones }
 }
@@ -107,6 +107,33 @@ fn gain_between(from: F64, to: F64) -> F64 {
 
   (to / from).sqrt()
 }
+
+// The A-weighted power of the healthy machine, when it seems as loud as this sound.
+fn Recipe.apparent_power(self) -> F64 {
+  healthy = Recipe(@machine, none)
+  healthy.a_weighted_power() * (@loudness() / healthy.loudness()).powi(4)
+}
+
+// How loud the sound seems, in units of its own. A-weighting won't do, since the ear adds up the
+// fourth root of the power at each place along it, and so makes less of power that's in one place.
+// The weighting and the slope are fitted to the standard's method, which scene.tests checks.
+fn Recipe.loudness(self) -> F64 {
+  var total = 0.0, excitation = 0.0
+  for semitone in lowest_heard..=highest_heard {
+    center = hertz(semitone)
+    width = barks(center * semitones(0.5)) - barks(center * semitones(-0.5))
+
+    // A sound also stirs the places above its own, less by 5 dB for each Bark.
+    excitation *= power_of_db(-5.0 * width)
+    excitation += @power_at(semitone) * a_weight(center).sqrt()
+    total += width * excitation.pow(0.25)
+  }
+
+  total
+}
+
+// How far along the ear a frequency is heard, by Traunmüller's formula.
+fn barks(frequency: F64) -> F64 { 26.81 * frequency / (1960.0 + frequency) - 0.53 }
 
 fn Recipe.a_weighted_power(self) -> F64 {
   var power = 0.0

@@ -22,13 +22,11 @@ test "no whine comes within 2 Hz of the hum" {
 
 test "every sound and every level is in the range that the gain is proved for" {
   machine = each(Machine.all)
-  expect 1e-3 <= Recipe(machine, none).a_weighted_power() <= 1e3
+  expect 1e-3 <= Recipe(machine, none).apparent_power() <= 1e3
   for kind in fault.Kind.all {
     for at in pitch.lowest..=pitch.highest {
       for strength in 0..=15 {
-        expect 1e-3
-          <= Recipe(machine, Fault { kind, pitch: at, strength }).a_weighted_power()
-          <= 1e3
+        expect 1e-3 <= Recipe(machine, Fault { kind, pitch: at, strength }).apparent_power() <= 1e3
       }
     }
   }

@@ -12,7 +12,8 @@ pub fn noise_between(recipe: Recipe, bottom: F64, top: F64) -> F64 {
 
 // The spectrum from 10 Hz to 24 kHz, three times as finely as a recipe works it out.
 pub fn parts_of(recipe: Recipe) -> List<Part> {
-  var parts = recipe.tones.map(tone => Part { hertz: tone.hertz, power: tone.amplitude.powi(2) / 2.0 })
+  var parts =
+    recipe.tones.map(tone => Part { hertz: tone.hertz, power: tone.amplitude.powi(2) / 2.0 })
   for step in 0..404 {
     (top, bottom) =
       (24_000.0 * (F64(-step) / 36.0).exp2(), 24_000.0 * (F64(-step - 1) / 36.0).exp2())

@@ -3,8 +3,8 @@ import ./fault { Fault }
 import ./machine { Machine }
 import ./recipe { Recipe }
 
-// The A-weighted level at full volume, in decibels from full scale. It leaves enough room under
-// the ceiling that the strongest fault isn't clipped, which would give it away.
+// A healthy machine's A-weighted level at full volume, in decibels from full scale. It leaves
+// enough room under the ceiling that the strongest fault isn't clipped, which would give it away.
 pub const full_level = -36.0
 
 pub const quietest = -30
@@ -19,7 +19,8 @@ pub type Wobble = Int where -widest_wobble <= it <= widest_wobble
 
 pub data Scene { machine: Machine, fault: Fault?, wobble: Wobble, volume: Volume }
 
-// The A-weighted level to play at. It has nothing to do with the fault, or with the machine.
+// The sound is to seem as loud as its machine would with no fault, at this A-weighted level. That
+// has nothing to do with the fault, or with the machine.
 fn Scene.level(self) -> F64 {
   claim (10.0 * result - F64(-360 + 10 * @volume + @wobble)).abs() <= 1e-9
 

@@ -26,7 +26,7 @@ test "every fault, on every machine and rung, seems as loud as none" {
   healthy = phons(machine, none, 55.0)
   for strength in 0..=15 {
     for hidden in faults_at(strength) {
-      expect phons(machine, hidden, 55.0).is_near(healthy, if strength <= 9 { 0.25 } else { 1.0 })
+      expect phons(machine, hidden, 55.0).is_near(healthy, if strength <= 9 { 0.15 } else { 0.8 })
     }
   }
 }
@@ -38,17 +38,45 @@ test "the strongest faults seem as loud as none, at a lower or a higher volume t
   for hidden in faults_at(15) { expect phons(machine, hidden, level).is_near(healthy, 1.0) }
 }
 
-test "every fault, on every machine and rung, leaves the A-weighted level as it was" {
+// How much more than A a meter can read on each rung. README.md quotes these.
+const highest_readings = [
+  0.1, 0.1, 0.1, 0.1, 0.15, 0.15, 0.2, 0.25, 0.3, 0.4, 0.6, 0.9, 1.3, 1.8, 2.5, 3.9,
+]
+
+test "every fault, on every machine and rung, keeps the A-weighted level within its bound" {
   set_time_limit(120s)
   machine = each(Machine.all)
   healthy = a_weighted_db(at_full_level(machine, none))
 
   // A recipe weights each harmonic of the hum at its nearest semitone, which is 0.02 dB out in all.
   expect healthy.is_near(-36.0, 0.03)
-  for strength in 0..=15 {
+  for strength, highest in highest_readings {
     for hidden in faults_at(strength) {
-      expect a_weighted_db(at_full_level(machine, hidden)).is_near(healthy, 0.02)
+      expect max(-highest, -0.5)
+        <= a_weighted_db(at_full_level(machine, hidden)) - healthy
+        <= highest
     }
+  }
+}
+
+test "the faults that test/real_sound.mjs plays add what it expects" {
+  (machine, hidden, excess) = each(
+    (Machine.rinse, Fault { kind: :whine, pitch: 3, strength: 14 }, 2.3),
+    (Machine.draining, Fault { kind: :peak, pitch: 31, strength: 14 }, 0.5),
+    (Machine.main_wash, Fault { kind: :whine, pitch: 0, strength: 14 }, 2.2),
+  )
+  expect a_weighted_db(at_full_level(machine, hidden)).is_near(-36.0 + excess, 0.05)
+}
+
+// Noise passes five times its usual size in one sample of two million. Here that would have to come
+// at the top of its swell, and of every tone at once.
+test "no fault comes near enough to the ceiling for clipping to give it away" {
+  machine = each(Machine.all)
+  for hidden in faults_at(15) {
+    loudest = Scene { machine, fault: hidden, wobble: widest_wobble, volume: 0 }.recipe()
+    noise = math.sum_of(parts_of(Recipe { ..loudest, tones: [] }), part => part.power)
+    tones = math.sum_of(loudest.tones, tone => tone.amplitude)
+    expect 5.0 * (noise * (1.0 + 2.0 * machine.depth)).sqrt() + tones < 0.5
   }
 }
 

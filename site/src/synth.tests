@@ -5,6 +5,7 @@ import ./machine { Machine }
 import ./meter { db, spectrum_of }
 import ./pitch { hertz }
 import ./recipe { Tone }
+import ./recipe_meter
 import ./scene { Scene }
 
 fn render(edit synth: Synth, seconds: F64) -> List<F32> {
@@ -42,49 +43,41 @@ test "a fault lifts the noise in its third of an octave by what the page says" {
   expect measured.is_near(lift, 0.4)
 }
 
-test "the strongest fault makes the sound no louder, in any band" {
+test "the strongest fault seems as loud as none, in any band" {
   set_time_limit(120s)
-  at = each(pitch.Band.all).pitch_at(6)
-  fault = Fault { kind: each(Kind.all), pitch: at, strength: 15 }
-  recipe = Scene { machine: :draining, fault, wobble: 0, volume: 0 }.recipe()
-  expect spectrum_of(recording(recipe, 4.0)).a_weighted_db().is_near(-36.0, 0.3)
-}
-
-test "the strongest fault seems as loud as none, low on the scale and in its middle" {
-  set_time_limit(120s)
-  hidden = Fault { kind: each(Kind.all), pitch: each(-36, 0), strength: 15 }
-  expect measured_phons(:drying, hidden).is_near(measured_phons(:drying, none), 1.0)
-}
-
-// The healthy machine is at 55 dB, A-weighted, which is about a dishwasher across the kitchen.
-fn measured_phons(machine: Machine, fault: Fault?) -> F64 {
-  recipe = Scene { machine, fault, wobble: 0, volume: 0 }.recipe()
-  loudness_meter.phons(spectrum_of(recording(recipe, 4.0)).parts(), 55.0 + 36.0)
+  hidden = Fault { kind: each(Kind.all), pitch: each(pitch.Band.all).pitch_at(6), strength: 15 }
+  machine = each(Machine.draining, Machine.drying)
+  expect measured_phons(machine, hidden).is_near(measured_phons(machine, none), 1.0)
 }
 
 // The offset and the rung take turns, so that every one comes up, with each kind of fault.
-test "B measures the same as A on every machine, across the bands and down the ladder" {
+test "B seems as loud as A on every machine, across the bands and down the ladder" {
   set_time_limit(120s)
   machine = each(Machine.all)
-  healthy = measured_level(machine, none)
+  healthy = measured_phons(machine, none)
   for i, band in pitch.Band.all {
     turn = 7 * Int(machine) + i
     for kind in Kind.all {
       hidden = Fault { kind, pitch: band.pitch_at(5 * turn % 12), strength: 15 - 3 * turn % 16 }
-      expect measured_level(machine, hidden).is_near(healthy, 0.3)
+      expect measured_phons(machine, hidden)
+        .is_near(healthy, if hidden.strength <= 9 { 0.3 } else { 1.0 })
     }
   }
 }
 
-fn measured_level(machine: Machine, fault: Fault?) -> F64 {
+// The healthy machine is at 55 dB, A-weighted, which is about a dishwasher across the kitchen. This
+// also checks that the samples have the level that scene.tests finds in their recipe.
+fn measured_phons(machine: Machine, fault: Fault?) -> F64 {
   recipe = Scene { machine, fault, wobble: 0, volume: 0 }.recipe()
-  spectrum_of(recording(recipe, 4.0)).a_weighted_db()
+  spectrum = spectrum_of(recording(recipe, 4.0))
+  expect spectrum.a_weighted_db().is_near(recipe_meter.a_weighted_db(recipe), 0.3)
+  loudness_meter.phons(spectrum.parts(), 55.0 + 36.0)
 }
 
 // loudness.tests bounds this for every fault.
 test "far from a +15 dB peak, the noise is turned down by what README.md says" {
   set_time_limit(120s)
-  (at, dip) = each((-42, 0.3), (0, 7.7))
+  (at, dip) = each((-42, 0.8), (0, 4.3))
   far_noise = [none, some(Fault { kind: :peak, pitch: at, strength: 15 })].map(fault => {
     spectrum_of(recording(loudest(:drying, fault), 2.0)).power_between(12_000.0, 20_000.0)
   })
