@@ -36,7 +36,7 @@ The proofs about the page's state assume that Stet's pages, which are experiment
 
 **Output never exceeds a fixed ceiling, however many answers are missed.**
 - Proved: every sample that the synthesizer writes is within half of full scale, whatever it's asked to play. No fault's lift is set above 15 dB, and no sound is asked to seem louder than a healthy machine at -34 dB, A-weighted, from full scale.
-- The compiler lets only site/src/speaker.stet use the browser's audio. That it passes the samples on unchanged isn't proved, but a script holds every sample of three real rounds to the ceiling.
+- The compiler lets only site/src/speaker.stet use the browser's audio, and lets no markup load a sound. That the speaker passes the samples on unchanged isn't proved, but a script holds every sample of three real rounds to the ceiling.
 - Tested: the strongest faults stay clear of the ceiling, so clipping doesn't give them away. That's worked out at every pitch, and measured at seven.
 - The ceiling is on the signal. How loud that is at your ear depends on your device's volume.
 

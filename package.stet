@@ -7,4 +7,7 @@ limits site
   // All sound goes through the speaker, and so through the synthesizer's ceiling.
   only site/src/speaker may use Media
 
+  // Markup could go around that, with an <audio src>.
+  nobody may use Dom.load
+
 ui site/
