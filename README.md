@@ -53,9 +53,9 @@ The proofs about the page's state assume that Stet's pages, which are experiment
 - Proved: every answer in a profile is under the band that its fault was in. That's also checked whenever a saved profile is read. If one fails, the page says so and begins again, and the old text is set aside in the browser's storage.
 - The last step into storage is only tested: that each answer is saved once and as it was handed over, that the next round is dealt from what was saved, and that no other control changes it.
 
-**Also proved:** which guesses are hits and which are octave mix-ups, that no band gets a sensitivity figure without a hit, that a round gives the analyzer no fault to draw until it's answered, and that the page calls for your answers to be erased only after you confirm.
+**Also proved:** that in training the speaker is asked for no fault on A, and on B, until the answer, for just the one that will be marked. So are which guesses are hits and which are octave mix-ups, that each rung's lift is above the last, that a three-to-one habit of 20 or more counted guesses is called a lean, that no band gets a sensitivity figure without a hit, that a round gives the analyzer no fault to draw until it's answered, and that the page calls for your answers to be erased only after you confirm.
 
-**Only tested:** the sensitivity figures, the lean, all that's drawn, and that a fault has the lift and the frequency that the page says. The lift is checked for every fault from its spectrum, and for a few from their samples. So is the rule that no answer is taken while the sound is loading, paused or broken, which the script tries in Chromium. Page tests listen through a fake speaker. Nobody has listened to it by ear yet.
+**Only tested:** the sensitivity figures, which are tried on simulated listeners who guess, improve, slip or hold steady. So are the lean's counts, all that's drawn, and that a fault has the lift and the frequency that the page says. The lift is checked for every fault from its spectrum, and for a few from their samples. The script checks in Chromium that no answer is taken while the sound is loading, paused or broken. Page tests listen through a fake speaker. Nobody has listened to it by ear yet.
 
 ## What the brief left open
 

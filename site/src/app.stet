@@ -29,6 +29,18 @@ claim before Speaker.play(asked) {
   }
 }
 
+// In training, A is the round's machine with no fault. Until the answer, B is that machine with
+// just the fault that the answer will be marked against.
+claim before Speaker.play(asked) {
+  if @screen != :explore and asked is some(sound) {
+    sound.machine == game.round.dice.machine
+      and (if game.side == :plain { sound.fault is none })
+      and (if game.side == :faulty and game.round.answer is none {
+        sound.fault == game.round.fault
+      })
+  }
+}
+
 // Rounds are only made by the two functions whose claims vouch for their dice.
 claim never uses Round.new except [game.deal, game.listen_to]
 claim never uses dice.roll except [game.deal]

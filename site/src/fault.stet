@@ -17,7 +17,7 @@ pub type Strength = Int where faintest <= it <= strongest
 // analyzer would show. These are in tenths of a decibel, and each is about 1.25 times the last.
 const lifts = [5, 6, 8, 10, 13, 16, 20, 25, 32, 40, 50, 65, 80, 100, 120, 150]
 
-claim every strength in faintest..strongest { lifts[strength] < lifts[strength + 1] }
+claim every strength in faintest..strongest { lift_db(strength) < lift_db(strength + 1) }
 
 pub fn lift_db(strength: Strength) -> F64 {
   claim 0.5 <= result <= 15.0

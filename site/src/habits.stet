@@ -56,6 +56,11 @@ pub fn Lean.leaning(self) -> Leaning {
   claim if result == :high { @high > @low }
   claim if result == :low { @low > @high }
 
+  // A plain habit isn't kept from the listener.
+  claim (result == :too_soon) == (@high + @low + @exact < 10)
+  claim if @high >= 20 and @high >= 3 * @low { result == :high }
+  claim if @low >= 20 and @low >= 3 * @high { result == :low }
+
   if @guesses() < guesses_to_tell { return :too_soon }
   gap: Int = Int(@high) - @low
   if gap * gap <= 4 * (@high + @low) { return :even }
