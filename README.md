@@ -7,9 +7,9 @@ An ear trainer for people who quiet appliances. It synthesizes a dishwasher, hid
     stet prove              # proves the claims
     stet release            # writes the site to site/dist
 
-It's written in Stet, whose pages are experimental, and it has only been tried in Chromium. It needs Node 22.15 to build, and https or localhost to make sound. There's no server, and your answers stay in your browser.
+It's written in Stet, whose pages are experimental, and it has only been tried in Chromium. It needs Node 22.15 to build, and https or localhost to make sound. There's no server, and your answers stay in your browser, which can lose the last minute of them if it's killed.
 
-## A question for the owner
+## Questions for the owner
 
 **Is it right that A and B are matched in how loud they seem, and not in dB(A)?** The brief says that loudness gives nothing away, and a strong fault leaves no way to match everything at once. So the page matches loudness as Zwicker's method (ISO 532-1) gives it. Two other levels then move, by amounts that depend on the pitch: B's noise and hum dip, and a sound level meter reads more. On Drying, a +15 dB peak dips them by 0.8 dB at 88 Hz, and 4.3 dB at 1 kHz.
 
@@ -20,7 +20,11 @@ It's written in Stet, whose pages are experimental, and it has only been tried i
 
 A perfect listener who went by the dip alone would hit up to 20% of the strongest faults, where a blind guess hits 11%. With the bands set to 125–1k it's up to 34%, against 19%. That's far short of the two in three that it takes to work down the ladder, and at lifts of 4 dB or less they gain under 3 points. Tests hold the page to all of these figures.
 
-Matching dB(A) would make B seem up to 4 phons quieter, and deepen the dip to 8 dB. Holding the background still would make it seem up to 4 phons louder. Hiding the rest would take far more than "a little" random volume, or a lower top rung.
+Matching dB(A) would make B seem up to 4 phons quieter, and deepen the dip to 8 dB. Holding the background still would make it seem up to 4.4 phons louder. Hiding the rest would take far more than "a little" random volume, or a lower top rung.
+
+**Should a round that's dropped after B has been heard count as a miss?** Reloading, or changing the faults or bands, deals a new round and records nothing. So someone who does that whenever they can't hear the fault gets a flattering chart. Counting it would also punish an honest change of mind.
+
+**Should Start over erase an unreadable profile too?** One that can't be read is set aside whole in the browser's storage, so that it can be repaired by hand. Start over leaves that copy, and the page has no way to download it.
 
 ## Using it
 
@@ -40,7 +44,7 @@ The proofs about the page's state assume that Stet's pages, which are experiment
 - Tested: the strongest faults stay clear of the ceiling, so clipping doesn't give them away. That's worked out at every pitch, and measured at seven.
 - The ceiling is on the signal. How loud that is at your ear depends on your device's volume.
 
-**Overall volume varies a little at random, so loudness gives nothing away.** B is made to seem as loud as A, and then each is moved by its own random amount, of up to 2 dB. The level of B's background is still some clue to a strong fault, as the question above explains.
+**Overall volume varies a little at random, so loudness gives nothing away.** B is made to seem as loud as A, and then each is moved by its own random amount, of up to 2 dB. The level of B's background is still some clue to a strong fault, as the first question above explains.
 - Proved: each side's random amount comes from a draw of its own, among the 41 tenths of a decibel from -2 to +2. The fault and the machine come from other draws, and a round keeps its dice as they fell. That the browser's draws are fair is assumed.
 - Proved: whatever the page sends to the speaker has the listener's volume and that side's random amount, or none in Explore. The level that's asked for is those two added to -36 dB, whatever the fault. One gain then scales the noise and every tone together, and is the right one for the power that was worked out.
 - Working out that power, which is the whole of the match, is only tested, and so is turning decibels into a power. On all four machines, every fault on every rung seems as loud as none to within 0.8 phon, or 0.15 at lifts of 4 dB or less, when A is heard at 55 dB(A). The strongest are within 1 phon at 45 and 65 dB(A). Eighty-four are also measured from their samples.
@@ -53,7 +57,7 @@ The proofs about the page's state assume that Stet's pages, which are experiment
 - Proved: every answer in a profile is under the band that its fault was in. That's also checked whenever a saved profile is read. If one fails, the page says so and begins again, and the old text is set aside in the browser's storage.
 - The last step into storage is only tested: that each answer is saved once and as it was handed over, that the next round is dealt from what was saved, and that no other control changes it.
 
-**Also proved:** that in training the speaker is asked for no fault on A, and on B, until the answer, for just the one that will be marked. So are which guesses are hits and which are octave mix-ups, that each rung's lift is above the last, that a three-to-one habit of 20 or more counted guesses is called a lean, that no band gets a sensitivity figure without a hit, that a round gives the analyzer no fault to draw until it's answered, and that the page calls for your answers to be erased only after you confirm.
+**Also proved:** that in training the speaker is asked for no fault on A, and on B, until the answer, for just the one that will be marked. So are which guesses are hits and which are octave mix-ups, that each rung's lift is above the last, that 20 or more guesses to one side, with at most a third as many to the other, are called a lean, that no band gets a sensitivity figure without a hit, that a round gives the analyzer no fault to draw until it's answered, and that the page calls for your answers to be erased only after you confirm.
 
 **Only tested:** the sensitivity figures, which are tried on simulated listeners who guess, improve, slip or hold steady. So are the lean's counts, all that's drawn, and that a fault has the lift and the frequency that the page says. The lift is checked for every fault from its spectrum, and for a few from their samples. The script checks in Chromium that no answer is taken while the sound is loading, paused or broken. Page tests listen through a fake speaker. Nobody has listened to it by ear yet.
 
