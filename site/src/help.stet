@@ -28,7 +28,7 @@ pub view Help(on.close) {
       <li>
         <b>"Overall loudness is no clue. "</b>
         "A and B are matched in how loud they seem, and then each is moved by up to 2 dB at random. "
-        "A strong fault takes a share of that, so the rest of B can be up to 4.6 dB quieter."
+        "A strong fault takes a share of B’s loudness, so the rest can be up to 4.6 dB quieter."
       </li>
       <li>
         <b>"Misses don’t turn it up. "</b>
