@@ -9,23 +9,6 @@ An ear trainer for people who quiet appliances. It synthesizes a dishwasher, hid
 
 It's written in Stet, whose pages are experimental, and it has only been tried in Chromium. It needs Node 22.15 to build, and https or localhost to make sound. There's no server, and your answers stay in your browser, which can lose the last minute of them if it's killed.
 
-## Questions for the owner
-
-**Is it right that A and B are matched in how loud they seem, and not in dB(A)?** The brief says that loudness gives nothing away, and a strong fault leaves no way to match everything at once. So the page matches loudness as Zwicker's method (ISO 532-1) gives it. Two other levels then move, by amounts that depend on the pitch: B's noise and hum dip, and a sound level meter reads more. On Drying, a +15 dB peak dips them by 0.8 dB at 88 Hz, and 4.3 dB at 1 kHz.
-
-| The fault's lift | 1 dB | 2 dB | 4 dB | 8 dB | 12 dB | 15 dB |
-|-|-|-|-|-|-|-|
-| The deepest dip | 0.15 dB | 0.3 dB | 0.7 dB | 1.7 dB | 3.1 dB | 4.6 dB |
-| The most that dB(A) rises | 0.1 dB | 0.2 dB | 0.4 dB | 1.3 dB | 2.5 dB | 3.9 dB |
-
-A perfect listener who went by the dip alone would hit up to 20% of the strongest faults, where a blind guess hits 11%. With the bands set to 125–1k it's up to 34%, against 19%. That's far short of the two in three that it takes to work down the ladder, and at lifts of 4 dB or less they gain under 3 points. Tests hold the page to all of these figures.
-
-Matching dB(A) would make B seem up to 4 phons quieter, and deepen the dip to 8 dB. Holding the background still would make it seem up to 4.4 phons louder. Hiding the rest would take far more than "a little" random volume, or a lower top rung.
-
-**Should a round that's dropped after B has been heard count as a miss?** Reloading, or changing the faults or bands, deals a new round and records nothing. So someone who does that whenever they can't hear the fault gets a flattering chart. Counting it would also punish an honest change of mind.
-
-**Should Start over erase an unreadable profile too?** One that can't be read is set aside whole in the browser's storage, so that it can be repaired by hand. Start over leaves that copy, and the page has no way to download it.
-
 ## Using it
 
 - **Train.** Switch between A, which is healthy, and B, which has the fault. Point at the scale and lock in your guess. The fault is then drawn, and C plays it where you pointed. Headphones help, and on a laptop's speakers choose the 500–8k bands.
@@ -44,18 +27,39 @@ The proofs about the page's state assume that Stet's pages, which are experiment
 - Tested: the strongest faults stay clear of the ceiling, so clipping doesn't give them away. That's worked out at every pitch, and measured at seven.
 - The ceiling is on the signal. How loud that is at your ear depends on your device's volume.
 
-**Overall volume varies a little at random, so loudness gives nothing away.** B is made to seem as loud as A, and then each is moved by its own random amount, of up to 2 dB. The level of B's background is still some clue to a strong fault, as the first question above explains.
+**Overall volume varies a little at random, so loudness gives nothing away.** B is made to seem as loud as A, and then each is moved by its own random amount, of up to 2 dB. The level of B's background is still some clue to a strong fault, as the next rule explains.
 - Proved: each side's random amount comes from a draw of its own, among the 41 tenths of a decibel from -2 to +2. The fault and the machine come from other draws, and a round keeps its dice as they fell. That the browser's draws are fair is assumed.
 - Proved: whatever the page sends to the speaker has the listener's volume and that side's random amount, or none in Explore. The level that's asked for is those two added to -36 dB, whatever the fault. One gain then scales the noise and every tone together, and is the right one for the power that was worked out.
 - Working out that power, which is the whole of the match, is only tested, and so is turning decibels into a power. On all four machines, every fault on every rung seems as loud as none to within 0.8 phon, or 0.15 at lifts of 4 dB or less, when A is heard at 55 dB(A). The strongest are within 1 phon at 45 and 65 dB(A). Eighty-four are also measured from their samples.
 - The speaker is only tested. test/real_sound.mjs measures the built page's output in Chromium to 0.5 dB: on A, B and C with known dice, and with the volume at its default and at both ends.
 - The tests' loudness meter is a model of the ear too, and the page's simpler one was fitted to it. Its tables were written from memory of ISO 532-1, with no copy to check them against. It has the right answer for a 1 kHz tone, and for three of the standard's examples as they were remembered.
 
+**A and B are matched in how loud they seem, and not in dB(A).** A strong fault leaves no way to match everything at once, so the page matches loudness as Zwicker's method (ISO 532-1) gives it, within the bounds above. Two other levels then move, by amounts that depend on the pitch: B's noise and hum dip, and a sound level meter reads more. On Drying, a +15 dB peak dips them by 0.8 dB at 88 Hz, and 4.3 dB at 1 kHz.
+
+| The fault's lift | 1 dB | 2 dB | 4 dB | 8 dB | 12 dB | 15 dB |
+|-|-|-|-|-|-|-|
+| The deepest dip | 0.15 dB | 0.3 dB | 0.7 dB | 1.7 dB | 3.1 dB | 4.6 dB |
+| The most that dB(A) rises | 0.1 dB | 0.2 dB | 0.4 dB | 1.3 dB | 2.5 dB | 3.9 dB |
+
+A perfect listener who went by the dip alone would hit up to 20% of the strongest faults, where a blind guess hits 11%. With the bands set to 125–1k it's up to 34%, against 19%. That's far short of the two in three that it takes to work down the ladder, and at lifts of 4 dB or less they gain under 3 points. Tests hold the page to all of these figures.
+
 **An answer changes the difficulty of the band being tested, and no other.**
 - Proved: a miss moves that kind of fault up two rungs in that band. A hit moves it down one, or two if none of its kept answers is a miss. Both stop at the ends of the ladder. The other thirteen pairs of kind and band are untouched.
 - Proved: a round's fault lies in its band, at that band's strength in the profile that it's dealt from. The round takes one answer at most, and only once B has been chosen. The page records nothing but that answer, and hands it over under the fault's own kind and band.
 - Proved: every answer in a profile is under the band that its fault was in. That's also checked whenever a saved profile is read. If one fails, the page says so and begins again, and the old text is set aside in the browser's storage.
 - The last step into storage is only tested: that each answer is saved once and as it was handed over, that the next round is dealt from what was saved, and that no other control changes it.
+
+**A dropped round is no miss.** Reloading, or changing the faults or bands, deals a new round and records nothing, even if B has been heard.
+
+**Start over erases every answer and every session, including an open one.** It warns of that first. It leaves the set-aside copy of an unreadable profile, which can be repaired by hand.
+
+**Every new answer counts in exactly one session, and nothing else does.** A session begins with its first answer, and all tabs share it. It ends with its twentieth, by "End session", or 60 minutes after its latest answer, even with the page closed. Answers that were saved before there were sessions belong to none, and still count on My chart and in each session's figures.
+
+**An ended session never changes or reopens.** It goes only by Start over, or as the oldest of 501. Sessions stay in the order played, even if the clock goes back. Each keeps all fourteen sensitivity figures, as My chart gave them just after its last answer.
+
+**Beginning, ending or viewing a session changes no band's difficulty, and gives no clue to an unanswered round.** That round stays as it is, for the next session.
+
+**Only firm figures say whether you're improving.** Those are a settled figure, or "over 15 dB" taken as 15. A kind and band qualifies if its figure is firm in the newest ended session, and it was tested in an ended session after the earliest kept one where it was firm. Its newest figure is divided by that earliest one, unrounded. If the geometric mean over all that qualify is 3/4 or less, Progress says "keener", at 4/3 or more "less keen", and otherwise "about the same". With fewer than three, it's "too soon to tell".
 
 **Also proved:** that in training the speaker is asked for no fault on A, and on B, until the answer, for just the one that will be marked. So are which guesses are hits and which are octave mix-ups, that each rung's lift is above the last, that 20 or more guesses to one side, with at most a third as many to the other, are called a lean, that no band gets a sensitivity figure without a hit, that a round gives the analyzer no fault to draw until it's answered, and that the page calls for your answers to be erased only after you confirm.
 
