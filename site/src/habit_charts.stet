@@ -35,6 +35,11 @@ pub view OctavePanel(answers: [Answer]) {
         }
       </svg>
     </div>
+    <ul class="key" aria-label="What the dots’ colors mean">
+      <li class="hit"><i class="swatch"></i>"hit"</li>
+      <li class="mix-up"><i class="swatch"></i>"octave mix-up"</li>
+      <li class="miss"><i class="swatch"></i>"other miss"</li>
+    </ul>
     <p class="caption">
       "The fault’s frequency runs across, and your guess runs up. The dashed lines are an octave out."
     </p>

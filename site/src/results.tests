@@ -93,6 +93,12 @@ test "octave mix-ups are counted, and are drawn by the dashed lines" {
   expect place(tab, ".diagonal[x1='14%']", ["y1", "x2", "y2"]) == ["98%", "98%", "14%"]
 }
 
+test "the octave plot has a key to its three colors" {
+  tab = open_chart()
+  expect ["hit", "mix-up", "miss"].flat_map(tint => tab.texts(css(".octaves .key .{tint}")))
+    == ["hit", "octave mix-up", "other miss"]
+}
+
 test "a habit of guessing high is reported, without the mix-ups" {
   tab = open_chart()
 
