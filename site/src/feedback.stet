@@ -1,4 +1,5 @@
 // What the page says about an answer.
+import json { Json }
 import ./fault { Kind, Strength, lift_label }
 import ./pitch { Band }
 import ./track { Answer }
@@ -23,7 +24,7 @@ pub fn distance(answer: Answer) -> Text {
 }
 
 // How an answer moved its band.
-pub data Shift { from: Strength, to: Strength }
+pub data Shift is Json { from: Strength, to: Strength }
 
 pub fn consequence(kind: Kind, band: Band, shift: Shift) -> Text {
   subject = "{kind.label}s in the {band.label} band"

@@ -1,4 +1,5 @@
 // Works out how faint a fault can be named in a band, from where its difficulty turned around.
+import json { Json }
 import math
 import ./fault { Strength, faintest, lift_db, strongest }
 import ./track { Answer }
@@ -18,6 +19,8 @@ pub type Sensitivity =
   | rough(F64)
   | settled(F64)
   | out_of_reach
+
+pub Sensitivity is Json
 
 pub fn estimate(answers: [Answer]) -> Sensitivity {
   claim (result is :untested) == answers.is_empty()

@@ -1,0 +1,63 @@
+// One sitting, of up to twenty answers.
+import json { Json }
+import ./fault { Kind }
+import ./feedback { Shift }
+import ./pitch { Band }
+import ./sensitivity { Sensitivity }
+import ./track { Answer }
+
+pub const session_length = 20
+pub const longest_pause = 60m
+
+// An answer, and what it did to its band.
+pub data Turn is Json { kind: Kind, answer: Answer, shift: Shift }
+
+// Numbers begin again after Start over, and a clock can go back, so it takes both to name a
+// session.
+pub data SessionId is Json { number: Int, began: Moment }
+
+// What My chart says of each band, from the lowest up.
+pub type BandFigures = List<Sensitivity> where it.size == 7 and it.all(is_on_ladder)
+pub data Figures is Json { peaks: BandFigures, whines: BandFigures }
+
+// A mean of the ladder's lifts can be a hair past either end of it.
+fn is_on_ladder(figure: Sensitivity) -> Bool {
+  if figure.lift() is some(lift) { 0.499 < lift < 15.001 } else { true }
+}
+
+pub fn Figures.at(self, kind: Kind, band: Band) -> Sensitivity {
+  if kind == :peak { @peaks[Int(band)] } else { @whines[Int(band)] }
+}
+
+// `latest` and `figures` are as of its last answer.
+pub type Session {
+  pub readonly id: SessionId,
+  pub readonly turns: List<Turn>,
+  pub readonly latest: Moment,
+  pub readonly figures: Figures,
+}
+  claim 1 <= @turns.size <= 20
+
+pub Session is Json
+
+pub fn Session.new(number: Int, first: Turn, figures: Figures, now: Moment) -> Session {
+  Session { id: SessionId { number, began: now }, turns: [first], latest: now, figures }
+}
+
+pub fn Session.followed_by(self, turn: Turn, figures: Figures, now: Moment) -> Session {
+  proved require not @is_full()
+
+  Session { id: @id, turns: @turns + [turn], latest: now, figures }
+}
+
+pub fn Session.is_full(self) -> Bool { @turns.size == session_length }
+
+pub fn Session.is_idle(self, now: Moment) -> Bool { now - @latest >= longest_pause }
+
+pub fn Session.answers(self) -> List<Answer> { @turns.map(it => it.answer) }
+
+// A band's strength before and after this session, if it was tested.
+pub fn Session.shift(self, kind: Kind, band: Band) -> Shift? {
+  own = @turns.filter(it => it.kind == kind and band.covers(it.answer.truth))
+  Shift { from: (try own.first()).shift.from, to: (try own.last()).shift.to }
+}
