@@ -36,6 +36,9 @@ em { color: var(--kind); font-style: normal; }
 .volume { display: flex; align-items: center; gap: 0.5rem; color: var(--muted-foreground); }
 .volume input { width: 8rem; }
 
+.session-bar { display: flex; align-items: center; justify-content: space-between; height: 2.25rem; }
+.session-bar p { margin: 0; color: var(--muted-foreground); font: 600 0.9rem var(--font-figures); }
+
 /* The dishwasher, what to do next, and the controls for listening. */
 .deck { display: grid; grid-template: "picture prompt" 1fr "picture switches" auto / 9.5rem 1fr; gap: 0.75rem 2rem; margin-block: 0.5rem 1.25rem; }
 .deck > svg { grid-area: picture; align-self: end; }

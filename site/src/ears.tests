@@ -35,6 +35,15 @@ pub fn answer_off_by(tab: BrowserTab, error: Int) -> Fault {
   hidden
 }
 
+// Gives up on this many rounds, and goes on from each.
+pub fn give_up(tab: BrowserTab, rounds: Int) {
+  for _ in 0..rounds {
+    _ = listen(tab)
+    tab.click("I can’t hear it")
+    tab.click("Next round")
+  }
+}
+
 // The heights of the analyzer's colored bars over its healthy ones, from pitch -48 up.
 fn drawn_lifts(tab: BrowserTab) -> List<F64> {
   List.filled_by(97, i => {

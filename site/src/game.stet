@@ -1,7 +1,7 @@
 // The state of the training screen.
 import ./dice
-import ./feedback { Shift }
 import ./pitch { Pitch }
+import ./profile { Recorded }
 import ./round { Round, Side }
 import ./saved
 import ./speaker
@@ -14,14 +14,16 @@ pub var side: Side? = none
 // Where the listener is pointing, before they commit to it.
 pub var pointed: Pitch? = none
 
-// What this round's answer did to its band.
-pub var shift: Shift? = none
+// What this round's answer did to its band, and where it was counted.
+pub var recorded: Recorded? = none
 pub var is_exaggerated = false
 
 pub live scene = @side.map(it => @round.scene(it, @is_exaggerated, saved.settings.volume))
 
 // An answer that's given in silence would spoil the chart.
 pub live can_answer = @round.can_answer() and not speaker.is_silenced
+
+pub live round_number = saved.profile.sessions.round_number(@recorded?.place)
 
 fn deal() -> Round {
   // Changing a die, or rolling again until one suits, could tie a level to the fault.
@@ -54,14 +56,14 @@ pub fn answer(guess: Pitch?) {
   if not @can_answer { return }
   given = @round.settle(guess) else return
   @pointed = guess
-  @shift = saved.record(@round.dice.kind, @round.dice.band, given)
+  @recorded = saved.record(@round.dice.kind, @round.dice.band, given)
 }
 
 // A round begins on the healthy side, so that the ear has something to compare with.
 pub fn next_round() {
   @round = deal()
   @pointed = none
-  @shift = none
+  @recorded = none
   @is_exaggerated = false
   if @side is not none { @side = :plain }
 }

@@ -1,3 +1,4 @@
+import clock { FakeClock }
 import json
 import random
 import test_tabs { BrowserTab, css, open_tab }
@@ -137,7 +138,12 @@ fn well_used() -> Profile {
       for turn in 0..50 {
         is_hit = turn >= 50 - i - 7 * Int(kind)
         guess: pitch.Pitch? = if is_hit { band.center } else { none }
-        profile.record(kind, band, Answer { truth: band.pitch_at(turn % 12), strength: 9, guess })
+        profile.record(
+          kind,
+          band,
+          Answer { truth: band.pitch_at(turn % 12), strength: 9, guess },
+          Clock.now(),
+        )
       }
     }
   }
@@ -145,7 +151,8 @@ fn well_used() -> Profile {
   profile
 }
 
-test "through a long session, what's saved changes by each answer and by nothing else" {
+test "through a long session, what's saved changes by each answer and by nothing else"
+    with Clock = FakeClock { frozen: true } {
   set_time_limit(120s)
   tab = open_tab("/")
   var expected = well_used()
@@ -162,12 +169,8 @@ test "through a long session, what's saved changes by each answer and by nothing
     tab.click(if guess is none { "I can’t hear it" } else { "Lock in" })
     band = Band.of(hidden.pitch)
     expect hidden.strength == expected.track(hidden.kind, band).strength
-    expected.record(hidden.kind, band, Answer {
-      truth: hidden.pitch,
-      strength: hidden.strength,
-      guess,
-    })
-
+    given = Answer { truth: hidden.pitch, strength: hidden.strength, guess }
+    expected.record(hidden.kind, band, given, Clock.now())
     tab.click("Next round")
     expect tab.stored(:local, "profile") == json.encode(expected)
   }

@@ -1,6 +1,6 @@
 // A listener's sessions, in the order that they were played.
 import json { Json }
-import ./session { Figures, Session, SessionId, Turn }
+import ./session { Figures, Session, SessionId, Turn, session_length }
 
 pub const sessions_kept = 500
 
@@ -45,3 +45,12 @@ fn History.keep(edit self, take finished: Session) {
 }
 
 pub fn History.find_ended(self, id: SessionId) -> Session? { @ended.last_where(it => it.id == id) }
+
+// A round whose result is showing keeps its number, unless its session has since been cut short.
+pub fn History.round_number(self, answered: Place?) -> Int {
+  if answered is some(place) and (place.round == session_length or @open?.id == place.session) {
+    return place.round
+  }
+
+  (@open?.turns.size else 0) + 1
+}

@@ -1,13 +1,18 @@
-// All that's known about one listener, which is a track for each kind of fault in each band.
+// All that's known about one listener: a track for each kind of fault in each band, and their
+// sessions. They're saved as one value, so no answer can reach one without the other.
 import json { Json }
 import ./fault { Kind, faintest, strongest }
+import ./feedback { Shift }
+import ./history { History, Place }
 import ./pitch { Band }
+import ./sensitivity
+import ./session { BandFigures, Figures, Turn }
 import ./track { Answer, Track, strength_after }
 
 const band_count = 7
 const track_count = 2 * band_count
 
-pub type Profile { tracks: List<Track> }
+pub type Profile { tracks: List<Track>, pub readonly sessions: History = History() }
   claim @tracks.size == track_count
 
   // Every answer is kept under the band that its fault was in. A saved profile is held to this too.
@@ -41,8 +46,16 @@ pub fn Profile.track(self, kind: Kind, band: Band) -> read Track {
   @tracks[position(kind, band)]
 }
 
-// This is the only function that changes a profile.
-pub fn Profile.record(edit self, kind: Kind, band: Band, answer: Answer) {
+pub data Recorded { shift: Shift, place: Place }
+
+// This is the only function that changes a track, or adds to a session.
+pub fn Profile.record(
+  edit self,
+  kind: Kind,
+  band: Band,
+  answer: Answer,
+  now: Moment,
+) -> ignorable Recorded {
   proved require band.covers(answer.truth)
 
   spec before = (old self).track(kind, band).strength
@@ -61,7 +74,17 @@ pub fn Profile.record(edit self, kind: Kind, band: Band, answer: Answer) {
     }
   }
 
+  from = @track(kind, band).strength
   @tracks[position(kind, band)].record(answer)
+  shift = Shift { from, to: @track(kind, band).strength }
+  figures = Figures { peaks: @figures(:peak), whines: @figures(:whine) }
+  Recorded { shift, place: @sessions.record(Turn { kind, answer, shift }, figures, now) }
 }
+
+fn Profile.figures(self, kind: Kind) -> BandFigures {
+  Band.all.map(band => sensitivity.estimate(@track(kind, band).answers))
+}
+
+pub fn Profile.end_session_if_idle(edit self, now: Moment) { @sessions.end_if_idle(now) }
 
 pub fn Profile.answers(self) -> List<Answer> { @tracks.flat_map(it => it.answers) }

@@ -1,6 +1,6 @@
 test "a hit on a 2 kHz whine leaves the other thirteen tracks alone" {
   var profile = Profile()
-  profile.record(:whine, :hz2000, Answer { truth: 12, strength: 14, guess: 13 })
+  profile.record(:whine, :hz2000, Answer { truth: 12, strength: 14, guess: 13 }, Moment.epoch())
   expect Band.all.map(band => Int(profile.track(:whine, band).strength))
     == [14, 14, 14, 14, 12, 14, 14]
   expect Band.all.all(band => profile.track(:peak, band).strength == 14)
@@ -20,11 +20,12 @@ test "a profile reads back as it was saved" (rounds: List<Played>) {
   var profile = Profile()
   for round in rounds {
     truth = round.band.pitch_at(round.offset)
-    profile.record(round.kind, round.band, Answer {
-      truth,
-      strength: round.strength,
-      guess: round.guess,
-    })
+    profile.record(
+      round.kind,
+      round.band,
+      Answer { truth, strength: round.strength, guess: round.guess },
+      Moment.epoch(),
+    )
   }
 
   expect json.try_decode<Profile>(json.encode(profile)) == profile

@@ -78,7 +78,7 @@ fn download() {
 action ask_to_erase() {
   skip if running
 
-  detail = "This erases your answers, and puts every band back to its first strength."
+  detail = "This erases your answers and all your sessions, including an open one. It puts every band back to its first strength."
   if await dialog.confirm("Start over?", detail: detail, accept: "Erase", is_destructive: true) {
     saved.erase()
     game.next_round()

@@ -14,7 +14,7 @@ fn practice(edit profile: Profile, kind: Kind, band: Band, errors: [Int?]) {
   for error in errors {
     strength = profile.track(kind, band).strength
     guess = error.map(it => pitch.nearest(band.center + it))
-    profile.record(kind, band, Answer { truth: band.center, strength, guess })
+    profile.record(kind, band, Answer { truth: band.center, strength, guess }, Clock.now())
   }
 }
 

@@ -1,9 +1,8 @@
 // What's kept in the browser between visits.
 import storage
 import ./fault { Kind }
-import ./feedback { Shift }
 import ./pitch { Band }
-import ./profile { Profile }
+import ./profile { Profile, Recorded }
 import ./scene { Volume }
 import ./settings { Hunt, Range, Settings }
 import ./track { Answer }
@@ -22,14 +21,27 @@ pub fn set_hunt(hunt: Hunt) { @settings_slot.change(it => it.hunt = hunt) }
 pub fn set_range(range: Range) { @settings_slot.change(it => it.range = range) }
 
 // Another tab may have moved the band since the round was dealt, so this says what really changed.
-pub fn record(kind: Kind, band: Band, answer: Answer) -> Shift {
+pub fn record(kind: Kind, band: Band, answer: Answer) -> Recorded {
   proved require band.covers(answer.truth)
 
-  @profile_slot.change(it => {
-    from = it.track(kind, band).strength
-    it.record(kind, band, answer)
-    Shift { from, to: it.track(kind, band).strength }
-  })
+  now = Clock.now()
+  @profile_slot.change(it => it.record(kind, band, answer, now))
+}
+
+// The ending is saved, so that a clock that goes back can't reopen the session.
+fn end_session_if_idle() {
+  now = Clock.now()
+  if @profile.sessions.is_idle(now) { @profile_slot.change(it => it.end_session_if_idle(now)) }
+}
+
+// This looks every second, since one long timer would stand still while the device slept.
+task watch_the_clock {
+  run while @profile.sessions.open is not none
+
+  loop {
+    end_session_if_idle()
+    await sleep(1s)
+  }
 }
 
 pub fn erase() { @profile_slot.set(Profile()) }

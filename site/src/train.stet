@@ -8,6 +8,7 @@ import ./game
 import ./ladders { Ladders }
 import ./pitch { octave }
 import ./saved
+import ./session { session_length }
 import ./settings { Hunt, Range }
 import ./speaker
 import ./switches { Switches }
@@ -16,6 +17,7 @@ import ./verdict { hit_margin, octave_margin }
 
 pub view Train() {
   <div class={game.round.fault.kind.name}>
+    <SessionBar/>
     <div class="deck">
       <Dishwasher program={game.round.dice.machine.label} is_running={game.side is not none}/>
       <div class="prompt" role="status">
@@ -31,6 +33,12 @@ pub view Train() {
     <Scale/>
     <Ladders/>
     <footer class="controls"><Options/><Actions/></footer>
+  </div>
+}
+
+view SessionBar() {
+  <div class="session-bar">
+    <p>"Round {game.round_number} of {session_length}"</p>
   </div>
 }
 
@@ -51,7 +59,7 @@ view Outcome(answer: Answer) {
   <h2 class={answer.verdict().name}>{feedback.headline(answer)}</h2>
   <p>
     {feedback.distance(answer)}
-    if game.shift is some(shift) { " {feedback.consequence(@dice.kind, @dice.band, shift)}" }
+    if game.recorded?.shift is some(shift) { " {feedback.consequence(@dice.kind, @dice.band, shift)}" }
   </p>
   <p>{feedback.advice(@dice.kind, @dice.band)}</p>
 }
