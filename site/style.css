@@ -72,6 +72,8 @@ em { color: var(--kind); font-style: normal; }
 .results { display: grid; grid-template-columns: repeat(auto-fit, minmax(min(100%, 24rem), 1fr)); gap: 1rem; }
 .results > header, .results > .full { grid-column: 1 / -1; }
 .results > header { display: flex; flex-wrap: wrap; align-items: center; justify-content: space-between; gap: 0.75rem; margin-top: 0.5rem; }
+.results h2:focus { outline: none; }
+.results .score { color: var(--foreground); font-size: 1.15rem; font-weight: 600; }
 .panel { min-width: 0; padding: 1.1rem clamp(0.75rem, 2.5vw, 1.4rem); border: 1px solid var(--grid); border-radius: var(--radius); background: var(--screen); }
 .panel h3 { margin: 0; font-size: 1.15rem; }
 .panel > p { margin: 0.25rem 0 0; color: var(--muted-foreground); }

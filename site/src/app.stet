@@ -8,10 +8,12 @@ import ./explore { Explore }
 import ./game
 import ./help { Help, Shortcut }
 import ./profile { Profile }
+import ./progress { Progress }
 import ./results { Results }
 import ./round { Round, Side }
 import ./saved
 import ./scene { quietest }
+import ./session { SessionId }
 import ./speaker { BrowserSpeaker, Speaker }
 import ./train { Train }
 
@@ -65,6 +67,7 @@ table Screen | label: Str {
   train      | "Train"
   explore    | "Explore"
   results    | "My chart"
+  progress   | "Progress"
 }
 
 var screen = Screen.train
@@ -75,7 +78,14 @@ var listener = shortcuts.Listener()
 fn show(next: Screen) {
   if next == @screen { return }
   stop()
+  progress.open(none)
   @screen = next
+}
+
+fn show_summary(id: SessionId) {
+  show(:progress)
+  progress.open(id)
+  game.leave_ended_session()
 }
 
 fn stop() {
@@ -98,7 +108,7 @@ fn listen_to(side: Side) {
   match @screen {
     :train => game.listen_to(side)
     :explore => explore.listen_to(side)
-    :results => return
+    :results | :progress => return
   }
 
   Window.focus("scale")
@@ -137,9 +147,10 @@ view Page() {
       <Troubles/>
       <tabs.Panel id="screens">
         match @screen {
-          :train => <Train/>
+          :train => <Train on.summary={show_summary(value)}/>
           :explore => <Explore/>
           :results => <Results on.train={show(:train)}/>
+          :progress => <Progress on.train={show(:train)} on.summary={show_summary(value)}/>
         }
       </tabs.Panel>
     </main>

@@ -1,9 +1,13 @@
 // A fake speaker, through which a page test hears what a listener would, and some steps that use
 // it.
-import test_tabs { BrowserTab, css }
-import ./fault { Fault }
+import json
+import test_tabs { BrowserTab, css, open_tab }
+import ./fault { Fault, Kind }
+import ./pitch { Band }
+import ./profile { Profile }
 import ./scene { Scene }
 import ./speaker { Speaker }
+import ./track { Answer }
 
 pub data FakeSpeaker {}
 
@@ -40,8 +44,33 @@ pub fn give_up(tab: BrowserTab, rounds: Int) {
   for _ in 0..rounds {
     _ = listen(tab)
     tab.click("I can’t hear it")
-    tab.click("Next round")
+    go_on(tab)
   }
+}
+
+// Goes on to the next round, by way of the summary if this was a session's twentieth.
+pub fn go_on(tab: BrowserTab) {
+  if not tab.is_visible("Round 20 of 20") { return tab.click("Next round") }
+  tab.click("See summary")
+  tab.click("Back to training")
+}
+
+// Each error is in semitones from the band's center, or is none for a fault that wasn't heard.
+pub fn practice(edit profile: Profile, kind: Kind, band: Band, errors: [Int?]) {
+  for error in errors {
+    strength = profile.track(kind, band).strength
+    guess = error.map(it => pitch.nearest(band.center + it))
+    profile.record(kind, band, Answer { truth: band.center, strength, guess }, Clock.now())
+  }
+}
+
+// Twenty errors, with three octave mix-ups, three faults unheard, and a habit of guessing high.
+pub const mixed_errors: List<Int?> = [2, 2, 12, 2, 2, 12, 2, 2, -12, 2, 2, none, 2, 2, none, 2, 2, none, 2, 2]
+
+pub fn open_with(profile: Profile) -> BrowserTab {
+  tab = open_tab("/")
+  tab.store(:local, "profile", json.encode(profile))
+  tab
 }
 
 // The heights of the analyzer's colored bars over its healthy ones, from pitch -48 up.

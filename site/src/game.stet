@@ -4,6 +4,7 @@ import ./pitch { Pitch }
 import ./profile { Recorded }
 import ./round { Round, Side }
 import ./saved
+import ./session { session_length }
 import ./speaker
 
 pub var round = deal()
@@ -24,6 +25,13 @@ pub live scene = @side.map(it => @round.scene(it, @is_exaggerated, saved.setting
 pub live can_answer = @round.can_answer() and not speaker.is_silenced
 
 pub live round_number = saved.profile.sessions.round_number(@recorded?.place)
+
+// The session that this round's answer was the twentieth of.
+pub live completed_session = if @recorded?.place.round == session_length {
+  @recorded?.place.session
+} else {
+  none
+}
 
 fn deal() -> Round {
   // Changing a die, or rolling again until one suits, could tie a level to the fault.
@@ -66,6 +74,12 @@ pub fn next_round() {
   @recorded = none
   @is_exaggerated = false
   if @side is not none { @side = :plain }
+}
+
+// A result has been read by the time that its session is summed up. An unanswered round stays.
+pub fn leave_ended_session() {
+  place = @recorded?.place else return
+  if saved.profile.sessions.open?.id != place.session { next_round() }
 }
 
 live choices = (saved.settings.hunt, saved.settings.range)

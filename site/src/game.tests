@@ -2,7 +2,7 @@ import clock { FakeClock }
 import json
 import random
 import test_tabs { BrowserTab, css, open_tab }
-import ./ears { FakeSpeaker, answer_off_by, heard_fault, listen, percent, point }
+import ./ears { FakeSpeaker, answer_off_by, go_on, heard_fault, listen, percent, point }
 import ./fault { Fault, Kind }
 import ./pitch { Band }
 import ./profile { Profile }
@@ -171,7 +171,7 @@ test "through a long session, what's saved changes by each answer and by nothing
     expect hidden.strength == expected.track(hidden.kind, band).strength
     given = Answer { truth: hidden.pitch, strength: hidden.strength, guess }
     expected.record(hidden.kind, band, given, Clock.now())
-    tab.click("Next round")
+    go_on(tab)
     expect tab.stored(:local, "profile") == json.encode(expected)
   }
 }

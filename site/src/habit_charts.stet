@@ -1,14 +1,14 @@
-// The two panels on how a listener goes wrong.
+// The two panels on how a listener goes wrong. With `is_final`, no more answers are to come.
 import ./habits { Lean, MixUps, guesses_to_tell, widest_error }
 import ./pitch { Band, highest, lowest, octave }
 import ./trace { percent_across }
 import ./track { Answer }
 import ./verdict { hit_margin }
 
-pub view OctavePanel(answers: [Answer]) {
+pub view OctavePanel(answers: [Answer], is_final: Bool = false) {
   <section class="panel octaves">
     <h3>"Octave mix-ups"</h3>
-    <p>{describe_mix_ups(habits.mix_ups(answers))}</p>
+    <p>{describe_mix_ups(habits.mix_ups(answers), is_final)}</p>
     <div class="plot">
       <svg role="img" aria-label="Where you pointed, against where each fault was">
         for band in Band.all {
@@ -62,9 +62,9 @@ view Diagonal(error: Int) {
   />
 }
 
-fn describe_mix_ups(found: MixUps) -> Text {
+fn describe_mix_ups(found: MixUps, is_final: Bool) -> Text {
   guesses = found.guesses.with_noun("guess", "guesses")
-  if found.guesses == 0 {
+  if found.guesses == 0 and not is_final {
     return "A guess at about double or half the frequency will show here."
   }
 
@@ -72,14 +72,14 @@ fn describe_mix_ups(found: MixUps) -> Text {
   "{found.high + found.low} in {guesses}: {found.high} an octave too high, and {found.low} an octave too low."
 }
 
-pub view LeanPanel(answers: [Answer]) {
+pub view LeanPanel(answers: [Answer], is_final: Bool = false) {
   live lean = habits.lean(answers)
   live counts = habits.histogram(answers)
   live tallest = max(@counts.max() else 0, 4)
 
   <section class="panel lean">
     <h3>"High or low"</h3>
-    <p>{describe_lean(@lean)}</p>
+    <p>{describe_lean(@lean, is_final)}</p>
     <div class="plot">
       <svg role="img" aria-label="How many guesses were out by each number of semitones">
         for (count, down) in [(@tallest, 0), (0, 100)] key down {
@@ -120,10 +120,11 @@ fn signed(number: Int) -> Text {
   if number > 0 { "+{number}" } else { "{number}" }
 }
 
-fn describe_lean(lean: Lean) -> Text {
+fn describe_lean(lean: Lean, is_final: Bool) -> Text {
   counts = "{lean.high} high, {lean.low} low and {lean.exact} spot on"
   typical = "Your median error is {habits.error_label(lean.typical)} semitones"
   match lean.leaning() {
+    :too_soon if is_final => "It’s too soon to tell. That takes {guesses_to_tell} guesses that aren’t mix-ups, and this session had {lean.guesses()}."
     :too_soon => "It’s too soon to tell. That takes {(guesses_to_tell - lean.guesses()).with_noun("more guess", "more guesses")}."
     :even => "You have no clear habit, with {counts}."
     :high => "You tend to guess high, with {counts}. {typical}."

@@ -85,6 +85,8 @@ fn Profile.figures(self, kind: Kind) -> BandFigures {
   Band.all.map(band => sensitivity.estimate(@track(kind, band).answers))
 }
 
+pub fn Profile.end_session(edit self) { @sessions.end() }
+
 pub fn Profile.end_session_if_idle(edit self, now: Moment) { @sessions.end_if_idle(now) }
 
 pub fn Profile.answers(self) -> List<Answer> { @tracks.flat_map(it => it.answers) }

@@ -1,4 +1,4 @@
-// The chart's figures, with a row for each band.
+// The figures for the page's tables, and for the download.
 import csv
 import fields
 import ./fault { Kind, lift_db }
@@ -6,6 +6,7 @@ import ./habits
 import ./pitch { Band, Pitch }
 import ./profile { Profile }
 import ./sensitivity
+import ./session { Session }
 
 pub data Row {
   band: Text,
@@ -34,6 +35,22 @@ fn row(profile: Profile, band: Band) -> Row {
     octave_low: mix_ups.low,
     median_error: if lean.guesses() == 0 { "–" } else { "{habits.error_label(lean.typical)} st" },
   }
+}
+
+// How one kind and band has changed.
+pub data Change { tested: Text, before: Text, after: Text }
+
+pub Change is fields.Fields
+
+pub fn shifts(ended: Session) -> List<Change> {
+  Kind.all.flat_map(kind => Band.all.filter_map(band => {
+    shift = try ended.shift(kind, band)
+    Change {
+      tested: "{kind.label}s at {band.label}",
+      before: "{lift_db(shift.from).to_fixed(1)} dB",
+      after: "{lift_db(shift.to).to_fixed(1)} dB",
+    }
+  }))
 }
 
 // Every answer that's kept, for someone who wants to do their own sums.

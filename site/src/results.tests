@@ -1,22 +1,10 @@
 import json
 import test_tabs { BrowserTab, css, open_tab }
-import ./ears { FakeSpeaker, answer_off_by, listen, playing }
-import ./fault { Kind }
-import ./pitch { Band }
+import ./ears { FakeSpeaker, answer_off_by, listen, playing, practice }
 import ./profile { Profile }
 import ./speaker { Speaker }
-import ./track { Answer }
 
 with test_tabs, Speaker = FakeSpeaker {}
-
-// Each error is in semitones from the band's center, or is none for a fault that wasn't heard.
-fn practice(edit profile: Profile, kind: Kind, band: Band, errors: [Int?]) {
-  for error in errors {
-    strength = profile.track(kind, band).strength
-    guess = error.map(it => pitch.nearest(band.center + it))
-    profile.record(kind, band, Answer { truth: band.center, strength, guess }, Clock.now())
-  }
-}
 
 // This has 19 answers, and each kind of point on the chart.
 fn open_chart() -> BrowserTab {

@@ -28,6 +28,8 @@ pub fn record(kind: Kind, band: Band, answer: Answer) -> Recorded {
   @profile_slot.change(it => it.record(kind, band, answer, now))
 }
 
+pub fn end_session() { @profile_slot.change(it => it.end_session()) }
+
 // The ending is saved, so that a clock that goes back can't reopen the session.
 fn end_session_if_idle() {
   now = Clock.now()
@@ -36,9 +38,8 @@ fn end_session_if_idle() {
 
 // This looks every second, since one long timer would stand still while the device slept.
 task watch_the_clock {
-  run while @profile.sessions.open is not none
-
   loop {
+    await until @profile.sessions.open is not none
     end_session_if_idle()
     await sleep(1s)
   }

@@ -56,6 +56,8 @@ pub fn Session.is_idle(self, now: Moment) -> Bool { now - @latest >= longest_pau
 
 pub fn Session.answers(self) -> List<Answer> { @turns.map(it => it.answer) }
 
+pub fn Session.hits(self) -> Size { @turns.count(it => it.answer.is_hit()) }
+
 // A band's strength before and after this session, if it was tested.
 pub fn Session.shift(self, kind: Kind, band: Band) -> Shift? {
   own = @turns.filter(it => it.kind == kind and band.covers(it.answer.truth))

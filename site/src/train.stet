@@ -8,16 +8,28 @@ import ./game
 import ./ladders { Ladders }
 import ./pitch { octave }
 import ./saved
-import ./session { session_length }
+import ./session { SessionId, session_length }
 import ./settings { Hunt, Range }
 import ./speaker
 import ./switches { Switches }
 import ./track { Answer }
 import ./verdict { hit_margin, octave_margin }
 
-pub view Train() {
+pub view Train(on.summary: SessionId) {
+  fn go_on() {
+    if game.completed_session is some(id) { return on.summary(id) }
+    game.next_round()
+    Window.focus("scale")
+  }
+
+  fn end_session() {
+    id = saved.profile.sessions.open?.id else return
+    saved.end_session()
+    on.summary(id)
+  }
+
   <div class={game.round.fault.kind.name}>
-    <SessionBar/>
+    <SessionBar on.end={end_session()}/>
     <div class="deck">
       <Dishwasher program={game.round.dice.machine.label} is_running={game.side is not none}/>
       <div class="prompt" role="status">
@@ -30,15 +42,18 @@ pub view Train() {
         on.stop={game.stop()}
       />
     </div>
-    <Scale/>
+    <Scale on.go_on={go_on()}/>
     <Ladders/>
-    <footer class="controls"><Options/><Actions/></footer>
+    <footer class="controls"><Options/><Actions on.go_on={go_on()}/></footer>
   </div>
 }
 
-view SessionBar() {
+view SessionBar(on.end) {
   <div class="session-bar">
     <p>"Round {game.round_number} of {session_length}"</p>
+    if saved.profile.sessions.open is not none {
+      <button class="small" on.click={on.end()}>"End session"</button>
+    }
   </div>
 }
 
@@ -59,13 +74,19 @@ view Outcome(answer: Answer) {
   <h2 class={answer.verdict().name}>{feedback.headline(answer)}</h2>
   <p>
     {feedback.distance(answer)}
-    if game.recorded?.shift is some(shift) { " {feedback.consequence(@dice.kind, @dice.band, shift)}" }
+    if game.recorded?.shift is some(shift) {
+      " {feedback.consequence(@dice.kind, @dice.band, shift)}"
+    }
   </p>
   <p>{feedback.advice(@dice.kind, @dice.band)}</p>
 }
 
-view Scale() {
+view Scale(on.go_on) {
   live revealed = game.round.revealed(game.side, game.is_exaggerated)
+
+  fn press_enter() {
+    if game.round.answer is none { lock_in() } else { on.go_on() }
+  }
 
   <Analyzer
     machine={game.round.dice.machine}
@@ -105,10 +126,6 @@ view Target(answer: Answer) {
   />
 }
 
-fn press_enter() {
-  if game.round.answer is none { lock_in() } else { go_on() }
-}
-
 fn lock_in() {
   if game.pointed is not none { answer_with(game.pointed) }
 }
@@ -116,11 +133,6 @@ fn lock_in() {
 fn answer_with(guess: pitch.Pitch?) {
   game.answer(guess)
   if game.round.answer is not none { Window.focus("next") }
-}
-
-fn go_on() {
-  game.next_round()
-  Window.focus("scale")
 }
 
 view Options() {
@@ -144,7 +156,7 @@ view Options() {
   </div>
 }
 
-view Actions() {
+view Actions(on.go_on) {
   <div class="actions">
     if game.round.answer is not none {
       if game.round.fault.strength < fault.strongest {
@@ -163,10 +175,10 @@ view Actions() {
       <button
         id="next"
         class="primary"
-        on.click={go_on()}
+        on.click={on.go_on()}
         on.keydown.enter={if event.repeat { event.prevent_default() }}
       >
-        "Next round"
+        if game.completed_session is none { "Next round" } else { "See summary" }
       </button>
     } else {
       <p class="hint">{next_step()}</p>

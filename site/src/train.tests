@@ -1,6 +1,6 @@
 import test_tabs { css, open_tab }
 import ./ears {
-  FakeSpeaker, answer_off_by, drawn_fault, heard_fault, listen, percent, playing, point,
+  FakeSpeaker, answer_off_by, drawn_fault, go_on, heard_fault, listen, percent, playing, point,
 }
 import ./fault { Fault }
 import ./speaker { Speaker }
@@ -91,7 +91,7 @@ test "however many rounds are missed, only the wobble changes the level" {
   for _ in 0..40 {
     expect listen(tab).strength >= 14
     tab.click("I can’t hear it")
-    tab.click("Next round")
+    go_on(tab)
   }
 
   scenes = Speaker.play.calls.filter_map(call => call.args.scene)
