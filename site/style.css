@@ -90,6 +90,8 @@ em { color: var(--kind); font-style: normal; }
 .key li { display: flex; align-items: center; gap: 0.35rem; margin: 0; }
 .key em { font-weight: 700; }
 .band-table { --background: var(--screen); margin-top: 0.9rem; }
+.sessions .segmented { margin-top: 0.9rem; }
+.sessions nav { justify-content: center; margin-top: 0.9rem; }
 
 .help { width: min(38rem, 100vw - 2rem); }
 .help li { margin-block: 0.4rem; }
@@ -107,6 +109,13 @@ em { color: var(--kind); font-style: normal; }
   .switch { flex: 1; flex-direction: column; justify-content: center; gap: 0; min-width: 0; padding: 0; font-size: 0.8rem; }
   .switch b { width: 1.5rem; height: 1.5rem; }
   .switch svg { display: none; }
+
+  .sessions .segmented { display: flex; }
+  .sessions .segmented button { flex: 1; min-width: 0; padding-inline: 0; }
+  .sessions nav button { min-width: 1.6rem; padding-inline: 0; }
+  .compact :is(th, td), .compact :is(th, td) * { white-space: normal; font-size: 0.8rem; }
+  .compact :is(th, td) { padding-inline: 0.3rem; }
+  .compact .link { text-align: start; }
 
   .controls { gap: 1rem; }
   .actions { order: -1; width: 100%; }

@@ -78,7 +78,7 @@ var listener = shortcuts.Listener()
 fn show(next: Screen) {
   if next == @screen { return }
   stop()
-  progress.open(none)
+  progress.list_newest()
   @screen = next
 }
 

@@ -39,6 +39,15 @@ pub fn answer_off_by(tab: BrowserTab, error: Int) -> Fault {
   hidden
 }
 
+// Drops rounds until one is of this kind, and in this band.
+pub fn deal_until(tab: BrowserTab, kind: Kind, band: Band) {
+  tab.click("{kind.label}s")
+  while not band.covers(listen(tab).pitch) {
+    tab.click("500–8k")
+    tab.click("All bands")
+  }
+}
+
 // Gives up on this many rounds, and goes on from each.
 pub fn give_up(tab: BrowserTab, rounds: Int) {
   for _ in 0..rounds {

@@ -7,8 +7,8 @@ import ./sensitivity { Sensitivity }
 const gridlines = [0.5, 1.0, 2.0, 4.0, 8.0, 15.0]
 
 // The plot has no viewBox, and places things by percent, so its text is one size on any screen.
-fn across(band: Band) -> F64 {
-  ((F64(Int(band)) + 0.5) * 100.0 / F64(Band.all.size)).round_to(1)
+pub fn across(position: Int, count: Int) -> F64 {
+  ((F64(position) + 0.5) * 100.0 / F64(count)).round_to(1)
 }
 
 fn down(lift: F64) -> F64 {
@@ -16,19 +16,41 @@ fn down(lift: F64) -> F64 {
   (100.0 * (lift / top).ln() / (bottom / top).ln()).round_to(1)
 }
 
+// How far down a figure's mark goes, if it has one.
+pub fn height_of(found: Sensitivity) -> F64? {
+  if found is :out_of_reach { down(lift_db(strongest)) } else { found.lift().map(down) }
+}
+
+pub data Point { title: Text, found: Sensitivity }
+
+fn by_band(profile: Profile, kind: Kind) -> List<Point> {
+  Band.all.map(band => Point {
+    title: "{kind.label}s at {band.label}",
+    found: sensitivity.estimate(profile.track(kind, band).answers),
+  })
+}
+
 pub view SensitivityChart(profile: Profile) {
   <div class="plot tall">
     <svg role="img" aria-label="Sensitivity in each band. The table below has the same figures.">
-      for lift in gridlines key lift.to_fixed(1) {
-        <line class="grid" x2="100%" y1="{down(lift)}%" y2="{down(lift)}%"/>
-        <text class="y" x="-8" y="{down(lift)}%">"{lift} dB"</text>
-      }
+      <Gridlines/>
       for band in Band.all {
-        <text class="x" x="{across(band)}%" y="100%" dy="26">{band.short_label}</text>
+        <text class="x" x="{across(Int(band), Band.all.size)}%" y="100%" dy="26">{band.short_label}</text>
       }
-      for kind in Kind.all { <Series profile={profile} kind={kind}/> }
+      for kind in Kind.all { <Series kind={kind} points={by_band(profile, kind)} apart={7}/> }
     </svg>
   </div>
+  <Key/>
+}
+
+pub view Gridlines() {
+  for lift in gridlines key lift.to_fixed(1) {
+    <line class="grid" x2="100%" y1="{down(lift)}%" y2="{down(lift)}%"/>
+    <text class="y" x="-8" y="{down(lift)}%">"{lift} dB"</text>
+  }
+}
+
+pub view Key() {
   <ul class="key">
     for kind in Kind.all { <li class={kind.name}><em>"{kind.label}s"</em></li> }
     <li><Sample found={:settled(0.0)}/>"settled"</li>
@@ -38,27 +60,25 @@ pub view SensitivityChart(profile: Profile) {
   </ul>
 }
 
-view Series(profile: Profile, kind: Kind) {
-  live found = Band.all.map(band => sensitivity.estimate(profile.track(kind, band).answers))
-
+pub view Series(kind: Kind, points: [Point], apart: Int) {
   // The two series are moved a little apart, so that neither hides the other.
-  <g class="series {kind.name}" transform="translate({if kind == :peak { -7 } else { 7 }})">
-    for i in 1..Band.all.size {
-      left = @found[i - 1].lift() else continue
-      right = @found[i].lift() else continue
+  <g class="series {kind.name}" transform="translate({if kind == :peak { -apart } else { apart }})">
+    for i in 1..points.size {
+      left = points[i - 1].found.lift() else continue
+      right = points[i].found.lift() else continue
       <line
         class="link"
-        x1="{across(Band.all[i - 1])}%"
+        x1="{across(i - 1, points.size)}%"
         y1="{down(left)}%"
-        x2="{across(Band.all[i])}%"
+        x2="{across(i, points.size)}%"
         y2="{down(right)}%"
       />
     }
-    for i, band in Band.all key i {
-      if @found[i] is :untested | :no_hits | :no_recent_hits { continue }
-      <svg class="point" x="{across(band)}%" y="{down(@found[i].lift() else lift_db(strongest))}%">
-        <title>"{kind.label}s at {band.label}: {@found[i].label()}"</title>
-        <Symbol found={@found[i]}/>
+    for i, point in points key i {
+      height = height_of(point.found) else continue
+      <svg class="point" x="{across(i, points.size)}%" y="{height}%">
+        <title>"{point.title}: {point.found.label()}"</title>
+        <Symbol found={point.found}/>
       </svg>
     }
   </g>

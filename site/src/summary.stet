@@ -40,6 +40,6 @@ view ShiftTable(ended: Session) {
   <section class="panel full shifts">
     <h3>"Strengths"</h3>
     <p>"How strong each fault that you met was due to be, before and after this session."</p>
-    <data_table.Table table={@table} label="Strengths" cards={false} class="band-table"/>
+    <data_table.Table table={@table} label="Strengths" cards={false} class="band-table compact"/>
   </section>
 }

@@ -1,23 +1,12 @@
 import clock { FakeClock }
 import test_tabs { BrowserTab, css, open_blank_tab, open_tab, wait }
 import ./ears {
-  FakeSpeaker, answer_off_by, give_up, listen, mixed_errors, open_with, playing, practice,
+  FakeSpeaker, answer_off_by, deal_until, give_up, listen, mixed_errors, open_with, playing, practice,
 }
-import ./fault { Kind }
-import ./pitch { Band }
 import ./profile { Profile }
 import ./speaker { Speaker }
 
 with test_tabs, Speaker = FakeSpeaker {}
-
-// Drops rounds until one is of this kind, and in this band.
-fn deal_until(tab: BrowserTab, kind: Kind, band: Band) {
-  tab.click("{kind.label}s")
-  while not band.covers(listen(tab).pitch) {
-    tab.click("500–8k")
-    tab.click("All bands")
-  }
-}
 
 fn shifts(tab: BrowserTab) -> List<Text> { tab.texts(css(".shifts tbody tr > *")) }
 
