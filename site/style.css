@@ -90,6 +90,8 @@ em { color: var(--kind); font-style: normal; }
 .key li { display: flex; align-items: center; gap: 0.35rem; margin: 0; }
 .key em { font-weight: 700; }
 .band-table { --background: var(--screen); margin-top: 0.9rem; }
+.improvement strong { display: inline-block; padding: 0.1rem 0.7rem; border-radius: 1rem; background: #16323b; color: var(--noise-lit); }
+.improvement .band-table, .shifts .band-table { max-width: 36rem; }
 .sessions .segmented { margin-top: 0.9rem; }
 .sessions nav { justify-content: center; margin-top: 0.9rem; }
 

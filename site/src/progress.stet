@@ -5,6 +5,7 @@ import extra/data_table
 import extra/data_table/pagination { Pagination }
 import ./choice { Choice }
 import ./history
+import ./improvement_panel { ImprovementPanel }
 import ./pitch { Band }
 import ./progress_chart { ProgressChart }
 import ./saved
@@ -57,6 +58,7 @@ view Overview(ended: [Session], on.train, on.summary: SessionId) {
         <button class="primary" on.click={on.train()}>"Start training"</button>
       }
     </header>
+    <ImprovementPanel ended={ended}/>
     if not ended.is_empty() { <Sessions ended={ended} on.summary={on.summary(value)}/> }
   </div>
 }

@@ -28,6 +28,7 @@ test "a session keeps its figures and its summary after My chart has dropped its
   first = open_with(profile)
   first.click("Progress")
   expect column(first, 2) == ["14 of 20"] and tried(first) == ["peaks 1k: 6.3 dB"]
+  expect first.is_visible("too soon to tell")
 
   practice(edit profile, :peak, :hz1000, List.filled(60, some(0)))
   tab = open_with(profile)

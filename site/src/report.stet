@@ -3,6 +3,7 @@ import csv
 import fields
 import ./fault { Kind, lift_db }
 import ./habits
+import ./improvement { Comparison }
 import ./pitch { Band, Pitch }
 import ./profile { Profile }
 import ./sensitivity
@@ -51,6 +52,14 @@ pub fn shifts(ended: Session) -> List<Change> {
       after: "{lift_db(shift.to).to_fixed(1)} dB",
     }
   }))
+}
+
+pub fn comparisons(compared: [Comparison]) -> List<Change> {
+  compared.map(it => Change {
+    tested: "{it.kind.label}s at {it.band.label}",
+    before: it.earliest.label(),
+    after: it.newest.label(),
+  })
 }
 
 // Every answer that's kept, for someone who wants to do their own sums.

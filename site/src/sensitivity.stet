@@ -95,6 +95,15 @@ pub fn Sensitivity.lift(self) -> F64? {
   }
 }
 
+// The lift, if it's firm enough to measure progress by.
+pub fn Sensitivity.firm_lift(self) -> F64? {
+  match self {
+    :settled(lift) => lift
+    :out_of_reach => lift_db(strongest)
+    else => none
+  }
+}
+
 pub fn Sensitivity.label(self) -> Text {
   match self {
     :untested => "not tried"

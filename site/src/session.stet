@@ -12,6 +12,8 @@ pub const longest_pause = 60m
 // An answer, and what it did to its band.
 pub data Turn is Json { kind: Kind, answer: Answer, shift: Shift }
 
+fn Turn.tests(self, kind: Kind, band: Band) -> Bool { @kind == kind and band.covers(@answer.truth) }
+
 // Numbers begin again after Start over, and a clock can go back, so it takes both to name a
 // session.
 pub data SessionId is Json { number: Int, began: Moment }
@@ -58,8 +60,10 @@ pub fn Session.answers(self) -> List<Answer> { @turns.map(it => it.answer) }
 
 pub fn Session.hits(self) -> Size { @turns.count(it => it.answer.is_hit()) }
 
+pub fn Session.has_tested(self, kind: Kind, band: Band) -> Bool { @turns.any(it => it.tests(kind, band)) }
+
 // A band's strength before and after this session, if it was tested.
 pub fn Session.shift(self, kind: Kind, band: Band) -> Shift? {
-  own = @turns.filter(it => it.kind == kind and band.covers(it.answer.truth))
+  own = @turns.filter(it => it.tests(kind, band))
   Shift { from: (try own.first()).shift.from, to: (try own.last()).shift.to }
 }
