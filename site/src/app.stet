@@ -7,6 +7,7 @@ import ./dice
 import ./explore { Explore }
 import ./game
 import ./help { Help, Shortcut }
+import ./history { History }
 import ./profile { Profile }
 import ./progress { Progress }
 import ./results { Results }
@@ -62,6 +63,7 @@ claim before saved.record(kind, band, given) {
 claim never uses Round.note_fault_played except [game.listen_to]
 claim never uses saved.record except [game.answer]
 claim never uses Profile.record except [saved.record]
+claim never uses History.record except [Profile.record]
 
 table Screen | label: Str {
   train      | "Train"

@@ -74,7 +74,9 @@ pub fn practice(edit profile: Profile, kind: Kind, band: Band, errors: [Int?]) {
 }
 
 // Twenty errors, with three octave mix-ups, three faults unheard, and a habit of guessing high.
-pub const mixed_errors: List<Int?> = [2, 2, 12, 2, 2, 12, 2, 2, -12, 2, 2, none, 2, 2, none, 2, 2, none, 2, 2]
+pub const mixed_errors: List<Int?> = [
+  2, 2, 12, 2, 2, 12, 2, 2, -12, 2, 2, none, 2, 2, none, 2, 2, none, 2, 2,
+]
 
 pub fn open_with(profile: Profile) -> BrowserTab {
   tab = open_tab("/")

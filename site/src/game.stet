@@ -78,8 +78,10 @@ pub fn next_round() {
 
 // A result has been read by the time that its session is summed up. An unanswered round stays.
 pub fn leave_ended_session() {
-  place = @recorded?.place else return
-  if saved.profile.sessions.open?.id != place.session { next_round() }
+  claim if old @round.answer is none { identical(@round, old @round) }
+
+  is_current = saved.profile.sessions.open?.id == @recorded?.place.session
+  if @round.answer is not none and not is_current { next_round() }
 }
 
 live choices = (saved.settings.hunt, saved.settings.range)

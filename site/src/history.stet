@@ -8,6 +8,47 @@ pub type History { pub readonly ended: List<Session> = [], pub readonly open: Se
   claim @ended.size <= 500
   claim if @open is some(current) { current.turns.size < 20 }
 
+  // An ended session never changes, moves or reopens, and goes only as the oldest of 501.
+  claim every method { carries_on(old @ended, @ended) }
+
+pub spec fn carries_on(before: [Session], after: [Session]) -> Bool {
+  identical(after, before) or (after.last() is some(newest) and adds(before, newest, after))
+}
+
+spec fn adds(before: [Session], newest: Session, after: [Session]) -> Bool {
+  identical(after, before[(if before.size < 500 { 0 } else { 1 })..] + [newest])
+}
+
+// Whether `ended` has taken in the open session, if there was one, just as it stood.
+spec fn keeps_all(before: History, ended: [Session]) -> Bool {
+  if before.open is some(current) {
+    adds(before.ended, current, ended)
+  } else {
+    identical(ended, before.ended)
+  }
+}
+
+// Whether this turn went into one session, and nothing else into any.
+pub spec fn counts_once(before: History, turn: Turn, now: Moment, after: History) -> Bool {
+  if before.open is some(current) and now - current.latest < 60m {
+    joined = after.newest() else return false
+    joined.id == current.id
+      and joined.turns == current.turns + [turn]
+      and if current.turns.size == 19 {
+        after.open is none and adds(before.ended, joined, after.ended)
+      } else {
+        after.open is not none and identical(after.ended, before.ended)
+      }
+  } else {
+    begun = after.open else return false
+    begun.turns == [turn] and begun.id.began == now and keeps_all(before, after.ended)
+  }
+}
+
+pub spec fn History.newest(self) -> Session? {
+  if @open is none { @ended.last() } else { @open }
+}
+
 pub History is Json
 
 pub fn History.new() -> History { History {} }
@@ -16,6 +57,13 @@ pub fn History.new() -> History { History {} }
 pub data Place { session: SessionId, round: Int }
 
 pub fn History.record(edit self, turn: Turn, figures: Figures, now: Moment) -> Place {
+  claim counts_once(old self, turn, now, self)
+  claim @newest() is some(newest)
+    and newest.latest == now
+    and identical(newest.figures, figures)
+    and result.session == newest.id
+    and result.round == newest.turns.size
+
   @end_if_idle(now)
   current = match @open.take() {
     some(earlier) => earlier.followed_by(turn, figures, now)
@@ -28,6 +76,8 @@ pub fn History.record(edit self, turn: Turn, figures: Figures, now: Moment) -> P
 }
 
 pub fn History.end(edit self) {
+  claim @open is none and keeps_all(old self, @ended)
+
   if @open.take() is some(current) { @keep(current) }
 }
 
@@ -36,6 +86,12 @@ pub fn History.is_idle(self, now: Moment) -> Bool {
 }
 
 pub fn History.end_if_idle(edit self, now: Moment) {
+  claim if old @open is some(current) and now - current.latest >= 60m {
+    @open is none and keeps_all(old self, @ended)
+  } else {
+    identical(self, old self)
+  }
+
   if @is_idle(now) { @end() }
 }
 

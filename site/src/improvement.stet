@@ -19,8 +19,24 @@ pub data Comparison {
   ratio: F64,
 }
 
+spec fn is_firm(ended: Session, kind: Kind, band: Band) -> Bool {
+  ended.figures.at(kind, band) is :settled(_) | :out_of_reach
+}
+
 // Returns none unless this kind and band qualifies.
 fn compare(ended: [Session], kind: Kind, band: Band) -> Comparison? {
+  spec was_retested = any later in 0..ended.size {
+    ended[later].has_tested(kind, band) and any i in 0..later { is_firm(ended[i], kind, band) }
+  }
+
+  claim (result is not none) == (was_retested and is_firm(ended[ended.size - 1], kind, band))
+
+  // Nobody is flattered by the fall that every figure begins with.
+  claim if result is some(compared) {
+    compared.earliest is :settled(_) | :out_of_reach
+      and compared.newest is :settled(_) | :out_of_reach
+  }
+
   first_firm = try ended.find_where(it => it.figures.at(kind, band).firm_lift() is not none)
   last_tested = try ended.find_last_where(it => it.has_tested(kind, band))
   if last_tested <= first_firm { return none }
@@ -48,6 +64,8 @@ pub table Trend | label: Str {
 }
 
 pub fn trend(compared: [Comparison]) -> Trend {
+  claim (result == :too_soon) == (compared.size < 3)
+
   mean = mean_ratio(compared) else return :too_soon
   if mean <= 3.0 / 4.0 + rounding_error { return :keener }
   if mean >= 4.0 / 3.0 - rounding_error { :less_keen } else { :steady }

@@ -30,6 +30,10 @@ pub type Profile { tracks: List<Track>, pub readonly sessions: History = History
     }
   }
 
+  // Only an answer changes a band's difficulty, and nothing changes an ended session.
+  claim every method except [record] { identical(@tracks, old @tracks) }
+  claim every method { history.carries_on(old @sessions.ended, @sessions.ended) }
+
 pub Profile is Json
 
 pub fn Profile.new() -> Profile {
@@ -71,6 +75,22 @@ pub fn Profile.record(
     every other_band: Band {
       (other_kind == kind and other_band == band)
         or identical(@track(other_kind, other_band), (old self).track(other_kind, other_band))
+    }
+  }
+
+  // It counts in one session, with what it did to its band, and the chart as it now stands.
+  claim history.counts_once(
+    old @sessions,
+    Turn { kind, answer, shift: Shift { from: before, to: @track(kind, band).strength } },
+    now,
+    @sessions,
+  )
+  claim @sessions.newest() is some(newest) and every any_kind: Kind {
+    every any_band: Band {
+      identical(
+        newest.figures.at(any_kind, any_band),
+        sensitivity.estimate(@track(any_kind, any_band).answers),
+      )
     }
   }
 

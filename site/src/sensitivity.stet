@@ -97,6 +97,8 @@ pub fn Sensitivity.lift(self) -> F64? {
 
 // The lift, if it's firm enough to measure progress by.
 pub fn Sensitivity.firm_lift(self) -> F64? {
+  claim (result is not none) == (self is :settled(_) | :out_of_reach)
+
   match self {
     :settled(lift) => lift
     :out_of_reach => lift_db(strongest)

@@ -35,9 +35,13 @@ pub view SensitivityChart(profile: Profile) {
     <svg role="img" aria-label="Sensitivity in each band. The table below has the same figures.">
       <Gridlines/>
       for band in Band.all {
-        <text class="x" x="{across(Int(band), Band.all.size)}%" y="100%" dy="26">{band.short_label}</text>
+        <text class="x" x="{across(Int(band), Band.all.size)}%" y="100%" dy="26">
+          {band.short_label}
+        </text>
       }
-      for kind in Kind.all { <Series kind={kind} points={by_band(profile, kind)} apart={7}/> }
+      for kind in Kind.all {
+        <Series kind={kind} points={by_band(profile, kind)} apart={7}/>
+      }
     </svg>
   </div>
   <Key/>

@@ -60,7 +60,9 @@ pub fn Session.answers(self) -> List<Answer> { @turns.map(it => it.answer) }
 
 pub fn Session.hits(self) -> Size { @turns.count(it => it.answer.is_hit()) }
 
-pub fn Session.has_tested(self, kind: Kind, band: Band) -> Bool { @turns.any(it => it.tests(kind, band)) }
+pub fn Session.has_tested(self, kind: Kind, band: Band) -> Bool {
+  @turns.any(it => it.tests(kind, band))
+}
 
 // A band's strength before and after this session, if it was tested.
 pub fn Session.shift(self, kind: Kind, band: Band) -> Shift? {

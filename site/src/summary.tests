@@ -1,7 +1,8 @@
 import clock { FakeClock }
 import test_tabs { BrowserTab, css, open_blank_tab, open_tab, wait }
 import ./ears {
-  FakeSpeaker, answer_off_by, deal_until, give_up, listen, mixed_errors, open_with, playing, practice,
+  FakeSpeaker, answer_off_by, deal_until, give_up, listen, mixed_errors, open_with, playing,
+  practice,
 }
 import ./profile { Profile }
 import ./speaker { Speaker }
