@@ -62,7 +62,9 @@ test "every screen fits a small phone" {
   tab = open_tab("/")
   tab.resize(340, 700)
   _ = answer_off_by(tab, 5)
-  for screen in ["Train", "Explore", "My chart"] {
+  for screen in [
+    "Train", "Explore", "My chart", "Progress", "Train", "End session", "All sessions",
+  ] {
     tab.click(screen)
     expect not tab.overflows_horizontally(css("html"))
   }

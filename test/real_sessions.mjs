@@ -1,0 +1,88 @@
+#!/usr/bin/env node
+// Tries what the simulated browser can't: the largest history in real storage, and a clock that jumps.
+import assert from "node:assert/strict"
+import { inChromium, open } from "./chromium.mjs"
+
+// Twenty answers that test every kind and band, and figures with all their digits.
+function fullSession(number) {
+  const began = new Date(Date.UTC(2020, 0, number)).toISOString()
+  const figures = Array(7).fill({ settled: 8 * Math.exp(-number / 300) })
+  const turns = Array.from({ length: 20 }, (_, i) => ({
+    kind: i % 2 ? "peak" : "whine",
+    answer: { truth: 12 * (i % 7) - 36, strength: 12, guess: -24 },
+    shift: { from: 12, to: 14 },
+  }))
+  return { id: { number, began }, turns, latest: began, figures: { peaks: figures, whines: figures } }
+}
+
+// Runs in the page before its own script.
+function prepare(profile) {
+  localStorage.profile = JSON.stringify(profile)
+  window.pause = (ms) => new Promise((resolve) => setTimeout(resolve, ms))
+  window.until = async (find) => {
+    while (!find()) await pause(20)
+    return find()
+  }
+  window.textOf = (selector) => document.querySelector(selector).textContent
+  window.savedSessions = () => JSON.parse(localStorage.profile).sessions
+
+  // Returns how many milliseconds the press took.
+  window.press = async (label) => {
+    const button = await until(() => [...document.querySelectorAll("button:enabled")]
+      .find((it) => (it.ariaLabel ?? it.textContent) === label))
+    const start = performance.now()
+    button.click()
+    await pause(0)
+    document.body.getBoundingClientRect()
+    return Math.round(performance.now() - start)
+  }
+
+  const realNow = Date.now
+  window.setClock = (hours) => { Date.now = () => realNow() + hours * 3_600_000 }
+}
+
+const tracks = Array(14).fill({})
+
+// Most presses take under 0.1 s. The limit leaves room for a slow, busy machine.
+async function pressQuickly(run, labels) {
+  for (const label of labels) {
+    const took = await run((label) => press(label), label)
+    console.log(`${label}: ${took} ms`)
+    assert(took < 3000, `${label} is slow`)
+  }
+}
+
+async function checkLargestHistory(send, url) {
+  const ended = Array.from({ length: 500 }, (_, i) => fullSession(i + 1))
+  const run = await open(send, url, prepare, { tracks, sessions: { ended } })
+  await pressQuickly(run, ["Progress", "4k"])
+  assert.equal(await run(() => textOf(".improvement strong")), "keener")
+
+  // The chart itself is empty, so the 501st session has no firm figure.
+  await pressQuickly(run, ["Train", "B: Faulty", "I can’t hear it", "End session", "All sessions"])
+  assert.equal(await run(() => textOf(".improvement strong")), "too soon to tell")
+  const kept = await run(() => savedSessions().ended)
+  assert.equal(kept.length, 500)
+  assert.deepEqual(kept.slice(0, 499), ended.slice(1))
+}
+
+// The device sleeps for two hours, and then its clock is put back by three.
+async function checkJumpingClock(send, url) {
+  const run = await open(send, url, prepare, { tracks })
+  const [first, second] = await run(async () => {
+    for (const label of ["B: Faulty", "I can’t hear it", "Next round"]) await press(label)
+    await until(() => textOf(".session-bar p") === "Round 2 of 20")
+    setClock(2)
+    await until(() => textOf(".session-bar p") === "Round 1 of 20")
+    setClock(-1)
+    for (const label of ["B: Faulty", "I can’t hear it", "End session"]) await press(label)
+    return savedSessions().ended
+  })
+  assert.deepEqual([first.turns.length, second.turns.length], [1, 1])
+  assert(second.id.began < first.id.began, "sessions should stay in the order played")
+}
+
+await inChromium(async (send, url) => {
+  await checkLargestHistory(send, url)
+  await checkJumpingClock(send, url)
+})
