@@ -7,13 +7,14 @@ An ear trainer for people who quiet appliances. It synthesizes a dishwasher, hid
     stet prove              # proves the claims
     stet release            # writes the site to site/dist
 
-It's written in Stet, whose pages are experimental, and it has only been tried in Chromium. It needs Node 22.15 to build, and https or localhost to make sound. There's no server, and your answers stay in your browser, which can lose the last minute of them if it's killed.
+It's written in Stet, whose pages are experimental, and it has only been tried in Chromium. It needs Node 22.15 to build, and https or localhost to make sound. There's no server, and your answers stay in your browser, which can lose the last minute of them if it's killed. Close any tab that still has the page from before sessions: an answer there saves the profile without them, as a rollback would.
 
 ## Using it
 
-- **Train.** Switch between A, which is healthy, and B, which has the fault. Point at the scale and lock in your guess. The fault is then drawn, and C plays it where you pointed. Headphones help, and on a laptop's speakers choose the 500–8k bands.
+- **Train.** Switch between A, which is healthy, and B, which has the fault. Point at the scale and lock in your guess. The fault is then drawn, and C plays it where you pointed. Headphones help, and on a laptop's speakers choose the 500–8k bands. Twenty answers make a session, which ends with a summary, and you can end one sooner.
 - **Explore.** Drag a fault along the scale to learn how each part sounds. Nothing is scored.
 - **My chart.** See your sensitivity in each band, with octave mix-ups and any habit of guessing high or low beside it. You can download your answers, or start over.
+- **Progress.** See whether you're improving, follow one band from session to session, and open the summary of any of your latest 500 sessions.
 
 Press `?` for the keys.
 
@@ -49,21 +50,31 @@ A perfect listener who went by the dip alone would hit up to 20% of the stronges
 - Proved: every answer in a profile is under the band that its fault was in. That's also checked whenever a saved profile is read. If one fails, the page says so and begins again, and the old text is set aside in the browser's storage.
 - The last step into storage is only tested: that each answer is saved once and as it was handed over, that the next round is dealt from what was saved, and that no other control changes it.
 
-**A dropped round is no miss.** Reloading, or changing the faults or bands, deals a new round and records nothing, even if B has been heard.
+**A dropped round is no miss.** Reloading, or changing the faults or bands, deals a new round and records nothing, even if B has been heard. That's tested.
 
-**Start over erases every answer and every session, including an open one.** It warns of that first. It leaves the set-aside copy of an unreadable profile, which can be repaired by hand.
+**Start over erases every answer and every session, including an open one.** It warns of that first. It leaves the set-aside copy of an unreadable profile, which can be repaired by hand. That's tested too.
 
 **Every new answer counts in exactly one session, and nothing else does.** A session begins with its first answer, and all tabs share it. It ends with its twentieth, by "End session", or 60 minutes after its latest answer, even with the page closed. Answers that were saved before there were sessions belong to none, and still count on My chart and in each session's figures.
+- Proved: a session has from 1 to 20 answers, and an open one fewer than 20. That's also checked whenever a profile is read.
+- Proved: recording an answer adds it to the open session if that one's latest answer was under 60 minutes before, and otherwise begins a session with it. No other session gains or loses an answer, unless it goes as the oldest of 501. Ending a session keeps it just as it stood.
+- Only tested: that the page reads the clock and saves the ending when the hour is up, that tabs share a session, and the round's number. Sessions are saved in one write with the chart's answers. So a full disk, or two tabs that save within a few milliseconds, can lose an answer from both, but not from just one.
 
 **An ended session never changes or reopens.** It goes only by Start over, or as the oldest of 501. Sessions stay in the order played, even if the clock goes back. Each keeps all fourteen sensitivity figures, as My chart gave them just after its last answer.
+- Proved: whatever is done to a profile, its ended sessions stay as they were, or gain one at the end, and then lose the oldest only if there were 500. Start over replaces the whole profile. After each answer, its session has the fourteen figures that My chart's rule gives.
+- Only tested: that they read back from storage unchanged, and what a summary says. test/real_sessions.mjs runs 500 full sessions, which are 1.2 MB, through the built page, and makes its clock jump both ways.
+- An unreadable profile's sessions are set aside with it.
 
 **Beginning, ending or viewing a session changes no band's difficulty, and gives no clue to an unanswered round.** That round stays as it is, for the next session.
+- Proved: of all that can be done to a profile, only recording an answer changes a band. The step that moves Train on when a summary opens leaves an unanswered round alone.
+- Only tested: that the same sound is waiting afterward, with nothing of it drawn.
 
 **Only firm figures say whether you're improving.** Those are a settled figure, or "over 15 dB" taken as 15. A kind and band qualifies if its figure is firm in the newest ended session, and it was tested in an ended session after the earliest kept one where it was firm. Its newest figure is divided by that earliest one, unrounded. If the geometric mean over all that qualify is 3/4 or less, Progress says "keener", at 4/3 or more "less keen", and otherwise "about the same". With fewer than three, it's "too soon to tell".
+- Proved: whether a kind and band qualifies, given which sessions tested it, that both of its figures are firm, and that it's too soon just when there are fewer than three.
+- Only tested: which sessions tested it, that the two figures are the earliest and the newest, gathering the fourteen, and the mean and its verdict.
 
 **Also proved:** that in training the speaker is asked for no fault on A, and on B, until the answer, for just the one that will be marked. So are which guesses are hits and which are octave mix-ups, that each rung's lift is above the last, that 20 or more guesses to one side, with at most a third as many to the other, are called a lean, that no band gets a sensitivity figure without a hit, that a round gives the analyzer no fault to draw until it's answered, and that the page calls for your answers to be erased only after you confirm.
 
-**Only tested:** the sensitivity figures, which are tried on simulated listeners who guess, improve, slip or hold steady. So are the lean's counts, all that's drawn, and that a fault has the lift and the frequency that the page says. The lift is checked for every fault from its spectrum, and for a few from their samples. The script checks in Chromium that no answer is taken while the sound is loading, paused or broken. Page tests listen through a fake speaker. Nobody has listened to it by ear yet.
+**Only tested:** the sensitivity figures, which are tried on simulated listeners who guess, improve, slip or hold steady. So are the lean's counts, all that's drawn, and that a fault has the lift and the frequency that the page says. The lift is checked for every fault from its spectrum, and for a few from their samples. test/real_sound.mjs checks in Chromium that no answer is taken while the sound is loading, paused or broken. Page tests listen through a fake speaker. Nobody has listened to it by ear yet.
 
 ## What the brief left open
 
@@ -74,6 +85,10 @@ A perfect listener who went by the dip alone would hit up to 20% of the stronges
 - A band reads "over 15 dB" once the strongest fault has been missed three times in its last twelve answers, with no hit at 10 dB or less since. So a lucky guess or two doesn't earn it a figure, and when it does get one, that begins afresh.
 - The lean leaves out octave mix-ups. It's reported after ten guesses, if a sign test says that it's more than luck.
 - The latest 50 answers are kept for each kind in each band.
+- A result keeps its round's number until you go on. If its session is ended early meanwhile, by the clock or another tab, Train shows the next round's number.
+- Summaries open under Progress. Opening one moves Train past a result whose session has ended.
+- The 60 minutes go by the device's clock. If that goes back, an open session lasts longer, and an ended one stays ended.
+- Progress lists and marks 15 sessions to a page, so that they fit a phone. With more than that, a strip charts them all as lines.
 - The causes that the page suggests for each band are hints, and not measurements of real machines.
 
 ## The code
@@ -82,10 +97,10 @@ It's all in site/src.
 
 | | |
 |-|-|
-| The rules | pitch, fault, verdict, track, profile, settings, dice, round |
+| The rules | pitch, fault, verdict, track, session, history, profile, settings, dice, round |
 | The sound | machine, filter, recipe, scene, synth, and speaker, which plays it |
-| The figures and words | sensitivity, habits, report, trace, feedback |
+| The figures and words | sensitivity, habits, improvement, report, trace, feedback |
 | The state | saved, game |
-| The views | app, train, explore, results, and their parts |
+| The views | app, train, explore, results, progress, summary, and their parts |
 
-The page uses Stet's look, icons, tabs, dialog, shortcuts and data_table. It leaves toasts, because a result should stay until the next round, and tooltips, because every control has words or a familiar icon. The charts are drawn by hand, since this copy of Stet has no part for them.
+The page uses Stet's look, icons, tabs, dialog, shortcuts, and data_table with its pagination. It leaves toasts, because a result should stay until the next round, and tooltips, because every control has words or a familiar icon. The charts are drawn by hand, since this copy of Stet has no part for them.

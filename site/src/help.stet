@@ -34,6 +34,10 @@ pub view Help(on.close) {
         <b>"Misses don’t turn it up. "</b>
         "The signal never passes a fixed ceiling. How loud that is depends on your device’s volume."
       </li>
+      <li>
+        <b>"A session is twenty answers. "</b>
+        "It ends sooner if you say so, or after an hour with no answer. Progress keeps its summary."
+      </li>
     </ul>
     <h3>"Keys"</h3>
     <shortcuts.Sheet commands={commands}/>
