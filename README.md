@@ -52,9 +52,18 @@ A perfect listener who went by the dip alone would hit up to 20% of the stronges
 
 **A dropped round is no miss.** Reloading, or changing the faults or bands, deals a new round and records nothing, even if B has been heard. That's tested.
 
+**Taking back an answer makes its round a dropped round.** "Take back" comes with a result, hit or miss, in the tab that gave the answer. It outlasts a look at another screen, and goes when you go on or reload. It asks nothing first. The band's strength and its next step, My chart, the download and the session are then as if you had never answered, in every tab, and a new round is dealt. Train says "Answer taken back" until you next answer in that tab, or reload it. There's no going further back, and no redo.
+
+**An answer is taken back wholly or not at all, and no other answer goes with it.** So "Take back" is offered only while the answer is the latest of an open session.
+- An ended session never changes, so a session's twentieth answer can't be taken back. Nor can an answer whose session has since ended, by "End session" or by the hour.
+- Nor can one that another tab has answered after, unless that answer is taken back first.
+- Taking back a session's only answer leaves no session. Otherwise its hour runs from the answer before, so it may end at once.
+
+**A round whose fault has been shown is never answered again.**
+
 **Start over erases every answer and every session, including an open one.** It warns of that first. It leaves the set-aside copy of an unreadable profile, which can be repaired by hand. That's tested too.
 
-**Every new answer counts in exactly one session, and nothing else does.** A session begins with its first answer, and all tabs share it. It ends with its twentieth, by "End session", or 60 minutes after its latest answer, even with the page closed. Answers that were saved before there were sessions belong to none, and still count on My chart and in each session's figures.
+**Every new answer counts in exactly one session, unless it's taken back, and nothing else does.** A session begins with its first answer, and all tabs share it. It ends with its twentieth, by "End session", or 60 minutes after its latest answer, even with the page closed. Answers that were saved before there were sessions belong to none, and still count on My chart and in each session's figures.
 - Proved: a session has from 1 to 20 answers, and an open one fewer than 20. That's also checked whenever a profile is read.
 - Proved: recording an answer adds it to the open session if that one's latest answer was under 60 minutes before, and otherwise begins a session with it. No other session gains or loses an answer, unless it goes as the oldest of 501. Ending a session keeps it just as it stood.
 - Only tested: that the page reads the clock and saves the ending when the hour is up, that tabs share a session, and the round's number. Sessions are saved in one write with the chart's answers. So a full disk, or two tabs that save within a few milliseconds, can lose an answer from both, but not from just one.
