@@ -75,6 +75,19 @@ pub fn History.record(edit self, turn: Turn, figures: Figures, now: Moment) -> P
   place
 }
 
+// Puts the open session back to `earlier`, which is none if it has had only one answer.
+pub fn History.rewind(edit self, earlier: Session?) {
+  proved require @open is some(current) and is_one_short(earlier, current)
+
+  @open = earlier
+}
+
+// Whether `earlier` has all of this session's answers but the last.
+pub spec fn is_one_short(earlier: Session?, later: Session) -> Bool {
+  kept = earlier else return later.turns.size == 1
+  kept.id == later.id and kept.turns == later.turns[..later.turns.size - 1]
+}
+
 pub fn History.end(edit self) {
   claim @open is none and keeps_all(old self, @ended)
 

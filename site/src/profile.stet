@@ -6,7 +6,7 @@ import ./feedback { Shift }
 import ./history { History, Place }
 import ./pitch { Band }
 import ./sensitivity
-import ./session { BandFigures, Figures, Turn }
+import ./session { BandFigures, Figures, Session, Turn }
 import ./track { Answer, Track, strength_after }
 
 const band_count = 7
@@ -30,8 +30,8 @@ pub type Profile { tracks: List<Track>, pub readonly sessions: History = History
     }
   }
 
-  // Only an answer changes a band's difficulty, and nothing changes an ended session.
-  claim every method except [record] { identical(@tracks, old @tracks) }
+  // Only giving an answer or taking it back changes a band, and nothing changes an ended session.
+  claim every method except [record, take_back] { identical(@tracks, old @tracks) }
   claim every method { history.carries_on(old @sessions.ended, @sessions.ended) }
 
 pub Profile is Json
@@ -50,9 +50,21 @@ pub fn Profile.track(self, kind: Kind, band: Band) -> read Track {
   @tracks[position(kind, band)]
 }
 
-pub data Recorded { shift: Shift, place: Place }
+// All that one answer changed, as it was before and after. The earlier track is kept whole, since a
+// full one drops its oldest answer to make room.
+pub type Undo {
+  kind: Kind,
+  band: Band,
+  track_before: Track,
+  track_after: Track,
+  session_before: Session?,
+  session_after: Session,
+}
 
-// This is the only function that changes a track, or adds to a session.
+// An answer that ends its session has no `undo`, since an ended session never changes.
+pub data Recorded { shift: Shift, place: Place, undo: Undo? }
+
+// This is the only function that adds to a track, or to a session.
 pub fn Profile.record(
   edit self,
   kind: Kind,
@@ -94,11 +106,36 @@ pub fn Profile.record(
     }
   }
 
-  from = @track(kind, band).strength
+  track_before = copy @track(kind, band)
+  session_before = if @sessions.is_idle(now) { none } else { @sessions.open }
   @tracks[position(kind, band)].record(answer)
-  shift = Shift { from, to: @track(kind, band).strength }
+  track_after = copy @track(kind, band)
+  shift = Shift { from: track_before.strength, to: track_after.strength }
   figures = Figures { peaks: @figures(:peak), whines: @figures(:whine) }
-  Recorded { shift, place: @sessions.record(Turn { kind, answer, shift }, figures, now) }
+  place = @sessions.record(Turn { kind, answer, shift }, figures, now)
+  undo = @sessions.open.map(session_after => Undo {
+    kind,
+    band,
+    track_before,
+    track_after,
+    session_before,
+    session_after,
+  })
+
+  Recorded { shift, place, undo }
+}
+
+// Once anything has been built on an answer, it can't be taken back both wholly and alone.
+pub fn Profile.can_take_back(self, undo: Undo) -> Bool {
+  @sessions.open == undo.session_after and @track(undo.kind, undo.band) == undo.track_after
+}
+
+// Returns false if it's too late.
+pub fn Profile.take_back(edit self, undo: Undo) -> Bool {
+  if not @can_take_back(undo) { return false }
+  @tracks[position(undo.kind, undo.band)] = undo.track_before
+  @sessions.rewind(undo.session_before)
+  true
 }
 
 fn Profile.figures(self, kind: Kind) -> BandFigures {
