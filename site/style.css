@@ -47,6 +47,12 @@ em { color: var(--kind); font-style: normal; }
 .prompt p { max-width: 56rem; margin: 0.35rem 0 0; font-size: 1rem; line-height: 1.4; color: var(--muted-foreground); }
 .switches { grid-area: switches; display: flex; flex-wrap: wrap; align-items: center; gap: 0.6rem; }
 
+/* This shares the switches' row, or on a phone the room under the picture, so that nothing moves for it. */
+.take-back { grid-area: switches; place-self: center end; z-index: 1; width: 5.5rem; text-align: center; }
+.take-back button { width: 100%; height: 2.5rem; padding-inline: 0; }
+.take-back p { margin: 0; color: var(--noise-lit); font-size: 0.85rem; line-height: 1.25; }
+.take-back + .switches { margin-inline-end: 6rem; }
+
 .switch, .stop { height: 3.4rem; background: #16323b; border: 1px solid #2a5663; }
 .switch:hover, .stop:enabled:hover { border-color: var(--noise-lit); }
 .switch svg { margin-inline-start: auto; }
@@ -107,6 +113,8 @@ em { color: var(--kind); font-style: normal; }
   .deck { grid-template: "picture prompt" minmax(9.5rem, auto) "switches switches" auto / 4.5rem 1fr; gap: 0.5rem 0.9rem; margin-bottom: 0.75rem; }
   .deck > svg { align-self: start; }
   .prompt p { font-size: 0.875rem; }
+  .take-back { grid-area: picture; place-self: start; width: 100%; margin-top: 5.75rem; }
+  .take-back + .switches { margin-inline-end: 0; }
   .switches { gap: 0.4rem; }
   .switch { flex: 1; flex-direction: column; justify-content: center; gap: 0; min-width: 0; padding: 0; font-size: 0.8rem; }
   .switch b { width: 1.5rem; height: 1.5rem; }

@@ -19,10 +19,15 @@ pub var pointed: Pitch? = none
 pub var recorded: Recorded? = none
 pub var is_exaggerated = false
 
+// Whether this tab's latest answer was taken back.
+pub var has_taken_back = false
+
 pub live scene = @side.map(it => @round.scene(it, @is_exaggerated, saved.settings.volume))
 
 // An answer that's given in silence would spoil the chart.
 pub live can_answer = @round.can_answer() and not speaker.is_silenced
+
+pub live can_take_back = @recorded?.undo is some(undo) and saved.profile.can_take_back(undo)
 
 pub live round_number = saved.profile.sessions.round_number(@recorded?.place)
 
@@ -65,6 +70,15 @@ pub fn answer(guess: Pitch?) {
   given = @round.settle(guess) else return
   @pointed = guess
   @recorded = saved.record(@round.dice.kind, @round.dice.band, given)
+  @has_taken_back = false
+}
+
+// The fault has been shown, so its round is dropped, and not opened again.
+pub fn take_back() {
+  undo = @recorded?.undo else return
+  if not saved.take_back(undo) { return }
+  @has_taken_back = true
+  next_round()
 }
 
 // A round begins on the healthy side, so that the ear has something to compare with.

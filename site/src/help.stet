@@ -38,6 +38,12 @@ pub view Help(on.close) {
         <b>"A session is twenty answers. "</b>
         "It ends sooner if you say so, or after an hour with no answer. Progress keeps its summary."
       </li>
+      <li>
+        <b>"A slip needn’t count. "</b>
+        "“Take back”, beside the result, drops your answer and deals a new round. "
+        "It’s there until you go on, reload or answer in another tab. "
+        "An ended session never changes, so its twentieth answer can’t be taken back."
+      </li>
     </ul>
     <h3>"Keys"</h3>
     <shortcuts.Sheet commands={commands}/>

@@ -2,7 +2,7 @@
 import storage
 import ./fault { Kind }
 import ./pitch { Band }
-import ./profile { Profile, Recorded }
+import ./profile { Profile, Recorded, Undo }
 import ./scene { Volume }
 import ./settings { Hunt, Range, Settings }
 import ./track { Answer }
@@ -26,6 +26,15 @@ pub fn record(kind: Kind, band: Band, answer: Answer) -> Recorded {
 
   now = Clock.now()
   @profile_slot.change(it => it.record(kind, band, answer, now))
+}
+
+// Returns false if it's too late, which another tab may have made it a moment ago.
+pub fn take_back(undo: Undo) -> Bool {
+  // The hour may be up already, or be up once it runs from the answer before.
+  end_session_if_idle()
+  is_taken_back = @profile_slot.change(it => it.take_back(undo))
+  end_session_if_idle()
+  is_taken_back
 }
 
 pub fn end_session() { @profile_slot.change(it => it.end_session()) }

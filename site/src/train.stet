@@ -35,6 +35,7 @@ pub view Train(on.summary: SessionId) {
       <div class="prompt" role="status">
         if game.round.answer is some(answer) { <Outcome answer={answer}/> } else { <Question/> }
       </div>
+      <TakeBack/>
       <Switches
         playing={game.side}
         has_guess={game.round.guess() is not none}
@@ -79,6 +80,19 @@ view Outcome(answer: Answer) {
     }
   </p>
   <p>{feedback.advice(@dice.kind, @dice.band)}</p>
+}
+
+// This asks nothing first, so it's kept far from where the answer buttons were.
+view TakeBack() {
+  fn take_back() {
+    game.take_back()
+    Window.focus("scale")
+  }
+
+  <div class="take-back">
+    if game.can_take_back { <button class="small" on.click={take_back()}>"Take back"</button> }
+    <p role="status">if game.has_taken_back { "Answer taken back" }</p>
+  </div>
 }
 
 view Scale(on.go_on) {

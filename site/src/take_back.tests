@@ -1,0 +1,153 @@
+import test_tabs { BrowserTab, css, open_tab }
+import ./ears {
+  FakeSpeaker, answer_off_by, deal_until, drawn_fault, give_up, heard_fault, listen, open_with,
+  playing, point, practice,
+}
+import ./fault { Kind }
+import ./pitch { Band }
+import ./profile { Profile }
+import ./speaker { Speaker }
+
+with test_tabs, Speaker = FakeSpeaker {}
+
+// Answers a fault of this kind and band, and stays on its result. An error of none gives up.
+fn meet(tab: BrowserTab, kind: Kind, band: Band, error: Int?) {
+  if tab.is_visible("Next round") { tab.click("Next round") }
+  deal_until(tab, kind, band)
+  if error is some(semitones) {
+    _ = answer_off_by(tab, semitones)
+  } else {
+    tab.click("I can’t hear it")
+  }
+}
+
+fn due(tab: BrowserTab, kind: Kind, band: Band) -> Text {
+  tab.texts(css(".ladder.{kind.name} b"))[Int(band)]
+}
+
+// A band's figure for peaks, and its hits, from My chart.
+fn charted(tab: BrowserTab, band: Band) -> List<Text> {
+  tab.click("My chart")
+  cells = tab.texts(css("tbody tr:nth-child({Int(band) + 1}) > *"))
+  tab.click("Train")
+  [cells[1], cells[3]]
+}
+
+fn download(tab: BrowserTab) -> Text {
+  for control in ["My chart", "Download answers", "Train"] { tab.click(control) }
+  tab.downloads().last()?.text() else panic("nothing was downloaded")
+}
+
+fn take_back_a_third_peak() -> BrowserTab {
+  tab = open_tab("/")
+  for _ in 0..2 { meet(tab, :peak, :hz1000, 0) }
+  expect due(tab, :peak, :hz1000) == "5.0"
+  meet(tab, :peak, :hz1000, none)
+  expect due(tab, :peak, :hz1000) == "8.0" and not tab.is_visible("Answer taken back")
+  tab.click("Take back")
+  tab
+}
+
+test "a miss that's taken back leaves no trace, in any tab or after a reload" {
+  set_time_limit(120s)
+  second = open_tab("/")
+  first = take_back_a_third_peak()
+  expect first.is_visible("Answer taken back") and not second.is_visible("Answer taken back")
+  for _ in 0..2 {
+    for tab in [first, second] {
+      expect tab.is_visible("Round 3 of 20") and due(tab, :peak, :hz1000) == "5.0"
+      expect charted(tab, :hz1000) == ["8.0 dB so far", "2 of 2"]
+      expect download(tab).lines()[1..].map(it => it.ends_with(",hit")) == [true, true]
+    }
+
+    first.reload()
+    expect not first.is_visible("Answer taken back")
+  }
+}
+
+test "a band whose only miss was taken back still goes down two rungs, and a hit can go too" {
+  set_time_limit(120s)
+  tab = take_back_a_third_peak()
+  for control in ["My chart", "Train", "Both"] { tab.click(control) }
+  expect tab.is_visible("Answer taken back")
+  meet(tab, :peak, :hz1000, 0)
+  expect due(tab, :peak, :hz1000) == "3.2" and not tab.is_visible("Answer taken back")
+  meet(tab, :peak, :hz1000, 0)
+  expect due(tab, :peak, :hz1000) == "2.0"
+  tab.click("Take back")
+  expect due(tab, :peak, :hz1000) == "3.2" and charted(tab, :hz1000) == ["5.0 dB so far", "3 of 3"]
+}
+
+test "a band goes back to where it was, even if the top of the ladder cut its step short" {
+  set_time_limit(120s)
+  tab = open_tab("/")
+  meet(tab, :whine, :hz4000, 0)
+  meet(tab, :peak, :hz250, none)
+  expect due(tab, :peak, :hz250) == "15.0"
+  tab.click("Take back")
+  expect due(tab, :peak, :hz250) == "12.0" and charted(tab, :hz250) == ["not tried", "0 of 0"]
+  expect due(tab, :whine, :hz4000) == "8.0"
+  for _ in 0..2 { meet(tab, :peak, :hz250, none) }
+  tab.click("Take back")
+  expect due(tab, :peak, :hz250) == "15.0" and charted(tab, :hz250) == ["no hits yet", "0 of 1"]
+}
+
+test "a session's summary and figures leave out an answer that was taken back" {
+  var profile = Profile()
+  practice(edit profile, :peak, :hz1000, [0, 0, 0, 0])
+  tab = open_with(profile)
+  meet(tab, :whine, :hz2000, 12)
+  for control in ["Take back", "End session"] { tab.click(control) }
+  expect tab.is_visible("4 hits of 4") and tab.is_visible("None in 4 guesses.")
+  expect tab.texts(css(".shifts tbody tr > *")) == ["Peaks at 1 kHz", "12.0 dB", "2.0 dB"]
+  for control in ["All sessions", "2k"] { tab.click(control) }
+  expect tab.texts(css(".sessions tbody tr > :nth-child(4)")) == ["not tried"]
+}
+
+test "taking back a band's fifty-first answer brings back its first" {
+  var profile = Profile()
+  practice(edit profile, :peak, :hz1000, [12])
+  practice(edit profile, :peak, :hz1000, List.filled(49, some(0)))
+  tab = open_with(profile)
+  before = download(tab)
+  meet(tab, :peak, :hz1000, none)
+  expect tab.is_visible("Round 11 of 20") and not download(tab).contains("octave_high")
+  tab.click("Take back")
+  expect due(tab, :peak, :hz1000) == "0.5" and charted(tab, :hz1000) == ["0.5 dB", "49 of 50"]
+  expect download(tab) == before
+  tab.click("My chart")
+  expect tab.is_visible("1 in 50 guesses: 1 an octave too high, and 0 an octave too low.")
+}
+
+test "Take back is offered only with this tab's result, and deals a new round" {
+  (tab, second) = (open_tab("/"), open_tab("/"))
+  give_up(tab, 4)
+  shown = listen(tab)
+  sound = playing()
+  expect tab.is_visible("Round 5 of 20") and not tab.is_visible("Take back")
+  point(tab, shown.pitch + 5)
+  tab.click("Lock in")
+  expect tab.is_visible("Take back") and not second.is_visible("Take back")
+  for control in ["My chart", "Train", "B: Faulty", "Take back"] { tab.click(control) }
+  expect not tab.is_visible("Take back") and tab.is_focused("Frequency")
+  expect playing() is not none and heard_fault() is none
+  expect drawn_fault(tab) is none and tab.count(css(".marker, .zone, .tested")) == 0
+
+  point(tab, 0)
+  tab.press("enter")
+  expect tab.is_disabled("Lock in") and tab.is_disabled("I can’t hear it")
+  expect listen(tab).pitch != shown.pitch and playing()?.wobble != sound?.wobble
+  tab.click("Lock in")
+  expect tab.is_visible("Round 5 of 20") and tab.is_visible("Take back")
+  tab.press("enter")
+  expect tab.is_visible("Round 6 of 20") and not tab.is_visible("Take back")
+  _ = answer_off_by(tab, 0)
+  tab.reload()
+  expect tab.is_visible("Round 7 of 20") and not tab.is_visible("Take back")
+}
+
+test "the help mentions Take back" {
+  tab = open_tab("/")
+  tab.click("How it works")
+  expect tab.has_text(css("dialog"), "“Take back”")
+}
