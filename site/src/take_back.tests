@@ -1,4 +1,5 @@
-import test_tabs { BrowserTab, css, open_tab }
+import json
+import test_tabs { BrowserTab, css, open_tab, wait }
 import ./ears {
   FakeSpeaker, answer_off_by, deal_until, drawn_fault, give_up, heard_fault, listen, open_with,
   playing, point, practice,
@@ -150,4 +151,101 @@ test "the help mentions Take back" {
   tab = open_tab("/")
   tab.click("How it works")
   expect tab.has_text(css("dialog"), "“Take back”")
+}
+
+fn slip(tab: BrowserTab) {
+  _ = listen(tab)
+  tab.click("I can’t hear it")
+}
+
+fn kept(tab: BrowserTab) -> Profile { json.decode<Profile>(tab.stored(:local, "profile") else "") }
+
+test "taking back a session's only answer leaves no session" {
+  tab = open_tab("/")
+  slip(tab)
+  expect tab.is_visible("End session")
+  tab.click("Take back")
+  expect tab.is_visible("Round 1 of 20") and not tab.is_visible("End session")
+  expect kept(tab) == Profile()
+}
+
+test "a nineteenth answer can be taken back, and a twentieth can't, since its session has ended" {
+  var profile = Profile()
+  practice(edit profile, :peak, :hz1000, List.filled(18, some(0)))
+  tab = open_with(profile)
+  slip(tab)
+  expect tab.is_visible("Take back")
+  tab.click("Next round")
+  slip(tab)
+  expect tab.is_visible("See summary") and not tab.is_visible("Take back")
+}
+
+test "Take back goes when the session is ended or erased" {
+  (tab, other) = (open_tab("/"), open_tab("/"))
+  slip(tab)
+  wait(59m)
+  expect tab.is_visible("Take back")
+  match each(0..4) {
+    0 => wait(61s)
+    1 => other.click("End session")
+    2 => for control in ["End session", "Back to training"] { tab.click(control) }
+    else => for control in ["My chart", "Start over", "Erase"] { other.click(control) }
+  }
+
+  expect not tab.is_visible("Take back") and tab.is_visible("Round 1 of 20")
+}
+
+test "an answer that's taken back doesn't keep its session open" {
+  tab = open_tab("/")
+  give_up(tab, 1)
+  wait(50m)
+  slip(tab)
+  (pause, round) = each((9m, "Round 2 of 20"), (10m, "Round 1 of 20"))
+  wait(pause)
+  tab.click("Take back")
+  expect tab.is_visible("Answer taken back") and tab.is_visible(round)
+  wait(61s)
+  expect kept(tab).sessions.ended.map(it => Int(it.turns.size)) == [1]
+}
+
+test "of two tabs that have both answered, only the later can take back, and then the earlier" {
+  (first, second) = (open_tab("/"), open_tab("/"))
+  for tab in [first, second] { _ = listen(tab) }
+  first.click("I can’t hear it")
+  after_first = kept(first)
+  second.click("I can’t hear it")
+  expect not first.is_visible("Take back") and first.has_text(css("h2"), "That one got away.")
+  second.click("Take back")
+  expect kept(first) == after_first
+  first.click("Take back")
+  expect kept(first) == Profile() and not second.is_visible("Take back")
+}
+
+test "with a full disk, an answer that was never saved is taken back alone" {
+  tab = open_tab("/")
+  give_up(tab, 2)
+  before = kept(tab)
+  tab.set_storage_full(true)
+  slip(tab)
+  tab.set_storage_full(each(true, false))
+  tab.click("Take back")
+  expect tab.is_visible("Round 3 of 20") and kept(tab) == before
+}
+
+test "a double tap on either answer leaves it recorded, and Take back is nowhere near" {
+  tab = open_tab("/")
+  tab.resize(each(360, 768, 1280), 740)
+  point(tab, listen(tab).pitch)
+  label = each("I can’t hear it", "Lock in")
+  tab.hover(label)
+  pressed = tab.bounding_box(label)
+  tab.double_click(label)
+  expect kept(tab).answers().size == 1 and not tab.is_visible("Answer taken back")
+
+  // The page ignores a second tap only for half a second, so the distance matters too.
+  offered = tab.bounding_box("Take back")
+  expect offered.y + offered.height + 200.0 < pressed.y
+  for neighbor in tab.bounding_boxes(css(".switches button, .prompt, .deck > svg")) {
+    expect not offered.overlaps(neighbor)
+  }
 }
