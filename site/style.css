@@ -48,7 +48,7 @@ em { color: var(--kind); font-style: normal; }
 .switches { grid-area: switches; display: flex; flex-wrap: wrap; align-items: center; gap: 0.6rem; }
 
 /* This shares the switches' row, or on a phone the room under the picture, so that nothing moves for it. */
-.take-back { grid-area: switches; place-self: center end; z-index: 1; width: 5.5rem; text-align: center; }
+.take-back { grid-area: switches; place-self: center end; width: 5.5rem; text-align: center; }
 .take-back button { width: 100%; height: 2.5rem; padding-inline: 0; }
 .take-back p { margin: 0; color: var(--noise-lit); font-size: 0.85rem; line-height: 1.25; }
 .take-back + .switches { margin-inline-end: 6rem; }
@@ -57,7 +57,7 @@ em { color: var(--kind); font-style: normal; }
 .switch:hover, .stop:enabled:hover { border-color: var(--noise-lit); }
 .switch svg { margin-inline-start: auto; }
 .stop { width: 3.4rem; }
-.switch { min-width: 11.5rem; justify-content: start; gap: 0.7rem; padding-inline: 0.7rem 1.1rem; font-size: 1.05rem; }
+.switch { min-width: min(11.5rem, 38%); justify-content: start; gap: 0.7rem; padding-inline: 0.7rem 1.1rem; font-size: 1.05rem; }
 .switch b { display: grid; place-items: center; width: 2.1rem; height: 2.1rem; border-radius: 50%; background: var(--screen); color: var(--noise-lit); }
 .switch[aria-pressed="true"] { background: var(--noise-lit); border-color: transparent; color: var(--screen); box-shadow: 0 0 1.5rem #4cc9d840; }
 

@@ -232,6 +232,12 @@ test "with a full disk, an answer that was never saved is taken back alone" {
   expect tab.is_visible("Round 3 of 20") and kept(tab) == before
 }
 
+test "the room that's kept for Take back doesn't push Stop off a small tablet's row" {
+  tab = open_tab("/")
+  tab.resize(744, 1000)
+  expect tab.bounding_box("Stop").y == tab.bounding_box("A: Healthy").y
+}
+
 test "a double tap on either answer leaves it recorded, and Take back is nowhere near" {
   tab = open_tab("/")
   tab.resize(each(360, 768, 1280), 740)
