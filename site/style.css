@@ -105,9 +105,11 @@ em { color: var(--kind); font-style: normal; }
 .help li { margin-block: 0.4rem; }
 
 @media (max-width: 44rem) {
-  .masthead h1 { flex: 1; font-size: 1rem; white-space: nowrap; }
-  .masthead [role="tablist"] { order: 1; width: 100%; margin: 0; }
-  .volume input { width: 4.5rem; }
+  /* The slider gives way, so that the help button stays beside it. */
+  .masthead { display: grid; grid-template-columns: 1fr minmax(0, auto) auto; column-gap: 0.5rem; }
+  .masthead h1 { font-size: 1rem; white-space: nowrap; }
+  .masthead [role="tablist"] { order: 1; grid-column: 1 / -1; margin: 0; }
+  .volume input { width: 4.5rem; min-width: 0; }
 
   /* The prompt keeps its height, so that the scale doesn't move when the result comes. */
   .deck { grid-template: "picture prompt" minmax(9.5rem, auto) "switches switches" auto / 4.5rem 1fr; gap: 0.5rem 0.9rem; margin-bottom: 0.75rem; }

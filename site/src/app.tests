@@ -70,6 +70,16 @@ test "every screen fits a small phone" {
   }
 }
 
+test "on a phone, the help button is beside the volume" {
+  tab = open_tab("/")
+  width = each(320, 360, 390)
+  tab.resize(width, 700)
+  (slider, button) = (tab.bounding_box("Volume"), tab.bounding_box("How it works"))
+  expect button.y < slider.y + slider.height / 2.0 < button.y + button.height
+  expect slider.x + slider.width <= button.x and button.x + button.width <= F64(width)
+  expect slider.width >= 32.0 and not slider.overlaps(tab.bounding_box(css("h1")))
+}
+
 test "saved data can't make the sound louder or the fault stronger" {
   tab = open_tab("/")
   expect tab.count(css(".alert")) == 0
