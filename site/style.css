@@ -21,6 +21,7 @@
 .peak { --kind: var(--peak); }
 .whine { --kind: var(--whine); }
 em { color: var(--kind); font-style: normal; }
+.unbroken { white-space: nowrap; }
 
 .hit { --tint: var(--hit); }
 .mix-up, .octave_high, .octave_low { --tint: var(--mix-up); }
@@ -127,6 +128,7 @@ em { color: var(--kind); font-style: normal; }
   .sessions nav button { min-width: 1.6rem; padding-inline: 0; }
   .compact :is(th, td), .compact :is(th, td) * { white-space: normal; font-size: 0.8rem; }
   .compact :is(th, td) { padding-inline: 0.3rem; }
+  .compact :is(th, td) .unbroken { white-space: nowrap; }
   .compact .link { text-align: start; }
 
   .controls { gap: 1rem; }

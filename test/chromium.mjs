@@ -39,12 +39,15 @@ function connectTo(browser) {
 }
 
 // Opens the page in a new tab with its own storage, and returns a function that runs another in it.
-export async function open(send, url, setUp, options) {
+export async function open(send, url, setUp, options, width) {
   const call = (code, argument) => `(${code})(${JSON.stringify(argument)})`
   const { browserContextId } = await send("Target.createBrowserContext", {})
   const { targetId } = await send("Target.createTarget", { url: "about:blank", browserContextId })
   const { sessionId } = await send("Target.attachToTarget", { targetId, flatten: true })
   await send("Page.enable", {}, sessionId)
+  if (width) {
+    await send("Emulation.setDeviceMetricsOverride", { width, height: 740, deviceScaleFactor: 1, mobile: false }, sessionId)
+  }
   await send("Page.addScriptToEvaluateOnNewDocument", { source: call(setUp, options) }, sessionId)
   await send("Page.navigate", { url }, sessionId)
   return async (code, argument) => {

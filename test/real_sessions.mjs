@@ -1,5 +1,6 @@
 #!/usr/bin/env node
-// Tries what the simulated browser can't: the largest history in real storage, and a clock that jumps.
+// Tries what the simulated browser can't: the largest history in real storage, a clock that jumps, and
+// where lines break.
 import assert from "node:assert/strict"
 import { inChromium, open } from "./chromium.mjs"
 
@@ -82,7 +83,46 @@ async function checkJumpingClock(send, url) {
   assert(second.id.began < first.id.began, "sessions should stay in the order played")
 }
 
+// Runs in the page. Returns each score, band and time that's drawn, and how many lines it takes.
+function measurePieces() {
+  const pieces = [], texts = document.createTreeWalker(document.querySelector("main"), NodeFilter.SHOW_TEXT)
+  while (texts.nextNode()) {
+    const node = texts.currentNode
+    if (node.parentElement.closest("svg, .sr-only")) continue
+    for (const { 0: text, index } of node.data.matchAll(/\d+\sof\s\d+|\d+\sk?Hz|\d+:\d\d\s[AP]M/g)) {
+      const range = new Range()
+      range.setStart(node, index)
+      range.setEnd(node, index + text.length)
+      pieces.push({ text, lines: new Set([...range.getClientRects()].map((it) => it.top)).size })
+    }
+  }
+  return pieces
+}
+
+async function checkPhone(send, url, width) {
+  const ended = Array.from({ length: 500 }, (_, i) => fullSession(i + 1))
+  for (const { figures, turns } of ended.slice(-3)) {
+    figures.peaks = figures.whines = Array(7).fill({ searching: 12 })
+    for (const { answer } of turns.slice(0, 14)) answer.guess = answer.truth
+  }
+
+  const run = await open(send, url, prepare, { tracks, sessions: { ended } }, width)
+  await run(() => press("Progress"))
+  for (const band of ["1k", "125"]) {
+    await run((band) => press(band), band)
+    const pieces = await run(measurePieces)
+
+    // Each of the fifteen rows has a time and a score, and two headers have the band.
+    assert.equal(pieces.length, 32)
+    assert.deepEqual(pieces.filter((it) => it.lines !== 1), [], `at ${width} px`)
+    const scrolled = await run(() => [...document.querySelectorAll("html, .band-table")]
+      .filter((it) => it.scrollWidth > it.clientWidth).length)
+    assert.equal(scrolled, 0, `Progress scrolls sideways at ${width} px`)
+  }
+}
+
 await inChromium(async (send, url) => {
   await checkLargestHistory(send, url)
   await checkJumpingClock(send, url)
+  for (const width of [340, 360, 390]) await checkPhone(send, url, width)
 })

@@ -1,9 +1,9 @@
 // The screen of ended sessions.
 import fields
-import locale
 import extra/data_table
 import extra/data_table/pagination { Pagination }
 import ./choice { Choice }
+import ./date_time { DateTime }
 import ./history
 import ./improvement_panel { ImprovementPanel }
 import ./pitch { Band }
@@ -79,11 +79,13 @@ fn row(ended: Session, chosen: Band) -> Row {
 
 // The chart follows the table's page.
 view Sessions(ended: [Session], on.summary: SessionId) {
+  // A column's label is plain text, so it takes a no-break space to keep "1 kHz" in one piece.
+  live band_label = @band.label.replace(" ", "\u{a0}")
   live columns = [
     data_table.column("began", "Session", sortable: false),
     data_table.column("hits", "Hits", sortable: false),
-    data_table.column("peak", "Peaks at {@band.label}", sortable: false),
-    data_table.column("whine", "Whines at {@band.label}", sortable: false),
+    data_table.column("peak", "Peaks at {@band_label}", sortable: false),
+    data_table.column("whine", "Whines at {@band_label}", sortable: false),
   ]
   live rows = ended.map(it => row(it, @band)).reversed()
   live query = data_table.Query { page: @page_number, page_size }
@@ -122,7 +124,9 @@ view Sessions(ended: [Session], on.summary: SessionId) {
       view cell(listed, field) {
         if field == "began" {
           id = SessionId { number: listed.number, began: listed.began }
-          <button class="link" on.click={on.summary(id)}>{locale.date_time(id.began)}</button>
+          <button class="link" on.click={on.summary(id)}><DateTime at={id.began}/></button>
+        } else if field == "hits" {
+          <span class="unbroken">{listed.hits}</span>
         } else {
           {@table.cell_text(listed, field)}
         }

@@ -1,6 +1,6 @@
 // How one ended session went.
-import locale
 import extra/data_table
+import ./date_time { DateTime }
 import ./habit_charts { LeanPanel, OctavePanel }
 import ./report
 import ./session { Session }
@@ -13,7 +13,7 @@ pub view Summary(ended: Session, on.train, on.close) {
       <hgroup>
         // No button gets the focus, since an Enter that's still held would skip the summary.
         <h2 tabindex="-1" autofocus>
-          "Session {ended.id.number}: {locale.date_time(ended.id.began)}"
+          "Session {ended.id.number}: " <DateTime at={ended.id.began}/>
         </h2>
         <p class="score">"{ended.hits().with_noun("hit", "hits")} of {@answers.size}"</p>
       </hgroup>
