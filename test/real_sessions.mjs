@@ -83,6 +83,49 @@ async function checkJumpingClock(send, url) {
   assert(second.id.began < first.id.began, "sessions should stay in the order played")
 }
 
+// Every track is full, and there are 500 sessions, and 18 answers in an open one.
+async function checkLargestTakeBack(send, url) {
+  const full = tracks.map((_, i) => ({
+    strength: 9,
+    answers: Array.from({ length: 50 }, (_, n) => ({ truth: 12 * (i % 7) - 36, strength: n % 16, guess: 0 })),
+  }))
+  const ended = Array.from({ length: 500 }, (_, i) => fullSession(i + 1))
+  const current = { ...fullSession(501), latest: new Date().toISOString() }
+  current.turns.length = 17
+  const run = await open(send, url, prepare, { tracks: full, sessions: { ended, open: current } })
+  await pressQuickly(run, ["B: Faulty", "I can’t hear it", "Next round"])
+  const before = await run(() => localStorage.profile)
+  await pressQuickly(run, ["B: Faulty", "I can’t hear it"])
+  assert(await run(() => localStorage.profile) !== before, "the answer should be saved")
+  await pressQuickly(run, ["Take back"])
+  assert(await run(() => localStorage.profile) === before, "the answer should leave no trace")
+}
+
+// Take back is pressed before the page has heard that it's too late: because another tab has saved an
+// answer, or because the device has slept for two hours.
+async function checkLateTakeBack(send, url, cause) {
+  const run = await open(send, url, prepare, { tracks })
+  const [profile, notice] = await run(async (cause) => {
+    for (const label of ["B: Faulty", "I can’t hear it"]) await press(label)
+    const button = await until(() => document.querySelector(".take-back button"))
+    if (cause === "sleep") {
+      setClock(2)
+    } else {
+      const newer = JSON.parse(localStorage.profile)
+      newer.sessions.open.turns.push(newer.sessions.open.turns[0])
+      localStorage.profile = JSON.stringify(newer)
+    }
+
+    button.click()
+    await until(() => !button.isConnected)
+    return [JSON.parse(localStorage.profile), textOf(".take-back")]
+  }, cause)
+  const { ended, open: current } = profile.sessions
+  assert.equal(notice, "")
+  assert.equal(profile.tracks.flatMap((it) => it.answers).length, 1)
+  assert.equal((cause === "sleep" ? ended[0] : current).turns.length, cause === "sleep" ? 1 : 2)
+}
+
 // Runs in the page. Returns each score, band and time that's drawn, and how many lines it takes.
 function measurePieces() {
   const pieces = [], texts = document.createTreeWalker(document.querySelector("main"), NodeFilter.SHOW_TEXT)
@@ -124,5 +167,7 @@ async function checkPhone(send, url, width) {
 await inChromium(async (send, url) => {
   await checkLargestHistory(send, url)
   await checkJumpingClock(send, url)
+  await checkLargestTakeBack(send, url)
+  for (const cause of ["sleep", "another tab"]) await checkLateTakeBack(send, url, cause)
   for (const width of [340, 360, 390]) await checkPhone(send, url, width)
 })
