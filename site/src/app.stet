@@ -65,6 +65,13 @@ claim never uses saved.record except [game.answer]
 claim never uses Profile.record except [saved.record]
 claim never uses History.record except [Profile.record]
 
+// Only the answer whose result this tab is showing is taken back, and there's only one way to do
+// it.
+claim before saved.take_back(undo) { game.recorded?.undo == undo }
+claim never uses saved.take_back except [game.take_back]
+claim never uses Profile.take_back except [saved.take_back]
+claim never uses History.rewind except [Profile.take_back]
+
 table Screen | label: Str {
   train      | "Train"
   explore    | "Explore"

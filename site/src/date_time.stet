@@ -4,6 +4,7 @@ import locale
 pub view DateTime(at: Moment) {
   time = locale.moment_time(at)
   (before, after) = locale.date_time(at).cut_text(time)
+
   <span>
     {before}
     if after is some(rest) { <span class="unbroken">{time}</span> {rest} }

@@ -83,6 +83,9 @@ pub fn take_back() {
 
 // A round begins on the healthy side, so that the ear has something to compare with.
 pub fn next_round() {
+  claim last deal returned dealt and identical(@round, dealt)
+  claim @round.answer is none and not @round.has_played_fault and @recorded is none
+
   @round = deal()
   @pointed = none
   @recorded = none

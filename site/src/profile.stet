@@ -60,6 +60,8 @@ pub type Undo {
   session_before: Session?,
   session_after: Session,
 }
+  claim every answer in @track_before.answers { @band.covers(answer.truth) }
+  claim history.is_one_short(@session_before, @session_after)
 
 // An answer that ends its session has no `undo`, since an ended session never changes.
 pub data Recorded { shift: Shift, place: Place, undo: Undo? }
@@ -132,6 +134,22 @@ pub fn Profile.can_take_back(self, undo: Undo) -> Bool {
 
 // Returns false if it's too late.
 pub fn Profile.take_back(edit self, undo: Undo) -> Bool {
+  claim result == (old self).can_take_back(undo)
+  claim if not result { identical(self, old self) }
+
+  // The open session loses its last answer and no other, and the ended ones lose nothing.
+  claim if result {
+    old @sessions.open is some(current) and history.is_one_short(@sessions.open, current)
+  }
+
+  claim identical(@sessions.ended, old @sessions.ended)
+  claim every kind: Kind {
+    every band: Band {
+      (kind == undo.kind and band == undo.band)
+        or identical(@track(kind, band), (old self).track(kind, band))
+    }
+  }
+
   if not @can_take_back(undo) { return false }
   @tracks[position(undo.kind, undo.band)] = undo.track_before
   @sessions.rewind(undo.session_before)

@@ -90,8 +90,12 @@ view TakeBack() {
   }
 
   <div class="take-back">
-    if game.can_take_back { <button class="small" on.click={take_back()}>"Take back"</button> }
-    <p role="status">if game.has_taken_back { "Answer taken back" }</p>
+    if game.can_take_back {
+      <button class="small" on.click={take_back()}>"Take back"</button>
+    }
+    <p role="status">
+      if game.has_taken_back { "Answer taken back" }
+    </p>
   </div>
 }
 
