@@ -11,7 +11,7 @@ It's written in Stet, whose pages are experimental, and it has only been tried i
 
 ## Using it
 
-- **Train.** Switch between A, which is healthy, and B, which has the fault. Point at the scale and lock in your guess. The fault is then drawn, and C plays it where you pointed. Headphones help, and on a laptop's speakers choose the 500–8k bands. Twenty answers make a session, which ends with a summary, and you can end one sooner.
+- **Train.** Switch between A, which is healthy, and B, which has the fault. Point at the scale and lock in your guess. The fault is then drawn, and C plays it where you pointed. If you slipped, press "Take back". Headphones help, and on a laptop's speakers choose the 500–8k bands. Twenty answers make a session, which ends with a summary, and you can end one sooner.
 - **Explore.** Drag a fault along the scale to learn how each part sounds. Nothing is scored.
 - **My chart.** See your sensitivity in each band, with octave mix-ups and any habit of guessing high or low beside it. You can download your answers, or start over.
 - **Progress.** See whether you're improving, follow one band from session to session, and open the summary of any of your latest 500 sessions.
@@ -48,7 +48,7 @@ A perfect listener who went by the dip alone would hit up to 20% of the stronges
 - Proved: a miss moves that kind of fault up two rungs in that band. A hit moves it down one, or two if none of its kept answers is a miss. Both stop at the ends of the ladder. The other thirteen pairs of kind and band are untouched.
 - Proved: a round's fault lies in its band, at that band's strength in the profile that it's dealt from. The round takes one answer at most, and only once B has been chosen. The page records nothing but that answer, and hands it over under the fault's own kind and band.
 - Proved: every answer in a profile is under the band that its fault was in. That's also checked whenever a saved profile is read. If one fails, the page says so and begins again, and the old text is set aside in the browser's storage.
-- The last step into storage is only tested: that each answer is saved once and as it was handed over, that the next round is dealt from what was saved, and that no other control changes it.
+- The last step into storage is only tested: that each answer is saved once and as it was handed over, that the next round is dealt from what was saved, and that no other control but "Take back" and Start over changes it.
 
 **A dropped round is no miss.** Reloading, or changing the faults or bands, deals a new round and records nothing, even if B has been heard. That's tested.
 
@@ -58,8 +58,13 @@ A perfect listener who went by the dip alone would hit up to 20% of the stronges
 - An ended session never changes, so a session's twentieth answer can't be taken back. Nor can an answer whose session has since ended, by "End session" or by the hour.
 - Nor can one that another tab has answered after, unless that answer is taken back first.
 - Taking back a session's only answer leaves no session. Otherwise its hour runs from the answer before, so it may end at once.
+- Proved: any answer but a session's twentieth can be taken back, and the whole profile is then as if only time had passed. That includes the oldest answer of a full band. It can't be taken back twice, or just after a later answer.
+- Proved: whatever has happened since, taking back either changes nothing, or takes just the last answer out of the open session, and leaves the ended sessions and the other thirteen pairs of kind and band alone. The page takes back only the answer whose result it's showing.
+- Only tested: saving it, which is one write, sharing it between tabs, the hour, when the button and the notice show, and that the button is far from the answer buttons. test/real_sessions.mjs takes back from the largest profile, and presses the button before the page has heard that it's too late.
 
 **A round whose fault has been shown is never answered again.**
+- Proved: a round takes one answer at most, and never gives it up. The next round has newly rolled dice, and takes no answer until B has been chosen. By chance, its fault can be in the same place.
+- Only tested: that "Take back" goes on to the next round.
 
 **Start over erases every answer and every session, including an open one.** It warns of that first. It leaves the set-aside copy of an unreadable profile, which can be repaired by hand. That's tested too.
 
@@ -74,7 +79,7 @@ A perfect listener who went by the dip alone would hit up to 20% of the stronges
 - An unreadable profile's sessions are set aside with it.
 
 **Beginning, ending or viewing a session changes no band's difficulty, and gives no clue to an unanswered round.** That round stays as it is, for the next session.
-- Proved: of all that can be done to a profile, only recording an answer changes a band. The step that moves Train on when a summary opens leaves an unanswered round alone.
+- Proved: of all that can be done to a profile, only recording an answer or taking it back changes a band. The step that moves Train on when a summary opens leaves an unanswered round alone.
 - Only tested: that the same sound is waiting afterward, with nothing of it drawn.
 
 **Only firm figures say whether you're improving.** Those are a settled figure, or "over 15 dB" taken as 15. A kind and band qualifies if its figure is firm in the newest ended session, and it was tested in an ended session after the earliest kept one where it was firm. Its newest figure is divided by that earliest one, unrounded. If the geometric mean over all that qualify is 3/4 or less, Progress says "keener", at 4/3 or more "less keen", and otherwise "about the same". With fewer than three, it's "too soon to tell".
@@ -95,6 +100,7 @@ A perfect listener who went by the dip alone would hit up to 20% of the stronges
 - The lean leaves out octave mix-ups. It's reported after ten guesses, if a sign test says that it's more than luck.
 - The latest 50 answers are kept for each kind in each band.
 - A result keeps its round's number until you go on. If its session is ended early meanwhile, by the clock or another tab, Train shows the next round's number.
+- "Take back" sits with the result's words, and not among the buttons at the bottom, so that no second tap can reach it.
 - Summaries open under Progress. Opening one moves Train past a result whose session has ended.
 - The 60 minutes go by the device's clock. If that goes back, an open session lasts longer, and an ended one stays ended.
 - Progress lists and marks 15 sessions to a page, so that they fit a phone. With more than that, a strip charts them all as lines.
@@ -106,7 +112,7 @@ It's all in site/src.
 
 | | |
 |-|-|
-| The rules | pitch, fault, verdict, track, session, history, profile, settings, dice, round |
+| The rules | pitch, fault, verdict, track, session, history, profile, settings, dice, round, and undo_laws, which is only for proofs |
 | The sound | machine, filter, recipe, scene, synth, and speaker, which plays it |
 | The figures and words | sensitivity, habits, improvement, report, trace, feedback |
 | The state | saved, game |

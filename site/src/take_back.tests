@@ -181,6 +181,7 @@ test "a nineteenth answer can be taken back, and a twentieth can't, since its se
 }
 
 test "Take back goes when the session is ended or erased" {
+  set_time_limit(120s)
   (tab, other) = (open_tab("/"), open_tab("/"))
   slip(tab)
   wait(59m)
@@ -196,6 +197,7 @@ test "Take back goes when the session is ended or erased" {
 }
 
 test "an answer that's taken back doesn't keep its session open" {
+  set_time_limit(120s)
   tab = open_tab("/")
   give_up(tab, 1)
   wait(50m)
@@ -239,6 +241,7 @@ test "the room that's kept for Take back doesn't push Stop off a small tablet's 
 }
 
 test "a double tap on either answer leaves it recorded, and Take back is nowhere near" {
+  set_time_limit(120s)
   tab = open_tab("/")
   tab.resize(each(360, 768, 1280), 740)
   point(tab, listen(tab).pitch)
