@@ -58,7 +58,8 @@ A perfect listener who went by the dip alone would hit up to 20% of the stronges
 - An ended session never changes, so a session's twentieth answer can't be taken back. Nor can an answer whose session has since ended, by "End session" or by the hour.
 - Nor can one that another tab has answered after, unless that answer is taken back first.
 - Taking back a session's only answer leaves no session. Otherwise its hour runs from the answer before, so it may end at once.
-- Proved: any answer but a session's twentieth can be taken back, and the whole profile is then as if only time had passed. That includes the oldest answer of a full band. It can't be taken back twice, or just after a later answer.
+- A round that another tab has already played keeps the strength that it was heard at.
+- Proved: any answer but a session's twentieth can be taken back, and the whole profile is then as if only time had passed. That includes the oldest answer of a full band. It can't be taken back twice in a row, or just after a later answer.
 - Proved: whatever has happened since, taking back either changes nothing, or takes just the last answer out of the open session, and leaves the ended sessions and the other thirteen pairs of kind and band alone. The page takes back only the answer whose result it's showing.
 - Only tested: saving it, which is one write, sharing it between tabs, the hour, when the button and the notice show, and that the button is far from the answer buttons. test/real_sessions.mjs takes back from the largest profile, and presses the button before the page has heard that it's too late.
 
