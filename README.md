@@ -20,7 +20,11 @@ Press `?` for the keys.
 
 ## The rules, and how they're checked
 
-The proofs about the page's state assume that Stet's pages, which are experimental, behave as its model says.
+Your *profile* is all your saved answers and sessions. A fault's *lift* is its strength in decibels. Peaks and whines each have a *ladder* of sixteen lifts in each of the seven bands, so there are fourteen ladders.
+
+The proofs assume that Stet's pages, which are experimental, behave as its model says. They also stop short in two places, which are only tested, for every rule below:
+- **Saving.** That's writing each change to the browser's storage once and unaltered, reading it back, sharing it between tabs, and reading the clock. Answers and sessions are saved in one write. So a full disk, or two tabs that save within a few milliseconds, can lose an answer from both, but not from just one.
+- **The screen.** That's all that's drawn, and that each control does what it says. For instance, it's only tested that the guess that's marked is the place where you pointed.
 
 **Output never exceeds a fixed ceiling, however many answers are missed.**
 - Proved: every sample that the synthesizer writes is within half of full scale, whatever it's asked to play. No fault's lift is set above 15 dB, and no sound is asked to seem louder than a healthy machine at -34 dB, A-weighted, from full scale.
@@ -30,8 +34,8 @@ The proofs about the page's state assume that Stet's pages, which are experiment
 
 **Overall volume varies a little at random, so loudness gives nothing away.** B is made to seem as loud as A, and then each is moved by its own random amount, of up to 2 dB. The level of B's background is still some clue to a strong fault, as the next rule explains.
 - Proved: each side's random amount comes from a draw of its own, among the 41 tenths of a decibel from -2 to +2. The fault and the machine come from other draws, and a round keeps its dice as they fell. That the browser's draws are fair is assumed.
-- Proved: whatever the page sends to the speaker has the listener's volume and that side's random amount, or none in Explore. The level that's asked for is those two added to -36 dB, whatever the fault. One gain then scales the noise and every tone together, and is the right one for the power that was worked out.
-- Working out that power, which is the whole of the match, is only tested, and so is turning decibels into a power. On all four machines, every fault on every rung seems as loud as none to within 0.8 phon, or 0.15 at lifts of 4 dB or less, when A is heard at 55 dB(A). The strongest are within 1 phon at 45 and 65 dB(A). Eighty-four are also measured from their samples.
+- Proved: whatever the fault, the level that's asked for is -36 dB, plus your volume, plus that side's random amount. Explore has no random amount. The noise and every tone are scaled together, so the fault keeps its lift.
+- Only tested: that a sound reaches that level, and so that B seems as loud as A. On all four machines, every fault on every rung seems as loud as none to within 0.8 phon, or 0.15 at lifts of 4 dB or less, when A is heard at 55 dB(A). The strongest are within 1 phon at 45 and 65 dB(A). Eighty-four are also measured from their samples.
 - The speaker is only tested. test/real_sound.mjs measures the built page's output in Chromium to 0.5 dB: on A, B and C with known dice, and with the volume at its default and at both ends.
 - The tests' loudness meter is a model of the ear too, and the page's simpler one was fitted to it. Its tables were written from memory of ISO 532-1, with no copy to check them against. It has the right answer for a 1 kHz tone, and for three of the standard's examples as they were remembered.
 
@@ -45,10 +49,11 @@ The proofs about the page's state assume that Stet's pages, which are experiment
 A perfect listener who went by the dip alone would hit up to 20% of the strongest faults, where a blind guess hits 11%. With the bands set to 125–1k it's up to 34%, against 19%. That's far short of the two in three that it takes to work down the ladder, and at lifts of 4 dB or less they gain under 3 points. Tests hold the page to all of these figures.
 
 **An answer changes the difficulty of the band being tested, and no other.**
-- Proved: a miss moves that kind of fault up two rungs in that band. A hit moves it down one, or two if none of its kept answers is a miss. Both stop at the ends of the ladder. The other thirteen pairs of kind and band are untouched.
-- Proved: a round's fault lies in its band, at that band's strength in the profile that it's dealt from. The round takes one answer at most, and only once B has been chosen. The page records nothing but that answer, and hands it over under the fault's own kind and band.
+- Proved: a miss moves that fault's ladder up two rungs. A hit moves it down one, or two if none of that ladder's kept answers is a miss. Both stop at the ends. The other thirteen ladders are untouched.
+- Proved: a round's fault lies in its band, and is dealt at its ladder's strength. The round takes one answer at most, and only once B has been chosen, which isn't proof that B was heard. The page records only that answer, under the fault's own kind and band.
+- Once B has been chosen, a round keeps its strength, even if another tab then moves the ladder, takes an answer back or starts over. Answering it can then spoil that band's figure, as REVIEWS.md shows.
 - Proved: every answer in a profile is under the band that its fault was in. That's also checked whenever a saved profile is read. If one fails, the page says so and begins again, and the old text is set aside in the browser's storage.
-- The last step into storage is only tested: that each answer is saved once and as it was handed over, that the next round is dealt from what was saved, and that no other control but "Take back" and Start over changes it.
+- Only tested: that the next round is dealt from the saved ladders, and that only an answer, "Take back" and Start over change them.
 
 **A dropped round is no miss.** Reloading, or changing the faults or bands, deals a new round and records nothing, even if B has been heard. That's tested.
 
@@ -58,13 +63,13 @@ A perfect listener who went by the dip alone would hit up to 20% of the stronges
 - An ended session never changes, so a session's twentieth answer can't be taken back. Nor can an answer whose session has since ended, by "End session" or by the hour.
 - Nor can one that another tab has answered after, unless that answer is taken back first.
 - Taking back a session's only answer leaves no session. Otherwise its hour runs from the answer before, so it may end at once.
-- A round that another tab has already played keeps the strength that it was heard at.
-- Proved: any answer but a session's twentieth can be taken back, and the whole profile is then as if only time had passed. That includes the oldest answer of a full band. It can't be taken back twice in a row, or just after a later answer.
-- Proved: whatever has happened since, taking back either changes nothing, or takes just the last answer out of the open session, and leaves the ended sessions and the other thirteen pairs of kind and band alone. The page takes back only the answer whose result it's showing.
-- Only tested: saving it, which is one write, sharing it between tabs, the hour, when the button and the notice show, and that the button is far from the answer buttons. test/real_sessions.mjs takes back from the largest profile, and presses the button before the page has heard that it's too late.
+- Proved, if nothing has happened since the answer: unless it's a session's twentieth, it can be taken back, and the whole profile is then as if you had only waited. A full band even gets back the oldest answer that it had dropped.
+- Proved, whatever has happened since: taking back either changes nothing, or removes just the open session's last answer. Ended sessions and the other thirteen ladders are left alone. That the answer's own ladder is put back exactly is then only tested.
+- Proved: the page takes back only the answer of the round that it's on. That's refused a second time in a row, and just after a later answer.
+- Only tested: what the hour does to it, and that the button is far from the answer buttons. test/real_sessions.mjs takes back from the largest profile, and presses the button before the page has heard that it's too late.
 
 **A round whose fault has been shown is never answered again.**
-- Proved: a round takes one answer at most, and never gives it up. The next round has newly rolled dice, and takes no answer until B has been chosen. By chance, its fault can be in the same place.
+- Proved: an answered round stays answered, and takes no second answer. The next round has newly rolled dice, and takes no answer until B has been chosen. By chance, its fault can be in the same place.
 - Only tested: that "Take back" goes on to the next round.
 
 **Start over erases every answer and every session, including an open one.** It warns of that first. It leaves the set-aside copy of an unreadable profile, which can be repaired by hand. That's tested too.
@@ -72,24 +77,31 @@ A perfect listener who went by the dip alone would hit up to 20% of the stronges
 **Every new answer counts in exactly one session, unless it's taken back, and nothing else does.** A session begins with its first answer, and all tabs share it. It ends with its twentieth, by "End session", or 60 minutes after its latest answer, even with the page closed. Answers that were saved before there were sessions belong to none, and still count on My chart and in each session's figures.
 - Proved: a session has from 1 to 20 answers, and an open one fewer than 20. That's also checked whenever a profile is read.
 - Proved: recording an answer adds it to the open session if that one's latest answer was under 60 minutes before, and otherwise begins a session with it. No other session gains or loses an answer, unless it goes as the oldest of 501. Ending a session keeps it just as it stood.
-- Only tested: that the page reads the clock and saves the ending when the hour is up, that tabs share a session, and the round's number. Sessions are saved in one write with the chart's answers. So a full disk, or two tabs that save within a few milliseconds, can lose an answer from both, but not from just one.
+- Only tested: that the page ends a session by itself when the hour is up, and the round's number.
 
 **An ended session never changes or reopens.** It goes only by Start over, or as the oldest of 501. Sessions stay in the order played, even if the clock goes back. Each keeps all fourteen sensitivity figures, as My chart gave them just after its last answer.
-- Proved: whatever is done to a profile, its ended sessions stay as they were, or gain one at the end, and then lose the oldest only if there were 500. Start over replaces the whole profile. After each answer, its session has the fourteen figures that My chart's rule gives.
-- Only tested: that they read back from storage unchanged, and what a summary says. test/real_sessions.mjs runs 500 full sessions, which are 1.2 MB, through the built page, and makes its clock jump both ways.
+- Proved: Start over aside, the list of ended sessions changes only by gaining one at its end, and by losing its oldest if that makes 501. After each answer, its session has the fourteen figures that My chart's rule gives.
+- Only tested: what a summary says. test/real_sessions.mjs runs 500 full sessions, which are 1.2 MB, through the built page, and makes its clock jump both ways.
 - An unreadable profile's sessions are set aside with it.
 
 **Beginning, ending or viewing a session changes no band's difficulty, and gives no clue to an unanswered round.** That round stays as it is, for the next session.
-- Proved: of all that can be done to a profile, only recording an answer or taking it back changes a band. The step that moves Train on when a summary opens leaves an unanswered round alone.
-- Only tested: that the same sound is waiting afterward, with nothing of it drawn.
+- Proved: Start over aside, only giving an answer or taking it back changes a ladder.
+- Only tested: that the same sound is waiting afterward, with nothing of it drawn. One part of that is proved: moving Train past a result, as a summary does, never replaces an unanswered round.
 
 **Only firm figures say whether you're improving.** Those are a settled figure, or "over 15 dB" taken as 15. A kind and band qualifies if its figure is firm in the newest ended session, and it was tested in an ended session after the earliest kept one where it was firm. Its newest figure is divided by that earliest one, unrounded. If the geometric mean over all that qualify is 3/4 or less, Progress says "keener", at 4/3 or more "less keen", and otherwise "about the same". With fewer than three, it's "too soon to tell".
-- Proved: whether a kind and band qualifies, given which sessions tested it, that both of its figures are firm, and that it's too soon just when there are fewer than three.
-- Only tested: which sessions tested it, that the two figures are the earliest and the newest, gathering the fourteen, and the mean and its verdict.
+- Proved: a kind and band qualifies by just that rule, and both of the figures that are compared are firm. It's "too soon to tell" just when fewer than three are compared.
+- Only tested: finding which sessions tested a band, that all fourteen are considered, that the two figures are the earliest and the newest, and the mean and its verdict.
 
-**Also proved:** that in training the speaker is asked for no fault on A, and on B, until the answer, for just the one that will be marked. So are which guesses are hits and which are octave mix-ups, that each rung's lift is above the last, that 20 or more guesses to one side, with at most a third as many to the other, are called a lean, that no band gets a sensitivity figure without a hit, that a round gives the analyzer no fault to draw until it's answered, and that the page calls for your answers to be erased only after you confirm.
+**Also proved:**
+- In training, the speaker is asked for no fault on A. On B, until you answer, it's asked for just the fault that you'll be marked against.
+- A round offers no fault to be drawn until it's answered.
+- A guess is a hit just when it's within four semitones, and an octave mix-up just when it's 10 to 14 out.
+- Each rung's lift is above the one before.
+- Twenty or more guesses to one side, with at most a third as many to the other, are called a habit of guessing high or low. Counting them is only tested.
+- A band with no hit gets no sensitivity figure, other than "over 15 dB".
+- Start over erases only after you confirm.
 
-**Only tested:** the sensitivity figures, which are tried on simulated listeners who guess, improve, slip or hold steady. So are the lean's counts, all that's drawn, and that a fault has the lift and the frequency that the page says. The lift is checked for every fault from its spectrum, and for a few from their samples. test/real_sound.mjs checks in Chromium that no answer is taken while the sound is loading, paused or broken. Page tests listen through a fake speaker. Nobody has listened to it by ear yet.
+**Only tested:** the sensitivity figures, which are tried on simulated listeners who guess, improve, slip or hold steady. It's also only tested that a fault has the lift and the frequency that the page says. The lift is checked for every fault from its spectrum, and for a few from their samples. test/real_sound.mjs checks in Chromium that no answer is taken while the sound is loading, paused or broken. Page tests listen through a fake speaker. Nobody has listened to it by ear yet.
 
 ## What the brief left open
 
