@@ -1,0 +1,75 @@
+// The scale under a finger, on a phone whose screen ends above "Lock in".
+import test_tabs { BrowserTab, css, open_blank_tab, wait }
+import ./ears { FakeSpeaker, deal_until, heard_fault, listen, playing }
+import ./speaker { Speaker }
+import ./pitch
+
+with test_tabs, Speaker = FakeSpeaker {}
+
+fn open_phone() -> BrowserTab {
+  tab = open_blank_tab()
+  tab.add_touch_screen()
+  tab.resize(390, 664)
+  tab.visit("/")
+  tab
+}
+
+// How many pixels across the scale a pitch is.
+fn across(tab: BrowserTab, at: Int) -> F64 {
+  F64(at + 50) / 100.0 * tab.bounding_box("Frequency").width
+}
+
+fn tap_at(tab: BrowserTab, at: Int) {
+  tab.finger_down("Frequency", across(tab, at), 100.0)
+  tab.finger_up()
+}
+
+// Swipes up from 5.66 kHz, and drifts `slant` pixels to the right.
+fn swipe_up(tab: BrowserTab, slant: F64 = 0.0, rest: Duration = 0s) {
+  tab.scroll_by("Frequency", 0.0, -1000.0)
+  (x, top) = (across(tab, 30), tab.bounding_box("Frequency").y)
+  tab.finger_down("Frequency", x, 150.0)
+  wait(rest)
+  tab.finger_move("Frequency", x + slant, -10.0)
+  tab.finger_up()
+  expect tab.bounding_box("Frequency").y < top - 50.0
+}
+
+fn markers(tab: BrowserTab) -> List<Text> { tab.texts(css(".marker")) }
+
+test "a swipe that scrolls to Lock in leaves the guess as it was" {
+  set_time_limit(120s)
+  tab = open_phone()
+  deal_until(tab, :peak, :hz1000)
+  hidden = listen(tab)
+  tap_at(tab, hidden.pitch)
+  (slant, rest) = each((0.0, 0s), (-40.0, 0s), (0.0, 500ms))
+  swipe_up(tab, slant: slant, rest: rest)
+  expect markers(tab) == [pitch.label(hidden.pitch)]
+  tab.tap("Lock in")
+  expect tab.has_text(css("h2"), "Got it.")
+  expect tab.has_text(css(".prompt"), "from +12.0 dB to +8.0 dB.")
+}
+
+test "a swipe makes no guess, and a sideways drag does" {
+  set_time_limit(120s)
+  tab = open_phone()
+  _ = listen(tab)
+  swipe_up(tab)
+  expect markers(tab).is_empty() and tab.is_disabled("Lock in")
+  tab.finger_down("Frequency", across(tab, 30), 150.0)
+  tab.finger_move("Frequency", across(tab, 12), 150.0)
+  expect markers(tab) == ["2.00 kHz"]
+  tab.finger_up()
+  expect markers(tab) == ["2.00 kHz"] and tab.is_enabled("Lock in")
+}
+
+test "in Explore, a swipe neither moves the fault nor plays it, and a tap does both" {
+  set_time_limit(120s)
+  tab = open_phone()
+  tab.tap("Explore")
+  swipe_up(tab)
+  expect markers(tab) == ["1.00 kHz"] and playing() is none
+  tap_at(tab, 24)
+  expect markers(tab) == ["4.00 kHz"] and heard_fault()?.pitch == 24
+}
