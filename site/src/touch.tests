@@ -1,7 +1,10 @@
 // The scale under a finger, on a phone whose screen ends above "Lock in".
+import math { tau }
+import random
 import test_tabs { BrowserTab, css, open_blank_tab, wait }
 import ./ears { FakeSpeaker, deal_until, heard_fault, listen, playing }
 import ./speaker { Speaker }
+import ./trace
 import ./pitch
 
 with test_tabs, Speaker = FakeSpeaker {}
@@ -72,4 +75,39 @@ test "in Explore, a swipe neither moves the fault nor plays it, and a tap does b
   expect markers(tab) == ["1.00 kHz"] and playing() is none
   tap_at(tab, 24)
   expect markers(tab) == ["4.00 kHz"] and heard_fault()?.pitch == 24
+}
+
+// The browser is the judge of what scrolls. A finger lands anywhere, may rest and roll a little,
+// and then lifts or sets off in any direction.
+test "no touch that scrolls the page points, and a tap or a sideways drag points where it ends" {
+  set_time_limit(120s)
+  tab = open_phone()
+  is_exploring = each(false, true)
+  tab.tap(if is_exploring { "Explore" } else { "B: Faulty" })
+  var rng = random.new(7), scrolls = 0, drags = 0, taps = 0
+  for _ in 0..40 {
+    if is_exploring and playing() is not none { tab.press("s") }
+    tab.scroll_by("Frequency", 0.0, -1000.0)
+    (scale, marked, sound) = (tab.bounding_box("Frequency"), markers(tab), playing())
+    var x = 110.0 + F64(rng.below(140)), y = 60.0 + F64(rng.below(30))
+    tab.finger_down("Frequency", x, y)
+    if rng.chance(0.3) { wait(500ms) }
+    (angle, length) = (tau * rng.float(), if rng.chance(0.2) { 0.0 } else { 70.0 })
+    for (direction, distance) in [(tau * rng.float(), F64(rng.below(13))), (angle, length)] {
+      x = (x + distance * direction.cos()).round()
+      y = (y + distance * direction.sin()).round()
+      tab.finger_move("Frequency", x, y)
+    }
+
+    tab.finger_up()
+    if tab.bounding_box("Frequency").y != scale.y {
+      expect markers(tab) == marked and playing() == sound
+      scrolls += 1
+    } else if length == 0.0 or angle.cos().abs() > 0.9 {
+      expect markers(tab) == [pitch.label(trace.pitch_under(x, scale.width))]
+      if length == 0.0 { taps += 1 } else { drags += 1 }
+    }
+  }
+
+  expect scrolls >= 4 and drags >= 4 and taps >= 4
 }
