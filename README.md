@@ -55,6 +55,10 @@ A perfect listener who went by the dip alone would hit up to 20% of the stronges
 - Proved: every answer in a profile is under the band that its fault was in. That's also checked whenever a saved profile is read. If one fails, the page says so and begins again, and the old text is set aside in the browser's storage.
 - Only tested: that the next round is dealt from the saved ladders, and that only an answer, "Take back" and Start over change them.
 
+**Scrolling never changes your guess.** Nor does it move Explore's fault, or start its sound. So a finger or a pen points at the scale when it lifts from a tap, or once it has gone 16 pixels sideways. The mouse points as it's pressed.
+- Only tested: in Chromium's emulation of a finger, with strokes in every direction. A pen and a real phone haven't been tried.
+- The sliders for volume and strength are the browser's own, and Chromium moves one to a finger that lands on it, even to scroll.
+
 **A dropped round is no miss.** Reloading, or changing the faults or bands, deals a new round and records nothing, even if B has been heard. That's tested.
 
 **Taking back an answer makes its round a dropped round.** "Take back" comes with a result, hit or miss, in the tab that gave the answer. It outlasts a look at another screen, and goes when you go on or reload. It asks nothing first. The band's strength and its next step, My chart, the download and the session are then as if you had never answered, in every tab, and a new round is dealt. Train says "Answer taken back" until you next answer in that tab, or reload it. There's no going further back, and no redo.

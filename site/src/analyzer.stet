@@ -17,11 +17,35 @@ pub view Analyzer(
   children: view(),
   ...div,
 ) {
-  var is_dragging = false
+  var held: Press? = none
   live bars = trace.bars(machine, fault)
 
   fn point_at(event: PointerEvent) {
-    if @is_dragging and not is_locked { on.point(trace.pitch_under(event.x, event.width)) }
+    if not is_locked { on.point(trace.pitch_under(event.x, event.width)) }
+  }
+
+  // A finger or a pen may be about to scroll the page, so it doesn't point as it lands.
+  fn land(event: PointerEvent) {
+    @held = none
+    if event.button != 0 { return }
+    is_dragging = not event.touch and not event.pen
+    @held = Press { id: event.id, x: event.client_x, y: event.client_y, is_dragging }
+    if is_dragging { point_at(event) }
+  }
+
+  fn move(event: PointerEvent) {
+    if edit @held is some(press) and press.id == event.id {
+      if press.stroke_to(event) == :sideways { press.is_dragging = true }
+      if press.is_dragging { point_at(event) }
+    }
+  }
+
+  // The browser cancels a touch that it scrolls by, so that one never gets here.
+  fn lift(event: PointerEvent) {
+    press = @held else return
+    if press.id != event.id { return }
+    if not press.is_dragging and press.stroke_to(event) != :upright { point_at(event) }
+    @held = none
   }
 
   fn nudge(event: KeyEvent) {
@@ -41,13 +65,10 @@ pub view Analyzer(
       aria-valuenow={pointed else 0}
       aria-valuetext={pointed.map(pitch.label) else "Not chosen"}
       aria-readonly={is_locked}
-      on.pointerdown={
-        @is_dragging = event.button == 0
-        point_at(event)
-      }
-      on.pointermove={point_at(event)}
-      on.pointerup={@is_dragging = false}
-      on.pointercancel={@is_dragging = false}
+      on.pointerdown={land(event)}
+      on.pointermove={move(event)}
+      on.pointerup={lift(event)}
+      on.pointercancel={@held = none}
       on.keydown={nudge(event)}
       ...
     >
@@ -60,6 +81,19 @@ pub view Analyzer(
       }
     </div>
   </div>
+}
+
+// The pointer that's down on the scale, and where in the window it landed.
+data Press { id: Int, x: F64, y: F64, is_dragging: Bool }
+
+type Stroke = still | sideways | upright
+
+// A browser decides whether a touch scrolls within this many pixels. Chromium takes 15.
+const slop = 16.0
+
+fn Press.stroke_to(self, event: PointerEvent) -> Stroke {
+  (across, along) = ((event.client_x - @x).abs(), (event.client_y - @y).abs())
+  if max(across, along) <= slop { :still } else if across > along { :sideways } else { :upright }
 }
 
 table step_for(key: Str) -> Int? {

@@ -77,6 +77,21 @@ test "in Explore, a swipe neither moves the fault nor plays it, and a tap does b
   expect markers(tab) == ["4.00 kHz"] and heard_fault()?.pitch == 24
 }
 
+test "a swipe with two fingers makes no guess" {
+  set_time_limit(120s)
+  tab = open_phone()
+  for finger in 1..=2 {
+    tab.finger_down("Frequency", 100.0 * F64(finger), 150.0, finger: finger)
+  }
+
+  for finger in 1..=2 {
+    tab.finger_move("Frequency", 100.0 * F64(finger), 50.0, finger: finger)
+  }
+
+  for finger in 1..=2 { tab.finger_up(finger: finger) }
+  expect markers(tab).is_empty()
+}
+
 // The browser is the judge of what scrolls. A finger lands anywhere, may rest and roll a little,
 // and then lifts or sets off in any direction.
 test "no touch that scrolls the page points, and a tap or a sideways drag points where it ends" {
@@ -85,14 +100,16 @@ test "no touch that scrolls the page points, and a tap or a sideways drag points
   is_exploring = each(false, true)
   tab.tap(if is_exploring { "Explore" } else { "B: Faulty" })
   var rng = random.new(7), scrolls = 0, drags = 0, taps = 0
-  for _ in 0..40 {
+  for turn in 0..24 {
     if is_exploring and playing() is not none { tab.press("s") }
-    tab.scroll_by("Frequency", 0.0, -1000.0)
+
+    // This leaves room to scroll either way.
+    tab.scroll_by("Frequency", 0.0, tab.bounding_box("Frequency").y - 330.0)
     (scale, marked, sound) = (tab.bounding_box("Frequency"), markers(tab), playing())
     var x = 110.0 + F64(rng.below(140)), y = 60.0 + F64(rng.below(30))
     tab.finger_down("Frequency", x, y)
     if rng.chance(0.3) { wait(500ms) }
-    (angle, length) = (tau * rng.float(), if rng.chance(0.2) { 0.0 } else { 70.0 })
+    (angle, length) = (tau * (F64(turn) + rng.float()) / 20.0, if turn < 20 { 70.0 } else { 0.0 })
     for (direction, distance) in [(tau * rng.float(), F64(rng.below(13))), (angle, length)] {
       x = (x + distance * direction.cos()).round()
       y = (y + distance * direction.sin()).round()
