@@ -1,5 +1,5 @@
 import json
-import test_tabs { css, open_tab }
+import test_tabs { BrowserTab, css, open_tab, wait }
 import ./ears { FakeSpeaker, answer_off_by, heard_fault, listen, playing }
 import ./fault { Fault }
 import ./profile { Profile }
@@ -56,6 +56,29 @@ test "the help opens by its key, and closes" {
   expect tab.is_visible("Play the faulty machine")
   tab.click("Close")
   expect not tab.is_visible("Play the faulty machine")
+}
+
+// Whether this lies wholly inside the open dialog's frame, and so hasn't been scrolled out of it.
+fn is_in_view(tab: BrowserTab, target: Str) -> Bool {
+  (part, frame) = (tab.bounding_box(target), tab.bounding_box(css("dialog[open]")))
+  0.0 <= frame.y <= part.y and part.y + part.height <= frame.y + frame.height
+}
+
+test "the help opens at its title, even after it's been read to its end" {
+  set_time_limit(120s)
+  tab = open_tab("/")
+  (width, height) = each((360, 740), (390, 844), (1280, 720))
+  tab.resize(width, height)
+  for is_by_key in [false, true, false] {
+    if is_by_key { tab.press("?") } else { tab.click("How it works") }
+    wait(1s)
+    expect is_in_view(tab, css("dialog h2", text: "How it works"))
+    tab.scroll_by(css("dialog[open]"), 0.0, 5000.0)
+    expect is_in_view(tab, "Close")
+    if is_by_key { tab.press("escape") } else { tab.click("Close") }
+    wait(1s)
+    expect not tab.is_visible("Play the faulty machine")
+  }
 }
 
 test "every screen fits a small phone" {
