@@ -1,4 +1,5 @@
 import json
+import random
 import test_tabs { BrowserTab, css, open_tab, wait }
 import ./ears { FakeSpeaker, answer_off_by, heard_fault, listen, playing }
 import ./fault { Fault }
@@ -78,6 +79,23 @@ test "the help opens at its title, even after it's been read to its end" {
     if is_by_key { tab.press("escape") } else { tab.click("Close") }
     wait(1s)
     expect not tab.is_visible("Play the faulty machine")
+  }
+}
+
+test "every dialog opens with its title and the focus in view, at any size" {
+  set_time_limit(120s)
+  tab = open_tab("/")
+  _ = answer_off_by(tab, 0)
+  tab.click("My chart")
+  opener = each("How it works", "Start over")
+  var rng = random.new(3)
+  for _ in 0..12 {
+    tab.resize(320 + rng.below(1100), 280 + rng.below(900))
+    tab.click(opener)
+    wait(1s)
+    expect is_in_view(tab, css("dialog[open] h2")) and is_in_view(tab, css("dialog :focus"))
+    tab.press("escape")
+    wait(1s)
   }
 }
 
