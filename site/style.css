@@ -103,6 +103,7 @@ em { color: var(--kind); font-style: normal; }
 .sessions nav { justify-content: center; margin-top: 0.9rem; }
 
 .help { width: min(38rem, 100vw - 2rem); }
+.help h2:focus { outline: none; }
 .help li { margin-block: 0.4rem; }
 
 @media (max-width: 44rem) {

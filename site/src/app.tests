@@ -59,6 +59,17 @@ test "the help opens by its key, and closes" {
   expect not tab.is_visible("Play the faulty machine")
 }
 
+test "Enter or Space closes the help, and gives the focus back to its button" {
+  set_time_limit(120s)
+  tab = open_tab("/")
+  tab.resize(360, 740)
+  tab.press_in("How it works", "enter")
+  expect is_in_view(tab, css("dialog h2"))
+  tab.press(each("enter", "space"))
+  wait(1s)
+  expect not tab.is_visible("Play the faulty machine") and tab.is_focused("How it works")
+}
+
 // Whether this lies wholly inside the open dialog's frame, and so hasn't been scrolled out of it.
 fn is_in_view(tab: BrowserTab, target: Str) -> Bool {
   (part, frame) = (tab.bounding_box(target), tab.bounding_box(css("dialog[open]")))

@@ -14,7 +14,15 @@ pub const commands: List<Command<Shortcut>> = [
 
 pub view Help(on.close) {
   <dialog.Dialog class="help" aria-label="How it works" on.close={on.close()}>
-    <h2>"How it works"</h2>
+    // A dialog scrolls to whatever has the focus, so the title takes it, and Close's keys with it.
+    <h2
+      tabindex="-1"
+      autofocus
+      on.keydown.enter.prevent={on.close()}
+      on.keydown.space.prevent={on.close()}
+    >
+      "How it works"
+    </h2>
     <p>
       "Set the volume so that A sounds like a dishwasher across the kitchen, and leave it there. "
       "Then find what B adds. A guess within a third of an octave is a hit."
