@@ -240,6 +240,66 @@ async function checkMishap(send, url, { name, isMidRound, begin }) {
   assert((await player.record()).peak > 0.01, `B should be heard after ${name}`)
 }
 
+// Runs in the page. `hold` keeps the sound from loading, or pauses it if it has, until `release`.
+function prepareToHold() {
+  const { addModule } = AudioWorklet.prototype
+  let loading
+  AudioWorklet.prototype.addModule = async function (...args) {
+    await loading
+    return addModule.apply(this, args)
+  }
+
+  window.hold = async () => {
+    const context = window.recorder?.context
+    if (!context) return void (loading = new Promise((resolve) => { window.release = resolve }))
+    context.resume = () => Promise.reject(new DOMException("interrupted", "InvalidStateError"))
+    await context.suspend()
+    window.release = () => { delete context.resume; return context.resume() }
+  }
+}
+
+// The dice for a peak at 1 kHz, which is just what Explore begins with.
+const peakAt1k = [0, 3, 6, 0, 20, 20]
+
+async function expectNoAnswerTaken(player) {
+  await player.pressOnScale("ArrowRight")
+  await player.pressOnScale("Enter")
+  assert.deepEqual(await player.run(() => ({
+    hint: document.querySelector(".hint")?.textContent,
+    disabled: [...document.querySelectorAll(".actions button")].map((button) => button.disabled),
+    saved: localStorage.getItem("profile"),
+  })), { hint: "Listen to B before you answer.", disabled: [true, true], saved: null })
+}
+
+async function expectAnswerTaken(player) {
+  await expectSoon(player, "an answer should be taken", () => !document.querySelector(".actions button").disabled)
+  await player.press("I can’t hear it")
+  await expectSoon(player, "the answer should be saved", () => localStorage.profile)
+}
+
+// B is pressed while the sound is loading or paused, and counts only if it's still chosen afterward.
+async function checkHeldFault(send, url, { isPaused, goesBackToA }) {
+  const player = await openPlayer(send, url, { draws: peakAt1k })
+  await player.run(prepareToHold)
+  if (isPaused) {
+    await player.press("A: Healthy")
+    await player.run(async () => { await until(() => window.recorder) })
+  }
+
+  await player.run(() => hold())
+  await player.press("B: Faulty")
+  if (goesBackToA) await player.press("A: Healthy")
+  await expectNoAnswerTaken(player)
+  await player.run(() => release())
+  if (goesBackToA) {
+    assert((await player.record()).peak > 0.01, "A should be heard")
+    await expectNoAnswerTaken(player)
+    await player.press("B: Faulty")
+  }
+
+  await expectAnswerTaken(player)
+}
+
 // A page that can't make sound says so, and takes no answers.
 async function checkSilence(send, url, breakSound) {
   const run = await open(send, url, breakSound)
@@ -262,6 +322,8 @@ async function check(send, url) {
     checkVolume(send, url),
   ])
   await Promise.all(mishaps.map((mishap) => checkMishap(send, url, mishap)))
+  await Promise.all([false, true].flatMap((isPaused) =>
+    [true, false].map((goesBackToA) => checkHeldFault(send, url, { isPaused, goesBackToA }))))
   await checkSilence(send, url, () => delete window.AudioContext)
   await checkSilence(send, url, () => delete BaseAudioContext.prototype.audioWorklet)
 }
