@@ -2,6 +2,7 @@
 // Plays the built page in Chromium, and measures what reaches the browser's output. The page tests
 // use a fake speaker, so this is the one check of the audio thread and of the wires that lead to it.
 import assert from "node:assert/strict"
+import { setTimeout as pause } from "node:timers/promises"
 import { inChromium, open } from "./chromium.mjs"
 import { aWeightedLevel, prominence, spectrumOf } from "./meter.mjs"
 
@@ -176,7 +177,7 @@ async function expectSoon(player, what, condition) {
   const deadline = Date.now() + 20_000
   while (!await player.run(`() => Boolean((${condition})())`)) {
     assert(Date.now() < deadline, what)
-    await new Promise((resolve) => setTimeout(resolve, 50))
+    await pause(50)
   }
 }
 
@@ -300,6 +301,48 @@ async function checkHeldFault(send, url, { isPaused, goesBackToA }) {
   await expectAnswerTaken(player)
 }
 
+// Whatever is pressed, and whenever the sound is held up, a round is opened just by its own B being
+// chosen while the sound flows. The first hold is on loading, and the rest are pauses.
+async function checkDrawnPresses(send, url, seed) {
+  const player = await openPlayer(send, url, { draws: peakAt1k })
+  await player.run(prepareToHold)
+  const state = { side: null, isHeld: false, hasSounded: false, hunt: "Both" }
+  const moves = {
+    async a() { await player.press("A: Healthy"); state.side = "A" },
+    async b() { await player.press("B: Faulty"); state.side = "B" },
+    async stop() { if (state.side) await player.press("Stop"); state.side = null },
+    async explore() {
+      for (const label of ["Explore", "B: Faulty"]) await player.press(label)
+      await pause(200)
+      await player.press("Train")
+      state.side = null
+    },
+    async deal() {
+      await player.press(state.hunt = state.hunt === "Both" ? "Peaks" : "Both")
+      Object.assign(state, { side: state.side && "A", hasSounded: false })
+    },
+    async hold() {
+      await player.run(state.isHeld ? async () => { await release(); await until(() => window.recorder) } : () => hold())
+      state.isHeld = !state.isHeld
+    },
+  }
+
+  const draw = (choices) => choices[(seed = seed * 48271 % 2147483647) % choices.length]
+  const names = ["hold", "b", ...Array.from({ length: 40 }, () => draw([...Object.keys(moves), "b", "deal", "hold"]))]
+  for (const [i, name] of names.entries()) {
+    await moves[name]()
+    state.hasSounded ||= state.side === "B" && !state.isHeld
+    const isWaiting = () => document.querySelector(".hint").textContent === "Listen to B before you answer."
+    const story = names.slice(0, i + 1).join(", ")
+    if (state.hasSounded) {
+      await expectSoon(player, `B has sounded, after ${story}`, `() => !(${isWaiting})()`)
+    } else {
+      await pause(200)
+      assert(await player.run(isWaiting), `B hasn't sounded, after ${story}`)
+    }
+  }
+}
+
 // A page that can't make sound says so, and takes no answers.
 async function checkSilence(send, url, breakSound) {
   const run = await open(send, url, breakSound)
@@ -324,6 +367,7 @@ async function check(send, url) {
   await Promise.all(mishaps.map((mishap) => checkMishap(send, url, mishap)))
   await Promise.all([false, true].flatMap((isPaused) =>
     [true, false].map((goesBackToA) => checkHeldFault(send, url, { isPaused, goesBackToA }))))
+  await Promise.all([1, 2, 3, 4].map((seed) => checkDrawnPresses(send, url, seed)))
   await checkSilence(send, url, () => delete window.AudioContext)
   await checkSilence(send, url, () => delete BaseAudioContext.prototype.audioWorklet)
 }
