@@ -50,10 +50,14 @@ A perfect listener who went by the dip alone would hit up to 20% of the stronges
 
 **An answer changes the difficulty of the band being tested, and no other.**
 - Proved: a miss moves that fault's ladder up two rungs. A hit moves it down one, or two if none of that ladder's kept answers is a miss. Both stop at the ends. The other thirteen ladders are untouched.
-- Proved: a round's fault lies in its band, and is dealt at its ladder's strength. The round takes one answer at most, and only once B has been chosen, which isn't proof that B was heard. The page records only that answer, under the fault's own kind and band.
+- Proved: a round's fault lies in its band, and is dealt at its ladder's strength. The round takes one answer at most, and only once the speaker says that B has sounded. The page records only that answer, under the fault's own kind and band.
 - Once B has been chosen, a round keeps its strength, even if another tab then moves the ladder, takes an answer back or starts over. Answering it can then spoil that band's figure, as REVIEWS.md shows.
 - Proved: every answer in a profile is under the band that its fault was in. That's also checked whenever a saved profile is read. If one fails, the page says so and begins again, and the old text is set aside in the browser's storage.
 - Only tested: that the next round is dealt from the saved ladders, and that only an answer, "Take back" and Start over change them.
+
+**No answer is taken until the round's B has sounded, however briefly.** Pressing B while the sound is loading or paused isn't enough, unless it's still chosen when the sound comes.
+- Proved: a round is opened to an answer only when the speaker, asked while that round's B was chosen, answers that it has sounded.
+- Only tested: that the speaker answers so just when the audio thread has begun on that B. test/real_sound.mjs mixes presses with a slow load and pauses. The page can't tell if your device is muted.
 
 **Scrolling never changes your guess.** Nor does it move Explore's fault, or start its sound. So a finger or a pen points at the scale when it lifts from a tap, or once it has gone 16 pixels sideways. The mouse points as it's pressed.
 - Only tested: in Chromium's emulation of a finger, with strokes in every direction. A pen and a real phone haven't been tried.
@@ -73,7 +77,7 @@ A perfect listener who went by the dip alone would hit up to 20% of the stronges
 - Only tested: what the hour does to it, and that the button is far from the answer buttons. test/real_sessions.mjs takes back from the largest profile, and presses the button before the page has heard that it's too late.
 
 **A round whose fault has been shown is never answered again.**
-- Proved: an answered round stays answered, and takes no second answer. The next round has newly rolled dice, and takes no answer until B has been chosen. By chance, its fault can be in the same place.
+- Proved: an answered round stays answered, and takes no second answer. The next round has newly rolled dice, and takes no answer until B has sounded. By chance, its fault can be in the same place.
 - Only tested: that "Take back" goes on to the next round.
 
 **Start over erases every answer and every session, including an open one.** It warns of that first. It leaves the set-aside copy of an unreadable profile, which can be repaired by hand. That's tested too.

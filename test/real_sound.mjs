@@ -301,6 +301,26 @@ async function checkHeldFault(send, url, { isPaused, goesBackToA }) {
   await expectAnswerTaken(player)
 }
 
+// B sounds, but the page is too busy to hear of that before the next press. It counts for its own
+// round, and not for a new one.
+async function checkBriefFault(send, url, { next, expectation }) {
+  const player = await openPlayer(send, url, { draws: peakAt1k })
+  await player.press("A: Healthy")
+  await player.record()
+  await player.run(async (next) => {
+    const find = (label) => [...document.querySelectorAll("button")].find((it) => (it.ariaLabel ?? it.textContent) === label)
+    const { postMessage } = MessagePort.prototype
+    await new Promise((resolve) => {
+      MessagePort.prototype.postMessage = function (...args) { postMessage.apply(this, args); resolve() }
+      find("B: Faulty").click()
+    })
+    for (const end = recorder.context.currentTime + 0.1; recorder.context.currentTime < end;);
+    find(next).click()
+  }, next)
+  await pause(500)
+  await expectation(player)
+}
+
 // Whatever is pressed, and whenever the sound is held up, a round is opened just by its own B being
 // chosen while the sound flows. The first hold is on loading, and the rest are pauses.
 async function checkDrawnPresses(send, url, seed) {
@@ -367,6 +387,10 @@ async function check(send, url) {
   await Promise.all(mishaps.map((mishap) => checkMishap(send, url, mishap)))
   await Promise.all([false, true].flatMap((isPaused) =>
     [true, false].map((goesBackToA) => checkHeldFault(send, url, { isPaused, goesBackToA }))))
+  await Promise.all([
+    checkBriefFault(send, url, { next: "A: Healthy", expectation: expectAnswerTaken }),
+    checkBriefFault(send, url, { next: "Whines", expectation: expectNoAnswerTaken }),
+  ])
   await Promise.all([1, 2, 3, 4].map((seed) => checkDrawnPresses(send, url, seed)))
   await checkSilence(send, url, () => delete window.AudioContext)
   await checkSilence(send, url, () => delete BaseAudioContext.prototype.audioWorklet)

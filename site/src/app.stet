@@ -59,8 +59,15 @@ claim before saved.record(kind, band, given) {
     and game.round.has_played_fault
 }
 
-// Only playing B opens a round to an answer, and an answer has only one way into the profile.
-claim never uses Round.note_fault_played except [game.listen_to]
+// A round is opened to an answer only by the sound of its own fault.
+claim before open_once_sounded(asked) {
+  asked == game.round and @screen != :explore and game.side == :faulty
+}
+
+claim never uses game.note_sounded except [open_once_sounded]
+claim never uses Round.note_fault_played except [game.note_sounded]
+
+// An answer has only one way into the profile.
 claim never uses saved.record except [game.answer]
 claim never uses Profile.record except [saved.record]
 claim never uses History.record except [Profile.record]
@@ -129,6 +136,18 @@ task play {
   restart on @heard
 
   Speaker.play(@heard)
+  if @screen != :explore and game.side == :faulty and not game.round.has_played_fault {
+    open_once_sounded(game.round)
+  }
+}
+
+// This outlasts a switch to A, since B counts however briefly it sounded.
+action open_once_sounded(asked: Round) {
+  overlap if running
+
+  claim before game.note_sounded(heard) { heard == asked and Speaker.outcome returned :sounded }
+
+  if await Speaker.outcome() is :sounded { game.note_sounded(asked) }
 }
 
 view Page() {

@@ -13,6 +13,8 @@ pub data FakeSpeaker {}
 
 pub FakeSpeaker is Speaker {
   fn play(self, _scene: Scene?) {}
+
+  fn outcome(self) -> Speaker.outcome { :sounded }
 }
 
 pub fn playing() -> Scene? { (try Speaker.play.calls.last()).args.scene }

@@ -47,7 +47,7 @@ fn deal() -> Round {
 
 pub fn listen_to(side: Side) {
   claim @round.dice == old @round.dice and @round.answer == old @round.answer
-  claim @round.has_played_fault == (old @round.has_played_fault or side == :faulty)
+  claim @round.has_played_fault == old @round.has_played_fault
   claim if side == :faulty { @side == :faulty }
 
   if side == :guessed and @round.guess() is none { return }
@@ -55,8 +55,15 @@ pub fn listen_to(side: Side) {
   if side == :faulty and not @round.has_played_fault {
     // Another tab may have moved the band while this round was waiting.
     @round = Round(saved.profile, @round.dice)
-    @round.note_fault_played()
   }
+}
+
+// B has sounded, as it was in the round `asked`. That takes a moment, so the round may have gone.
+pub fn note_sounded(asked: Round) {
+  claim @round.has_played_fault
+    == (old @round.has_played_fault or (asked.dice == @round.dice and asked.fault == @round.fault))
+
+  if asked.dice == @round.dice and asked.fault == @round.fault { @round.note_fault_played() }
 }
 
 pub fn stop() { @side = none }

@@ -9,15 +9,25 @@ import ./synth { Synth }
 pub port Speaker {
   // Plays a scene until the next call. None is silence.
   play(scene: Scene?)
+
+  // Waits until the latest scene has begun to sound, or a later one has taken its place first.
+  outcome() within forever -> sounded | replaced
 }
 
 pub data BrowserSpeaker {}
 
 pub BrowserSpeaker is Speaker {
   fn play(self, scene: Scene?) { ask_for(scene) }
+
+  fn outcome(self) -> Speaker.outcome { await latest_outcome() }
 }
 
 var wanted: Scene? = none
+
+// Scenes are numbered as they're asked for. These are the latest to have got to each stage.
+var asked = 0
+var sent = 0
+var sounded = 0
 
 // A browser allows sound only after a click or a key press, so this is made for the first scene.
 var audio: AudioContext? = none
@@ -31,7 +41,14 @@ pub live is_silenced = @is_broken or @is_loading or @is_paused
 
 fn ask_for(scene: Scene?) {
   @wanted = scene
+  @asked += 1
   start()
+}
+
+fn latest_outcome() -> Speaker.outcome {
+  number = @asked
+  await until @sounded >= number or @sent > number
+  if @sounded == number { :sounded } else { :replaced }
 }
 
 fn start() {
@@ -90,9 +107,19 @@ task follow_scenes {
   node.connect(context.destination)
   @is_loading = false
   loop {
-    scene = @wanted
-    recipe = scene.map(it => it.recipe())
-    await synth.run((edit it) => it.play(recipe))
-    await until @wanted != scene
+    await until @sounded != @asked and not @is_paused
+    (number, recipe) = (@asked, @wanted.map(it => it.recipe()))
+    is_new = number != @sent
+
+    // These go together, so that a scene can't begin unnoticed just before it's replaced.
+    has_begun = await synth.run((edit it) => {
+      had_begun = it.has_begun()
+      if is_new { it.play(recipe) }
+      had_begun
+    })
+
+    if has_begun { @sounded = @sent }
+    @sent = number
+    if not is_new and not has_begun { await sleep(5ms) }
   }
 }

@@ -27,6 +27,9 @@ pub fn Synth.play(edit self, take recipe: Recipe?) {
   @has_change = true
 }
 
+// Whether any sample has been made of what it was last asked to play.
+pub fn Synth.has_begun(self) -> Bool { not @has_change }
+
 // Every sample that the page plays is written here.
 pub fn Synth.fill(edit self, edit block: [F32]) {
   claim every sample in block { -0.5 <= sample <= 0.5 }

@@ -131,6 +131,19 @@ test "it starts silent, fades in, and fades out to nothing" {
   expect largest(render(edit synth, 0.1)) == 0.0
 }
 
+test "a sound that's waiting for a fade to end hasn't begun" {
+  var synth = Synth()
+  synth.play(loudest(:rinse, none))
+  expect not synth.has_begun()
+  _ = render(edit synth, 0.01)
+  expect synth.has_begun()
+  synth.play(loudest(:drying, none))
+  _ = render(edit synth, 0.03)
+  expect not synth.has_begun()
+  _ = render(edit synth, 0.02)
+  expect synth.has_begun()
+}
+
 test "of several changes during a fade, the last is played" {
   var synth = Synth()
   for recipe in [some(loudest(:rinse, none)), some(loudest(:drying, none)), none] {

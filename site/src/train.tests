@@ -18,6 +18,16 @@ test "nothing can be answered until B has been heard" {
   expect not tab.is_disabled("Lock in") and not tab.is_disabled("I can’t hear it")
 }
 
+test "a B that never sounded opens nothing" {
+  tab = open_tab("/")
+  Speaker.outcome.answer_next(:replaced)
+  tab.click("B: Faulty")
+  tab.click("A: Healthy")
+  expect tab.is_visible("Listen to B before you answer.") and tab.is_disabled("I can’t hear it")
+  _ = listen(tab)
+  expect tab.is_enabled("I can’t hear it")
+}
+
 test "Enter does nothing until there's a guess" {
   tab = open_tab("/")
   _ = listen(tab)
