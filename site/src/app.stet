@@ -59,6 +59,11 @@ claim before saved.record(kind, band, given) {
     and game.round.has_played_fault
 }
 
+// Every new answer is at the strength that its band is due, in the very profile that it joins.
+claim before Profile.record(listener, kind, band, given, _) {
+  given.strength == listener.track(kind, band).strength
+}
+
 // A round is opened to an answer only by the sound of its own fault.
 claim before open_once_sounded(asked) {
   asked == game.round and @screen != :explore and game.side == :faulty

@@ -1,13 +1,15 @@
 // What becomes of a round in one tab while another changes the bands.
 import json
+import random
 import test_tabs { BrowserTab, css, open_tab }
 import ./ears {
-  FakeSpeaker, answer_off_by, deal_until, give_up, heard_fault, listen, open_with, playing, point,
-  practice,
+  FakeSpeaker, answer_off_by, deal_until, give_up, go_on, heard_fault, listen, open_with, playing,
+  point, practice,
 }
+import ./fault { Kind }
+import ./pitch { Band }
 import ./profile { Profile }
 import ./speaker { Speaker }
-import ./pitch
 
 with test_tabs, Speaker = FakeSpeaker {}
 
@@ -105,4 +107,76 @@ test "a change to any band drops a round, but ending a session doesn't, and a re
   second.click("Back to training")
   give_up(second, 1)
   expect first.has_text(css("h2"), "Got it.") and not first.is_visible(notice)
+}
+
+fn ladders(tab: BrowserTab) -> List<Text> { tab.texts(css(".ladder b")) }
+
+// What a tab should be showing, going by the ticket's words.
+data Expected { is_open: Bool = false, is_answered: Bool = false, is_told: Bool = false }
+
+// Hits at the foot of a ladder and misses at its top change no strength, so some bands begin there.
+fn at_both_ends() -> Profile {
+  var profile = Profile()
+  for band in Band.all {
+    practice(edit profile, :peak, band, List.filled(7, some(0)))
+    practice(edit profile, :whine, band, [none])
+  }
+
+  profile
+}
+
+test "whatever two tabs do, a round is dropped just when the other changes a strength after its B" {
+  set_time_limit(120s)
+  tabs = [open_with(at_both_ends()), open_tab("/")]
+  var expected = [Expected {}, Expected {}], rng = random.new(each(1, 2, 3)), drops = 0
+  for _ in 0..60 {
+    mover = rng.below(2)
+    (tab, before, roll) = (tabs[mover], ladders(tabs[mover]), rng.below(24))
+    if roll == 0 and tab.is_visible("End session") {
+      for control in ["End session", "Back to training"] { tab.click(control) }
+      expected[mover].is_answered = false
+    } else if roll == 1 and not kept(tab).answers().is_empty() {
+      for control in ["My chart", "Start over", "Erase", "Train"] { tab.click(control) }
+      expected[mover] = Expected { is_told: expected[mover].is_told }
+    } else if expected[mover].is_answered {
+      if roll < 12 and tab.is_visible("Take back") { tab.click("Take back") } else { go_on(tab) }
+      expected[mover] = Expected {}
+    } else if expected[mover].is_open {
+      tab.click("A: Healthy")
+      hidden = listen(tab)
+      expect hidden.strength == kept(tab).track(hidden.kind, Band.of(hidden.pitch)).strength
+      point(tab, hidden.pitch)
+      tab.click(if roll % 2 == 0 { "Lock in" } else { "I can’t hear it" })
+      expected[mover] = Expected { is_answered: true }
+    } else {
+      tab.click("B: Faulty")
+      expected[mover] = Expected { is_open: true }
+    }
+
+    if ladders(tab) != before and expected[1 - mover].is_open {
+      expected[1 - mover] = Expected { is_told: true }
+      drops += 1
+    }
+
+    for i, shown in tabs {
+      is_answered = shown.count(css(".truth")) == 1
+      is_open = not is_answered and shown.is_enabled("I can’t hear it")
+      expect Expected { is_open, is_answered, is_told: shown.is_visible(notice) } == expected[i]
+    }
+  }
+
+  expect drops >= 2
+}
+
+// A tab that's frozen, or a moment behind, doesn't hear of another's write.
+test "a change to any band that this tab hasn't heard of drops its round as it's answered" {
+  set_time_limit(120s)
+  tab = open_tab("/")
+  point(tab, listen(tab).pitch)
+  var profile = Profile()
+  practice(edit profile, each(Kind.all), each(Band.all), [0])
+  tab.store(:local, "profile", json.encode(profile), is_heard: false)
+  tab.click("Lock in")
+  expect kept(tab) == profile
+  expect_dropped(tab)
 }
