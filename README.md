@@ -51,7 +51,7 @@ A perfect listener who went by the dip alone would hit up to 20% of the stronges
 **An answer changes the difficulty of the band being tested, and no other.**
 - Proved: a miss moves that fault's ladder up two rungs. A hit moves it down one, or two if none of that ladder's kept answers is a miss. Both stop at the ends. The other thirteen ladders are untouched.
 - Proved: a round's fault lies in its band, and is dealt at its ladder's strength. The round takes one answer at most, and only once the speaker says that B has sounded. The page records only that answer, under the fault's own kind and band.
-- Once B has been chosen, a round keeps its strength, even if another tab then moves the ladder, takes an answer back or starts over. Answering it can then spoil that band's figure, as REVIEWS.md shows.
+- Proved: every new answer is at the strength that its ladder is due, in the profile that it's added to. Answers that are already saved aren't held to that.
 - Proved: every answer in a profile is under the band that its fault was in. That's also checked whenever a saved profile is read. If one fails, the page says so and begins again, and the old text is set aside in the browser's storage.
 - Only tested: that the next round is dealt from the saved ladders, and that only an answer, "Take back" and Start over change them.
 
@@ -64,6 +64,11 @@ A perfect listener who went by the dip alone would hit up to 20% of the stronges
 - The sliders for volume and strength are the browser's own, and Chromium moves one to a finger that lands on it, even to scroll.
 
 **A dropped round is no miss.** Reloading, or changing the faults or bands, deals a new round and records nothing, even if B has been heard. That's tested.
+
+**Once B has sounded, an unanswered round is dropped if another tab changes any band's strength,** by an answer, "Take back" or Start over. It's any band, so that a round's staying is no clue. Train then says "New round: another tab changed a band" until B sounds. A result stays. So does a round whose B hasn't sounded, which takes the strength that's now due. Ending a session drops nothing, nor does an answer that leaves its ladder where it was.
+- A tab that missed the change, as a frozen one may, drops its round when you answer, if the strengths still differ.
+- Proved: dropping it records no answer, and deals a round from newly rolled dice.
+- Only tested: when a round is dropped, and the message. Two tabs make random moves, and are checked against the rule after each.
 
 **Taking back an answer makes its round a dropped round.** "Take back" comes with a result, hit or miss, in the tab that gave the answer. It outlasts a look at another screen, and goes when you go on or reload. It asks nothing first. The band's strength and its next step, My chart, the download and the session are then as if you had never answered, in every tab, and a new round is dealt. Train says "Answer taken back" until you next answer in that tab, or reload it. There's no going further back, and no redo.
 

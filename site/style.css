@@ -64,6 +64,10 @@ em { color: var(--kind); font-style: normal; }
 
 .screen-note { position: absolute; inset: 0.55rem 0.8rem auto; margin: 0; color: var(--muted-foreground); font-size: 0.78rem; text-align: center; }
 
+/* This floats over the scale, so that B isn't moved by the press that clears it. */
+.news { position: relative; z-index: 1; pointer-events: none; }
+.news p { position: absolute; inset: 4.5rem 0.75rem auto; width: fit-content; margin: 0 auto; padding: 0.35rem 0.9rem; border: 1px solid var(--noise-lit); border-radius: var(--radius); background: var(--screen); color: var(--noise-lit); text-align: center; }
+
 .controls, .options { display: flex; flex-wrap: wrap; align-items: center; gap: 0.6rem; }
 .controls { margin-top: 1rem; }
 .strength { display: flex; align-items: center; gap: 0.6rem; margin-inline-start: auto; }

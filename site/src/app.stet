@@ -45,11 +45,11 @@ claim before Speaker.play(asked) {
 }
 
 // Rounds are only made by the two functions whose claims vouch for their dice.
-claim never uses Round.new except [game.deal, game.listen_to]
+claim never uses Round.new except [game.deal, game.catch_up]
 claim never uses dice.roll except [game.deal]
 
 // What's recorded is the answer that the round has just taken, under its fault's kind and band.
-claim before saved.record(kind, band, given) {
+claim before saved.record(kind, band, given, dealt) {
   hidden = game.round.fault
   kind == hidden.kind
     and band.covers(hidden.pitch)
@@ -57,6 +57,7 @@ claim before saved.record(kind, band, given) {
     and given.truth == hidden.pitch
     and given.strength == hidden.strength
     and game.round.has_played_fault
+    and dealt == game.round.strengths
 }
 
 // Every new answer is at the strength that its band is due, in the very profile that it joins.

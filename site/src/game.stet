@@ -22,6 +22,9 @@ pub var is_exaggerated = false
 // Whether this tab's latest answer was taken back.
 pub var has_taken_back = false
 
+// Whether another tab's change has dropped a round here, and B hasn't sounded since.
+pub var was_overtaken = false
+
 pub live scene = @side.map(it => @round.scene(it, @is_exaggerated, saved.settings.volume))
 
 // An answer that's given in silence would spoil the chart.
@@ -52,10 +55,6 @@ pub fn listen_to(side: Side) {
 
   if side == :guessed and @round.guess() is none { return }
   @side = side
-  if side == :faulty and not @round.has_played_fault {
-    // Another tab may have moved the band while this round was waiting.
-    @round = Round(saved.profile, @round.dice)
-  }
 }
 
 // B has sounded, as it was in the round `asked`. That takes a moment, so the round may have gone.
@@ -63,7 +62,9 @@ pub fn note_sounded(asked: Round) {
   claim @round.has_played_fault
     == (old @round.has_played_fault or (asked.dice == @round.dice and asked.fault == @round.fault))
 
-  if asked.dice == @round.dice and asked.fault == @round.fault { @round.note_fault_played() }
+  if asked.dice != @round.dice or asked.fault != @round.fault { return }
+  @round.note_fault_played()
+  @was_overtaken = false
 }
 
 pub fn stop() { @side = none }
@@ -76,7 +77,8 @@ pub fn answer(guess: Pitch?) {
   if not @can_answer { return }
   given = @round.settle(guess) else return
   @pointed = guess
-  @recorded = saved.record(@round.dice.kind, @round.dice.band, given)
+  @recorded = saved.record(@round.dice.kind, @round.dice.band, given, @round.strengths)
+  if @recorded is none { return drop_overtaken_round() }
   @has_taken_back = false
 }
 
@@ -100,6 +102,14 @@ pub fn next_round() {
   if @side is not none { @side = :plain }
 }
 
+fn drop_overtaken_round() {
+  claim saved.record never called
+  claim last deal returned dealt and identical(@round, dealt) and not @round.has_played_fault
+
+  next_round()
+  @was_overtaken = true
+}
+
 // A result has been read by the time that its session is summed up. An unanswered round stays.
 pub fn leave_ended_session() {
   claim if old @round.answer is none { identical(@round, old @round) }
@@ -118,4 +128,20 @@ task follow_choices {
     await until @choices != chosen
     if @round.answer is none { next_round() }
   }
+}
+
+// This tab deals a new round whenever it changes a band itself, so only another tab does this. Any
+// band counts, since a round that stayed would otherwise be a clue.
+task follow_strengths {
+  loop {
+    await until @round.answer is none and @round.strengths != saved.profile.strengths()
+    if @round.has_played_fault { drop_overtaken_round() } else { catch_up() }
+  }
+}
+
+// Nothing has been heard of this round's fault, so it stays, at the strength that's now due.
+fn catch_up() {
+  claim @round.dice == old @round.dice
+
+  @round = Round(saved.profile, @round.dice)
 }

@@ -2,7 +2,7 @@ import clock { FakeClock }
 import json
 import random
 import test_tabs { BrowserTab, css, open_tab }
-import ./ears { FakeSpeaker, answer_off_by, go_on, heard_fault, listen, percent, point }
+import ./ears { FakeSpeaker, answer_off_by, go_on, heard_fault, listen, percent, playing, point }
 import ./fault { Fault, Kind }
 import ./pitch { Band }
 import ./profile { Profile }
@@ -80,7 +80,7 @@ test "whatever two tabs do, each hides a fault of a kind and in a band that it s
   for _ in 0..25 {
     (is_first, move) = (rng.chance(0.5), moves[rng.below(moves.size)])
     (mover, other) = if is_first { (tabs[0], tabs[1]) } else { (tabs[1], tabs[0]) }
-    waiting = heard_in(other)
+    (waiting, due) = (heard_in(other), other.texts(css(".ladder b")))
     match move {
       :choose_hunt(hunt) => mover.click(hunt.label)
       :choose_range(range) => mover.click(range.label)
@@ -92,7 +92,9 @@ test "whatever two tabs do, each hides a fault of a kind and in a band that it s
       }
     }
 
-    if move is :answer | :turn_down { expect heard_in(other) == waiting }
+    has_moved = other.texts(css(".ladder b")) != due
+    expect other.is_visible("New round: another tab changed a band") == has_moved
+    if move is :answer | :turn_down and not has_moved { expect heard_in(other) == waiting }
     for tab in tabs {
       hidden = heard_in(tab)
       expect not tab.texts(css(".resting > span")).has(Band.of(hidden.pitch).label)
@@ -108,8 +110,10 @@ fn heard_in(tab: BrowserTab) -> Fault {
   listen(tab)
 }
 
-test "two tabs that answer at the same time both count" {
+test "two tabs that answer at the same time both count, if the first moves no band" {
   (first, second) = (open_tab("/"), open_tab("/"))
+  first.store(:local, "profile", json.encode(Profile()).replace(`"strength":14`, `"strength":0`))
+  second.reload()
   point(first, listen(first).pitch)
   point(second, listen(second).pitch)
   first.click("Lock in")
@@ -121,13 +125,18 @@ test "two tabs that answer at the same time both count" {
 
 test "a round that was waiting is played at the strength that another tab has reached" {
   tab = open_tab("/")
+  tab.click("A: Healthy")
+  point(tab, 0)
+  sound = playing()
   tab.store(:local, "profile", json.encode(Profile()).replace(`"strength":14`, `"strength":3`))
+  expect playing() == sound and tab.texts(css(".marker")) == ["1.00 kHz"]
+  expect not tab.is_visible("New round: another tab changed a band")
   expect listen(tab).strength == 3
 
-  // Once it's been heard, it stays as it was.
+  // Once it's been heard, it's dropped instead.
   tab.store(:local, "profile", json.encode(Profile()))
-  tab.click("A: Healthy")
-  expect listen(tab).strength == 3
+  expect tab.is_visible("New round: another tab changed a band") and playing() != sound
+  expect listen(tab).strength == 14
 }
 
 // Every track is full, and has a strength of its own, so a slip in any of them shows.

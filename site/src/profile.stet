@@ -1,7 +1,7 @@
 // All that's known about one listener: a track for each kind of fault in each band, and their
 // sessions. They're saved as one value, so no answer can reach one without the other.
 import json { Json }
-import ./fault { Kind, faintest, strongest }
+import ./fault { Kind, Strength, faintest, strongest }
 import ./feedback { Shift }
 import ./history { History, Place }
 import ./pitch { Band }
@@ -48,6 +48,20 @@ pub fn Profile.track(self, kind: Kind, band: Band) -> read Track {
   claim every answer in result.answers { band.center - 6 <= answer.truth <= band.center + 5 }
 
   @tracks[position(kind, band)]
+}
+
+// The strength that each kind of fault is due at, in each band.
+pub type Strengths { rungs: List<Strength> }
+  claim @rungs.size == track_count
+
+pub fn Strengths.at(self, kind: Kind, band: Band) -> Strength { @rungs[position(kind, band)] }
+
+pub fn Profile.strengths(self) -> Strengths {
+  claim every kind: Kind {
+    every band: Band { result.at(kind, band) == @track(kind, band).strength }
+  }
+
+  Strengths { rungs: @tracks.map(it => it.strength) }
 }
 
 // All that one answer changed, as it was before and after. The earlier track is kept whole, since a

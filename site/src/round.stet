@@ -2,7 +2,7 @@
 import ./dice { Dice }
 import ./fault { Fault, Strength, strongest }
 import ./pitch { Pitch }
-import ./profile { Profile }
+import ./profile { Profile, Strengths }
 import ./scene { Scene, Volume }
 import ./track { Answer }
 
@@ -16,11 +16,15 @@ pub table Side | letter: Str | label: Str {
 pub type Round {
   pub readonly dice: Dice,
   pub readonly fault: Fault,
+
+  // Every band's strength when the round was dealt.
+  pub readonly strengths: Strengths,
   pub readonly has_played_fault: Bool = false,
   pub readonly answer: Answer? = none,
 }
   // The fault is in the band that the answer will be put down to.
   claim @dice.band.covers(@fault.pitch) and @fault.kind == @dice.kind
+  claim @fault.strength == @strengths.at(@dice.kind, @dice.band)
   claim @has_played_fault or @answer is none
 
   // Nothing changes a round's dice or its fault, or takes back its answer.
@@ -32,9 +36,11 @@ pub fn Round.new(profile: Profile, dice: Dice) -> Round {
   claim result.dice == dice and result.answer is none and not result.has_played_fault
   claim result.fault.pitch == dice.band.center - 6 + dice.offset
   claim result.fault.strength == profile.track(dice.kind, dice.band).strength
+  claim result.strengths == profile.strengths()
 
   strength = profile.track(dice.kind, dice.band).strength
-  Round { dice, fault: Fault { kind: dice.kind, pitch: dice.band.pitch_at(dice.offset), strength } }
+  fault = Fault { kind: dice.kind, pitch: dice.band.pitch_at(dice.offset), strength }
+  Round { dice, fault, strengths: profile.strengths() }
 }
 
 pub fn Round.note_fault_played(edit self) { @has_played_fault = true }

@@ -2,7 +2,7 @@
 import storage
 import ./fault { Kind }
 import ./pitch { Band }
-import ./profile { Profile, Recorded, Undo }
+import ./profile { Profile, Recorded, Strengths, Undo }
 import ./scene { Volume }
 import ./settings { Hunt, Range, Settings }
 import ./track { Answer }
@@ -20,12 +20,15 @@ pub fn set_hunt(hunt: Hunt) { @settings_slot.change(it => it.hunt = hunt) }
 
 pub fn set_range(range: Range) { @settings_slot.change(it => it.range = range) }
 
-// Another tab may have moved the band since the round was dealt, so this says what really changed.
-pub fn record(kind: Kind, band: Band, answer: Answer) -> Recorded {
-  proved require band.covers(answer.truth)
+// Records nothing if any band has moved since the round was `dealt`, which another tab may have
+// done a moment ago.
+pub fn record(kind: Kind, band: Band, answer: Answer, dealt: Strengths) -> Recorded? {
+  proved require band.covers(answer.truth) and answer.strength == dealt.at(kind, band)
 
   now = Clock.now()
-  @profile_slot.change(it => it.record(kind, band, answer, now))
+  @profile_slot.change(it => {
+    if it.strengths() == dealt { some(it.record(kind, band, answer, now)) } else { none }
+  })
 }
 
 // Returns false if it's too late, which another tab may have made it a moment ago.

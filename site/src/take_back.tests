@@ -212,10 +212,9 @@ test "an answer that's taken back doesn't keep its session open" {
 
 test "of two tabs that have both answered, only the later can take back, and then the earlier" {
   (first, second) = (open_tab("/"), open_tab("/"))
-  for tab in [first, second] { _ = listen(tab) }
-  first.click("I can’t hear it")
+  slip(first)
   after_first = kept(first)
-  second.click("I can’t hear it")
+  slip(second)
   expect not first.is_visible("Take back") and first.has_text(css("h2"), "That one got away.")
   second.click("Take back")
   expect kept(first) == after_first

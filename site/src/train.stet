@@ -43,6 +43,9 @@ pub view Train(on.summary: SessionId) {
         on.stop={game.stop()}
       />
     </div>
+    <div class="news" role="status">
+      if game.was_overtaken { <p>"New round: another tab changed a band"</p> }
+    </div>
     <Scale on.go_on={go_on()}/>
     <Ladders/>
     <footer class="controls"><Options/><Actions on.go_on={go_on()}/></footer>

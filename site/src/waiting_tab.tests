@@ -180,3 +180,33 @@ test "a change to any band that this tab hasn't heard of drops its round as it's
   expect kept(tab) == profile
   expect_dropped(tab)
 }
+
+test "a full disk isn't taken for another tab" {
+  tab = open_tab("/")
+  give_up(tab, 1)
+  tab.set_storage_full(true)
+  for turn in 0..4 {
+    if turn == 3 { tab.set_storage_full(false) }
+    _ = answer_off_by(tab, 0)
+    expect tab.has_text(css("h2"), "Got it.")
+    go_on(tab)
+    expect not tab.is_visible(notice)
+  }
+}
+
+test "the notice fits a phone, and nothing moves when it goes" {
+  set_time_limit(120s)
+  tab = open_tab("/")
+  width = each(320, 390, 1280)
+  tab.resize(width, 700)
+  _ = listen(tab)
+  tab.store(:local, "profile", json.encode(after_peaks(List.filled(13, some(0)))))
+  words = tab.bounding_box(css(".news p"))
+  expect words.y + words.height < 700.0
+    and not words.overlaps(tab.bounding_box(css(".screen-note")))
+  expect not tab.overflows_horizontally(css("html"))
+  controls = ["B: Faulty", "Frequency"]
+  places = controls.map(it => tab.bounding_box(it))
+  _ = listen(tab)
+  expect controls.map(it => tab.bounding_box(it)) == places
+}
