@@ -10,8 +10,9 @@ import { extname, join } from "node:path"
 
 const { SITE, SKIP_FILE, CHROME_PATH = "chromium" } = process.env
 
-function serveSite(scripts) {
+function serveSite(scripts, network) {
   return createServer((request, response) => {
+    if (network.fail) return network.fail(response)
     if (request.url in scripts) {
       return response.writeHead(200, { "content-type": "text/javascript" }).end(scripts[request.url])
     }
@@ -60,13 +61,14 @@ export async function open(send, url, setUp, options, width) {
 }
 
 // Runs `check`, which gets the first two arguments for `open`. `scripts` are served beside the site.
+// Its third is the network. While that has a function `fail`, every response is left to it.
 export async function inChromium(check, scripts = {}) {
   if (spawnSync(CHROME_PATH, ["--version"]).error) {
     writeFileSync(SKIP_FILE, "Chromium wasn't found")
     process.exit(0)
   }
 
-  const server = serveSite(scripts), profile = mkdtempSync(join(tmpdir(), "chromium-"))
+  const network = {}, server = serveSite(scripts, network), profile = mkdtempSync(join(tmpdir(), "chromium-"))
   const flags = [
     "--headless", "--no-sandbox", "--remote-debugging-pipe", `--user-data-dir=${profile}`,
     "--force-prefers-reduced-motion",  // Several pages play at once, and drawing them would be slow.
@@ -76,7 +78,7 @@ export async function inChromium(check, scripts = {}) {
   try {
     await once(server, "listening")
     const url = `http://127.0.0.1:${server.address().port}/`
-    await Promise.race([check(connectTo(browser), url), tooLong])
+    await Promise.race([check(connectTo(browser), url, network), tooLong])
   } finally {
     browser.kill()
     await once(browser, "exit")

@@ -363,6 +363,30 @@ async function checkDrawnPresses(send, url, seed) {
   }
 }
 
+const warning = () => document.querySelector(".alert")?.textContent
+
+async function expectLoadFailure(player) {
+  await expectSoon(player, "the page should warn", warning)
+  assert.equal(await player.run(warning), "The sound couldn’t be loaded. Check your connection, and press A or B to try again.")
+}
+
+// The connection is down at the first press. Once it's back, B plays the round that was dealt.
+async function checkFailedDownload(send, url, network) {
+  const player = await openPlayer(send, url, { draws: peakAt1k })
+  await player.press("Train")
+  network.fail = (response) => response.destroy()
+  await player.press("B: Faulty")
+  await expectLoadFailure(player)
+  await expectNoAnswerTaken(player)
+
+  delete network.fail
+  await player.press("B: Faulty")
+  await expectSoon(player, "the warning should go", `() => !(${warning})()`)
+  assert((await player.record()).peak > 0.01, "B should be heard")
+  await expectAnswerTaken(player)
+  assert.equal(await player.revealedHertz(), 1000)
+}
+
 // A page that can't make sound says so, and takes no answers.
 async function checkSilence(send, url, breakSound) {
   const run = await open(send, url, breakSound)
@@ -378,7 +402,7 @@ async function checkSilence(send, url, breakSound) {
   assert.deepEqual(buttons, [true, true])
 }
 
-async function check(send, url) {
+async function check(send, url, network) {
   await Promise.all([
     checkRandomRound(send, url),
     ...loadedRounds.map((round) => checkLoadedRound(send, url, round)),
@@ -392,6 +416,7 @@ async function check(send, url) {
     checkBriefFault(send, url, { next: "Whines", expectation: expectNoAnswerTaken }),
   ])
   await Promise.all([1, 2, 3, 4].map((seed) => checkDrawnPresses(send, url, seed)))
+  await checkFailedDownload(send, url, network)
   await checkSilence(send, url, () => delete window.AudioContext)
   await checkSilence(send, url, () => delete BaseAudioContext.prototype.audioWorklet)
 }
