@@ -387,6 +387,55 @@ async function checkFailedDownload(send, url, network) {
   assert.equal(await player.revealedHertz(), 1000)
 }
 
+const failures = {
+  dropped: (response) => response.destroy(),
+  refused: (response) => response.writeHead(503).end(),
+  "cut short": (response) => response.writeHead(200, { "content-type": "text/javascript" }).write("//", () => response.destroy()),
+  "a login page": (response) => response.writeHead(200, { "content-type": "text/html" }).end("<h1>Log in</h1>"),
+}
+
+const retries = [["B: Faulty"], ["A: Healthy"], ["Stop", "B: Faulty"], ["Explore", "A: Healthy"]]
+
+// Runs in the page, and lists the audio contexts that it makes.
+function watchContexts() {
+  window.contexts = []
+  window.AudioContext = class extends AudioContext {
+    constructor(options) {
+      super(options)
+      contexts.push(this)
+      const addModule = this.audioWorklet.addModule.bind(this.audioWorklet)
+      this.audioWorklet.addModule = (...args) => addModule(...args).finally(() => { this.hasTried = true })
+    }
+  }
+}
+
+// However the download fails, and however often, doing as the page says brings the sound.
+async function checkRetries(send, url, network, [name, fail]) {
+  const players = await Promise.all(retries.map(() => openPlayer(send, url, {})))
+  const inEach = (step) => Promise.all(players.map((player, i) => step(player, retries[i], i)))
+  await inEach(async (player) => { await player.press("Train"); await player.run(watchContexts) })
+  network.fail = fail
+  await inEach(async (player, _, i) => {
+    for (let tries = 0; tries <= i; tries++) {
+      await player.press("B: Faulty")
+      await player.run(async () => { await until(() => contexts.every((it) => it.hasTried)) })
+      await pause(100)
+      await expectLoadFailure(player)
+    }
+  })
+
+  delete network.fail
+  await inEach(async (player, labels) => {
+    for (const label of labels) await player.press(label)
+    await expectSoon(player, `${labels} should bring the sound, after ${name}`, `() => !(${warning})()`)
+    await player.run(async () => { await until(() => window.recorder?.context.state === "running") })
+
+    // A browser allows a page only a few.
+    assert.equal(await player.run(() => contexts.filter((it) => it.state !== "closed").length), 1)
+  })
+  await inEach((player) => player.press("Stop"))
+}
+
 // A page that can't make sound says so, and takes no answers.
 async function checkSilence(send, url, breakSound) {
   const run = await open(send, url, breakSound)
@@ -400,6 +449,7 @@ async function checkSilence(send, url, breakSound) {
     return [...document.querySelectorAll(".actions button")].map((button) => button.disabled)
   })
   assert.deepEqual(buttons, [true, true])
+  assert.equal(await run(warning), "This browser couldn’t start the sound. The page needs Web Audio, and an https address.")
 }
 
 async function check(send, url, network) {
@@ -417,6 +467,7 @@ async function check(send, url, network) {
   ])
   await Promise.all([1, 2, 3, 4].map((seed) => checkDrawnPresses(send, url, seed)))
   await checkFailedDownload(send, url, network)
+  for (const failure of Object.entries(failures)) await checkRetries(send, url, network, failure)
   await checkSilence(send, url, () => delete window.AudioContext)
   await checkSilence(send, url, () => delete BaseAudioContext.prototype.audioWorklet)
 }
