@@ -59,6 +59,8 @@ A perfect listener who went by the dip alone would hit up to 20% of the stronges
 - Proved: a round is opened to an answer only when the speaker, asked while that round's B was chosen, answers that it has sounded.
 - Only tested: that the speaker answers so just when the audio thread has begun on that B. test/real_sound.mjs mixes presses with a slow load and pauses. The page can't tell if your device is muted.
 
+**If the sound can't be downloaded, the page says so, and the next press tries again,** with the same round. That's tested in Chromium, on four kinds of failure. If a newer release has replaced the site's files meanwhile, it may take a reload.
+
 **Scrolling never changes your guess.** Nor does it move Explore's fault, or start its sound. So a finger or a pen points at the scale when it lifts from a tap, or once it has gone 16 pixels sideways. The mouse points as it's pressed.
 - Only tested: in Chromium's emulation of a finger, with strokes in every direction. A pen and a real phone haven't been tried.
 - The sliders for volume and strength are the browser's own, and Chromium moves one to a finger that lands on it, even to scroll.

@@ -15,7 +15,7 @@ import ./round { Round, Side }
 import ./saved
 import ./scene { quietest }
 import ./session { SessionId }
-import ./speaker { BrowserSpeaker, Speaker }
+import ./speaker { BrowserSpeaker, Speaker, Trouble }
 import ./train { Train }
 
 with Speaker = BrowserSpeaker {}
@@ -194,16 +194,19 @@ view Page() {
 }
 
 view Troubles() {
-  if speaker.is_broken {
-    <p class="alert danger" role="alert">
-      "This browser couldn’t start the sound. The page needs Web Audio, and an https address."
-    </p>
+  if speaker.trouble is some(trouble) {
+    <p class="alert danger" role="alert">{advice_for(trouble)}</p>
   }
   if saved.is_damaged {
     <p class="alert warning" role="alert">
       "Your saved answers couldn’t be read, so the chart begins again."
     </p>
   }
+}
+
+table advice_for(trouble: Trouble) -> Str {
+  :unsupported => "This browser couldn’t start the sound. The page needs Web Audio, and an https address."
+  :not_loaded  => "The sound couldn’t be loaded. Check your connection, and press A or B to try again."
 }
 
 view VolumeSlider() {

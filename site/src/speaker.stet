@@ -34,10 +34,14 @@ var audio: AudioContext? = none
 
 var is_loading = false
 var is_paused = false
-pub var is_broken = false
+
+// Why the last try at starting the sound failed. It stays until a try succeeds.
+pub type Trouble = unsupported | not_loaded
+
+pub var trouble: Trouble? = none
 
 // Whether sound has been asked for and can't be heard, for now or for good.
-pub live is_silenced = @is_broken or @is_loading or @is_paused
+pub live is_silenced = @trouble is not none or @is_loading or @is_paused
 
 fn ask_for(scene: Scene?) {
   @wanted = scene
@@ -55,7 +59,7 @@ fn start() {
   if @wanted is none { return }
   if @audio is none {
     @audio = open()
-    @is_broken = @audio is none
+    if @audio is none { @trouble = :unsupported }
     @is_loading = true
   }
 
@@ -73,6 +77,15 @@ action wake() {
 
   context = @audio else return
   await context.resume() catch _ {}
+}
+
+// A context remembers a failed download for good, so the next press has to begin with a new one.
+action discard(context: AudioContext) {
+  overlap if running
+
+  @trouble = :not_loaded
+  @audio = none
+  await context.close() catch _ {}
 }
 
 // A phone suspends the context for a call, and doesn't always bring it back. Pressing the side
@@ -100,11 +113,12 @@ task follow_scenes {
 
   context = @audio else return
   var (node, synth) = await sound.keep(context, () => Synth(), Synth.fill) else {
-    @is_broken = true
+    if context.supports("audioWorklet") { discard(context) } else { @trouble = :unsupported }
     return
   }
 
   node.connect(context.destination)
+  @trouble = none
   @is_loading = false
   loop {
     await until @sounded != @asked and not @is_paused
