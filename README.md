@@ -57,7 +57,7 @@ A perfect listener who went by the dip alone would hit up to 20% of the stronges
 
 **No answer is taken until the round's B has sounded, however briefly.** Pressing B while the sound is loading or paused isn't enough, unless it's still chosen when the sound comes.
 - Proved: a round is opened to an answer only when the speaker, asked while that round's B was chosen, answers that it has sounded.
-- Only tested: that the speaker answers so just when the audio thread has begun on that B. test/real_sound.mjs mixes presses with a slow load and pauses. The page can't tell if your device is muted.
+- Only tested: that the speaker answers so just when the audio thread has begun on that B. test/real_silence.mjs mixes presses with a slow load and pauses. The page can't tell if your device is muted.
 
 **If the sound can't be downloaded, the page says so, and the next press tries again,** with the same round. That's tested in Chromium, on four kinds of failure. If a newer release has replaced the site's files meanwhile, it may take a reload.
 
@@ -116,7 +116,7 @@ A perfect listener who went by the dip alone would hit up to 20% of the stronges
 - A band with no hit gets no sensitivity figure, other than "over 15 dB".
 - Start over erases only after you confirm.
 
-**Only tested:** the sensitivity figures, which are tried on simulated listeners who guess, improve, slip or hold steady. It's also only tested that a fault has the lift and the frequency that the page says. The lift is checked for every fault from its spectrum, and for a few from their samples. test/real_sound.mjs checks in Chromium that no answer is taken while the sound is loading, paused or broken. Page tests listen through a fake speaker. Nobody has listened to it by ear yet.
+**Only tested:** the sensitivity figures, which are tried on simulated listeners who guess, improve, slip or hold steady. It's also only tested that a fault has the lift and the frequency that the page says. The lift is checked for every fault from its spectrum, and for a few from their samples. test/real_silence.mjs checks in Chromium that no answer is taken while the sound is loading, paused or broken. Page tests listen through a fake speaker. Nobody has listened to it by ear yet.
 
 ## What the brief left open
 
