@@ -16,7 +16,12 @@ It's written in Stet, whose pages are experimental, and it has only been tried i
 - **My chart.** See your sensitivity in each band, with octave mix-ups and any habit of guessing high or low beside it. You can download your answers, or start over.
 - **Progress.** See whether you're improving, follow one band from session to session, and open the summary of any of your latest 500 sessions.
 
-Press `?` for the keys.
+Press `?` for the help, which opens at its title and ends with the keys.
+
+It has some limits:
+- Progress's verdict is less sure when few bands qualify. With Peaks and 125–1k, it told 5 of 12 simulated listeners with steady hearing that they were "keener" or "less keen" at some point in 40 sessions.
+- A slow double tap on "Lock in" can skip the result. A second tap is ignored for only half a second, and then lands on "Next round". The answer stays recorded, and can no longer be taken back.
+- Forced colors, as in Windows' contrast themes, blank the scale but for its labels.
 
 ## The rules, and how they're checked
 
@@ -69,8 +74,8 @@ A perfect listener who went by the dip alone would hit up to 20% of the stronges
 
 **Once B has sounded, an unanswered round is dropped if another tab changes any band's strength,** by an answer, "Take back" or Start over. It's any band, so that a round's staying is no clue. Train then says "New round: another tab changed a band" until B sounds. A result stays. So does a round whose B hasn't sounded, which takes the strength that's now due. Ending a session drops nothing, nor does an answer that leaves its ladder where it was.
 - A tab that missed the change, as a frozen one may, drops its round when you answer, if the strengths still differ.
-- Proved: dropping it records no answer, and deals a round from newly rolled dice.
-- Only tested: when a round is dropped, and the message. Two tabs make random moves, and are checked against the rule after each.
+- Proved: the step that drops it records no answer, and deals a round from newly rolled dice.
+- Only tested: when a round is dropped, that an answer which comes too late is left out, and the message. Two tabs make random moves, and are checked against the rule after each.
 
 **Taking back an answer makes its round a dropped round.** "Take back" comes with a result, hit or miss, in the tab that gave the answer. It outlasts a look at another screen, and goes when you go on or reload. It asks nothing first. The band's strength and its next step, My chart, the download and the session are then as if you had never answered, in every tab, and a new round is dealt. Train says "Answer taken back" until you next answer in that tab, or reload it. There's no going further back, and no redo.
 

@@ -1,5 +1,7 @@
 # Reviews
 
+The four bugs below have since been fixed, and B now has to sound before it takes an answer. README.md says what holds today.
+
 ## 2027-01-09, of a893104
 
 I tried the built page in Chromium, with loaded dice where a case needed a known fault.
