@@ -159,6 +159,7 @@ async function checkBriefFault(send, url, { next, expectation }) {
 // chosen while the sound flows. The first hold is on loading, and the rest are pauses.
 async function checkDrawnPresses(send, url, seed) {
   const player = await openPlayer(send, url, { draws: peakAt1k })
+  await expectSoon(player, "the page should be drawn", () => document.querySelector(".hint"))
   await player.run(prepareToHold)
   const state = { side: null, isHeld: false, hasSounded: false, hunt: "Both" }
   const moves = {
