@@ -1,6 +1,8 @@
 import test_tabs { css, open_tab }
-import ./ears { FakeSpeaker, percent, point }
+import ./fake_speaker { FakeSpeaker }
+import ./readings { percent }
 import ./speaker { Speaker }
+import ./steps { point }
 
 with test_tabs, Speaker = FakeSpeaker {}
 

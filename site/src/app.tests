@@ -1,9 +1,10 @@
 import json
 import random
 import test_tabs { BrowserTab, css, open_tab, wait }
-import ./ears { FakeSpeaker, answer_off_by, heard_fault, listen, playing }
+import ./fake_speaker { FakeSpeaker, heard_fault, playing }
 import ./fault { Fault }
 import ./profile { Profile }
+import ./steps { answer_off_by, listen }
 
 with test_tabs, Speaker = FakeSpeaker {}
 

@@ -1,5 +1,6 @@
 import test_tabs { css, open_tab }
-import ./ears { FakeSpeaker, drawn_fault, heard_fault, playing }
+import ./fake_speaker { FakeSpeaker, heard_fault, playing }
+import ./readings { drawn_fault }
 import ./speaker { Speaker }
 
 with test_tabs, Speaker = FakeSpeaker {}

@@ -2,12 +2,14 @@ import clock { FakeClock }
 import json
 import random
 import test_tabs { BrowserTab, css, open_tab }
-import ./ears { FakeSpeaker, answer_off_by, go_on, heard_fault, listen, percent, playing, point }
+import ./fake_speaker { FakeSpeaker, heard_fault, playing }
 import ./fault { Fault, Kind }
 import ./pitch { Band }
 import ./profile { Profile }
+import ./readings { percent }
 import ./settings { Hunt, Range }
 import ./speaker { Speaker }
+import ./steps { answer_off_by, go_on, listen, point }
 import ./track { Answer }
 
 with test_tabs, Speaker = FakeSpeaker {}

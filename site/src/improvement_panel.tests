@@ -1,6 +1,6 @@
 import json
 import test_tabs { BrowserTab, css, open_tab }
-import ./ears { FakeSpeaker }
+import ./fake_speaker { FakeSpeaker }
 import ./profile { Profile }
 import ./sensitivity { Sensitivity }
 import ./speaker { Speaker }

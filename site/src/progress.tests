@@ -1,7 +1,9 @@
 import test_tabs { BrowserTab, css, open_tab }
-import ./ears { FakeSpeaker, give_up, mixed_errors, open_with, practice }
+import ./fake_speaker { FakeSpeaker }
+import ./fixtures { mixed_errors, practice }
 import ./profile { Profile }
 import ./speaker { Speaker }
+import ./steps { answer_off_by, deal_until, give_up, open_with }
 import ./track { Answer }
 
 with test_tabs, Speaker = FakeSpeaker {}
@@ -65,8 +67,8 @@ test "answers from before sessions belong to none, and count in each one's figur
   tab.click("Progress")
   expect column(tab, 2).is_empty()
   tab.click("Start training")
-  ears.deal_until(tab, :whine, :hz4000)
-  _ = ears.answer_off_by(tab, 0)
+  deal_until(tab, :whine, :hz4000)
+  _ = answer_off_by(tab, 0)
   tab.click("End session")
   expect tab.texts(css(".shifts tbody tr > *")) == ["Whines at 4 kHz", "12.0 dB", "8.0 dB"]
   tab.click("All sessions")

@@ -1,8 +1,10 @@
 import json
 import test_tabs { BrowserTab, css, open_tab }
-import ./ears { FakeSpeaker, answer_off_by, listen, playing, practice }
+import ./fake_speaker { FakeSpeaker, playing }
+import ./fixtures { practice }
 import ./profile { Profile }
 import ./speaker { Speaker }
+import ./steps { answer_off_by, listen }
 
 with test_tabs, Speaker = FakeSpeaker {}
 

@@ -1,7 +1,8 @@
 import json
 import test_tabs { BrowserTab, css, open_tab, wait }
-import ./ears { FakeSpeaker, answer_off_by, give_up, listen }
+import ./fake_speaker { FakeSpeaker }
 import ./speaker { Speaker }
+import ./steps { answer_off_by, give_up, listen }
 
 with test_tabs, Speaker = FakeSpeaker {}
 

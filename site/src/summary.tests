@@ -1,11 +1,10 @@
 import clock { FakeClock }
 import test_tabs { BrowserTab, css, open_blank_tab, open_tab, wait }
-import ./ears {
-  FakeSpeaker, answer_off_by, deal_until, give_up, listen, mixed_errors, open_with, playing,
-  practice,
-}
+import ./fake_speaker { FakeSpeaker, playing }
+import ./fixtures { mixed_errors, practice }
 import ./profile { Profile }
 import ./speaker { Speaker }
+import ./steps { answer_off_by, deal_until, give_up, listen, open_with }
 
 with test_tabs, Speaker = FakeSpeaker {}
 

@@ -1,13 +1,13 @@
 import json
 import test_tabs { BrowserTab, css, open_tab, wait }
-import ./ears {
-  FakeSpeaker, answer_off_by, deal_until, drawn_fault, give_up, heard_fault, listen, open_with,
-  playing, point, practice,
-}
+import ./fake_speaker { FakeSpeaker, heard_fault, playing }
 import ./fault { Kind }
+import ./fixtures { practice }
 import ./pitch { Band }
 import ./profile { Profile }
+import ./readings { drawn_fault }
 import ./speaker { Speaker }
+import ./steps { answer_off_by, deal_until, give_up, listen, open_with, point }
 
 with test_tabs, Speaker = FakeSpeaker {}
 

@@ -2,10 +2,11 @@
 import math { tau }
 import random
 import test_tabs { BrowserTab, css, open_blank_tab, wait }
-import ./ears { FakeSpeaker, deal_until, heard_fault, listen, playing }
-import ./speaker { Speaker }
-import ./trace
+import ./fake_speaker { FakeSpeaker, heard_fault, playing }
 import ./pitch
+import ./speaker { Speaker }
+import ./steps { deal_until, listen }
+import ./trace
 
 with test_tabs, Speaker = FakeSpeaker {}
 

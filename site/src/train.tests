@@ -1,9 +1,9 @@
 import test_tabs { css, open_tab }
-import ./ears {
-  FakeSpeaker, answer_off_by, drawn_fault, go_on, heard_fault, listen, percent, playing, point,
-}
+import ./fake_speaker { FakeSpeaker, heard_fault, playing }
 import ./fault { Fault }
+import ./readings { drawn_fault, percent }
 import ./speaker { Speaker }
+import ./steps { answer_off_by, go_on, listen, point }
 
 with test_tabs, Speaker = FakeSpeaker {}
 

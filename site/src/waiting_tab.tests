@@ -2,14 +2,13 @@
 import json
 import random
 import test_tabs { BrowserTab, css, open_tab }
-import ./ears {
-  FakeSpeaker, answer_off_by, deal_until, give_up, go_on, heard_fault, listen, open_with, playing,
-  point, practice,
-}
+import ./fake_speaker { FakeSpeaker, heard_fault }
 import ./fault { Kind }
+import ./fixtures { practice }
 import ./pitch { Band }
 import ./profile { Profile }
 import ./speaker { Speaker }
+import ./steps { answer_off_by, deal_until, give_up, go_on, listen, open_with, point }
 
 with test_tabs, Speaker = FakeSpeaker {}
 
