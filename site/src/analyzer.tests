@@ -1,6 +1,6 @@
 import test_tabs { css, open_tab }
 import ./fake_speaker { FakeSpeaker }
-import ./readings { percent }
+import ./readings { markers, percent }
 import ./speaker { Speaker }
 import ./steps { point }
 
@@ -14,7 +14,7 @@ test "the keys move along the scale, and stop at its ends" {
     ("right", "16.0 kHz"), ("home", "63 Hz"),
   ] {
     tab.press_in("Frequency", key)
-    expect tab.texts(css(".marker")) == [expected]
+    expect markers(tab) == [expected]
   }
 }
 
@@ -33,11 +33,11 @@ test "the marker follows a drag, even past the edge, and stays where it's let go
   tab.point_at("Frequency", 0.74 * width, 50.0)
   expect tab.count(css(".marker")) == 0
   tab.pointer_down()
-  expect tab.texts(css(".marker")) == ["4.00 kHz"]
+  expect markers(tab) == ["4.00 kHz"]
   tab.point_at("Frequency", -10.0, 50.0)
-  expect tab.texts(css(".marker")) == ["63 Hz"]
+  expect markers(tab) == ["63 Hz"]
   tab.point_at("Frequency", 0.26 * width, 50.0)
   tab.pointer_up()
   tab.point_at("Frequency", 0.5 * width, 50.0)
-  expect tab.texts(css(".marker")) == ["250 Hz"]
+  expect markers(tab) == ["250 Hz"]
 }

@@ -6,7 +6,7 @@ import ./fake_speaker { FakeSpeaker, heard_fault, playing }
 import ./fault { Fault, Kind }
 import ./pitch { Band }
 import ./profile { Profile }
-import ./readings { percent }
+import ./readings { due, kept, ladders, markers, percent }
 import ./settings { Hunt, Range }
 import ./speaker { Speaker }
 import ./steps { answer_off_by, go_on, listen, point }
@@ -14,22 +14,23 @@ import ./track { Answer }
 
 with test_tabs, Speaker = FakeSpeaker {}
 
-fn band_index(hidden: Fault) -> Int { (hidden.pitch + 42) / 12 }
+// Where a fault's own ladder comes in `ladders`.
+fn position_of(hidden: Fault) -> Int { 2 * ((hidden.pitch + 42) / 12) + Int(hidden.kind) }
 
 test "an answer moves the band that was tested and no other, and that's remembered" {
   tab = open_tab("/")
   var expected: List<Text> = List.filled(14, "12.0")
   _ = listen(tab)
-  expect tab.texts(css(".ladder b")) == expected and tab.count(css(".tested")) == 0
+  expect ladders(tab) == expected and tab.count(css(".tested")) == 0
 
   // The wrong answer is in another band, which mustn't move either.
   (error, lift, length) = each((0, "8.0", 81.0), (-12, "15.0", 100.0))
   hidden = answer_off_by(tab, error)
-  expected[2 * band_index(hidden) + Int(hidden.kind)] = lift
-  expect tab.texts(css(".ladder b")) == expected
+  expected[position_of(hidden)] = lift
+  expect ladders(tab) == expected
   expect tab.texts(css(".tested b")) == [lift] and percent(tab, ".tested i", "width") == length
   tab.reload()
-  expect tab.texts(css(".ladder b")) == expected
+  expect ladders(tab) == expected
 }
 
 test "each round has the chosen kind and range, at the strength that's shown for its band" {
@@ -39,14 +40,14 @@ test "each round has the chosen kind and range, at the strength that's shown for
   tab.click("125–1k")
   expect tab.texts(css(".resting > span")) == ["2 kHz", "4 kHz", "8 kHz"]
   for _ in 0..12 {
-    due = tab.texts(css(".ladder.whine b"))
+    shown = ladders(tab)
     hidden = answer_off_by(tab, 0)
     expect hidden.kind == :whine and hidden.pitch < 6
-    expect due[band_index(hidden)] == fault.lift_db(hidden.strength).to_fixed(1)
+    expect shown[position_of(hidden)] == fault.lift_db(hidden.strength).to_fixed(1)
     tab.click("Next round")
   }
 
-  expect tab.texts(css(".ladder.peak b")).all(lift => lift == "12.0")
+  expect Band.all.all(band => due(tab, :peak, band) == "12.0")
 }
 
 test "a new choice replaces an open round, but leaves a result to be read" {
@@ -82,7 +83,7 @@ test "whatever two tabs do, each hides a fault of a kind and in a band that it s
   for _ in 0..25 {
     (is_first, move) = (rng.chance(0.5), moves[rng.below(moves.size)])
     (mover, other) = if is_first { (tabs[0], tabs[1]) } else { (tabs[1], tabs[0]) }
-    (waiting, due) = (heard_in(other), other.texts(css(".ladder b")))
+    (waiting, before) = (heard_in(other), ladders(other))
     match move {
       :choose_hunt(hunt) => mover.click(hunt.label)
       :choose_range(range) => mover.click(range.label)
@@ -94,7 +95,7 @@ test "whatever two tabs do, each hides a fault of a kind and in a band that it s
       }
     }
 
-    has_moved = other.texts(css(".ladder b")) != due
+    has_moved = ladders(other) != before
     expect other.is_visible("New round: another tab changed a band") == has_moved
     if move is :answer | :turn_down and not has_moved { expect heard_in(other) == waiting }
     for tab in tabs {
@@ -120,9 +121,8 @@ test "two tabs that answer at the same time both count, if the first moves no ba
   point(second, listen(second).pitch)
   first.click("Lock in")
   second.click("Lock in")
-  kept = json.decode<Profile>(first.stored(:local, "profile") else "")
-  expect kept.answers().count(answer => answer.is_hit()) == 2
-  expect first.texts(css(".ladder b")) == second.texts(css(".ladder b"))
+  expect kept(first).answers().count(answer => answer.is_hit()) == 2
+  expect ladders(first) == ladders(second)
 }
 
 test "a round that was waiting is played at the strength that another tab has reached" {
@@ -131,7 +131,7 @@ test "a round that was waiting is played at the strength that another tab has re
   point(tab, 0)
   sound = playing()
   tab.store(:local, "profile", json.encode(Profile()).replace(`"strength":14`, `"strength":3`))
-  expect playing() == sound and tab.texts(css(".marker")) == ["1.00 kHz"]
+  expect playing() == sound and markers(tab) == ["1.00 kHz"]
   expect not tab.is_visible("New round: another tab changed a band")
   expect listen(tab).strength == 3
 

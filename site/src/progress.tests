@@ -2,6 +2,7 @@ import test_tabs { BrowserTab, css, open_tab }
 import ./fake_speaker { FakeSpeaker }
 import ./fixtures { mixed_errors, practice }
 import ./profile { Profile }
+import ./readings { shifts }
 import ./speaker { Speaker }
 import ./steps { answer_off_by, deal_until, give_up, open_with }
 import ./track { Answer }
@@ -41,7 +42,7 @@ test "a session keeps its figures and its summary after My chart has dropped its
   tab.click(css(".sessions tbody tr:nth-child(4) button"))
   expect tab.is_visible("14 hits of 20") and tab.has_text(css(".lean"), "tend to guess high")
   expect tab.is_visible("3 in 17 guesses: 2 an octave too high, and 1 an octave too low.")
-  expect tab.texts(css(".shifts tbody tr > *")) == ["Peaks at 1 kHz", "12.0 dB", "5.0 dB"]
+  expect shifts(tab) == ["Peaks at 1 kHz", "12.0 dB", "5.0 dB"]
 }
 
 // mixed_errors at 1 kHz, as the page saved them before it had sessions.
@@ -70,7 +71,7 @@ test "answers from before sessions belong to none, and count in each one's figur
   deal_until(tab, :whine, :hz4000)
   _ = answer_off_by(tab, 0)
   tab.click("End session")
-  expect tab.texts(css(".shifts tbody tr > *")) == ["Whines at 4 kHz", "12.0 dB", "8.0 dB"]
+  expect shifts(tab) == ["Whines at 4 kHz", "12.0 dB", "8.0 dB"]
   tab.click("All sessions")
   expect column(tab, 2) == ["1 of 1"]
   expect tried(tab) == ["peaks 1k: 6.3 dB", "whines 4k: 12.0 dB so far"]

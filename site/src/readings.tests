@@ -1,5 +1,51 @@
 // What a page test reads back from a tab.
+import json
 import test_tabs { BrowserTab, css }
+import ./fault { Kind }
+import ./pitch { Band }
+import ./profile { Profile }
+
+// The saved profile. A new one mustn't stand in for none, or a failure to save could pass.
+pub fn kept(tab: BrowserTab) -> Profile {
+  json.decode<Profile>(tab.stored(:local, "profile") else panic("no profile has been saved"))
+}
+
+// How many answers are saved in each ended session.
+pub fn ended_sizes(tab: BrowserTab) -> List<Int> {
+  kept(tab).sessions.ended.map(it => Int(it.turns.size))
+}
+
+// The lift that each ladder is due at, from the lowest band up, with peaks before whines.
+pub fn ladders(tab: BrowserTab) -> List<Text> { tab.texts(css(".ladder b")) }
+
+pub fn due(tab: BrowserTab, kind: Kind, band: Band) -> Text {
+  tab.texts(css(".ladder.{kind.name} b"))[Int(band)]
+}
+
+// The labels of the guess and the fault that are marked on the scale.
+pub fn markers(tab: BrowserTab) -> List<Text> { tab.texts(css(".marker")) }
+
+// The cells of a summary's table of strengths.
+pub fn shifts(tab: BrowserTab) -> List<Text> { tab.texts(css(".shifts tbody tr > *")) }
+
+// A band's cells in the table on My chart.
+pub fn chart_row(tab: BrowserTab, band: Band) -> List<Text> {
+  tab.texts(css("tbody tr:nth-child({Int(band) + 1}) > *"))
+}
+
+// Visits My chart for a band's figure for peaks, and its hits, and goes back to Train.
+pub fn charted(tab: BrowserTab, band: Band) -> List<Text> {
+  tab.click("My chart")
+  cells = chart_row(tab, band)
+  tab.click("Train")
+  [cells[1], cells[3]]
+}
+
+// Visits My chart for the download, and goes back to Train.
+pub fn downloaded(tab: BrowserTab) -> Text {
+  for control in ["My chart", "Download answers", "Train"] { tab.click(control) }
+  tab.downloads().last()?.text() else panic("nothing was downloaded")
+}
 
 // The heights of the analyzer's colored bars over its healthy ones, from pitch -48 up.
 fn drawn_lifts(tab: BrowserTab) -> List<F64> {

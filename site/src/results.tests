@@ -3,6 +3,7 @@ import test_tabs { BrowserTab, css, open_tab }
 import ./fake_speaker { FakeSpeaker, playing }
 import ./fixtures { practice }
 import ./profile { Profile }
+import ./readings { chart_row, downloaded, ladders }
 import ./speaker { Speaker }
 import ./steps { answer_off_by, listen }
 
@@ -68,10 +69,10 @@ test "a band that's slipping loses its point, until it has a hit again" {
   tab = open_tab("/")
   tab.store(:local, "profile", json.encode(profile))
   tab.click("My chart")
-  expect tab.count(css(".point")) == 0 and cells(tab, 1)[1] == "no recent hits"
+  expect tab.count(css(".point")) == 0 and chart_row(tab, :hz125)[1] == "no recent hits"
   practice(edit profile, :peak, :hz125, [0])
   tab.store(:local, "profile", json.encode(profile))
-  expect tab.count(css(".point")) == 1 and cells(tab, 1)[1] == "15.0 dB so far"
+  expect tab.count(css(".point")) == 1 and chart_row(tab, :hz125)[1] == "15.0 dB so far"
 }
 
 test "octave mix-ups are counted, and are drawn by the dashed lines" {
@@ -104,21 +105,19 @@ test "a habit of guessing high is reported, without the mix-ups" {
 
 test "the table has each band's figures" {
   tab = open_chart()
-  expect cells(tab, 1) == ["125 Hz", "not tried", "over 15 dB", "0 of 4", "0", "0", "+25.0 st"]
-  expect cells(tab, 2) == ["250 Hz", "not tried", "not tried", "0 of 0", "0", "0", "–"]
-  expect cells(tab, 3) == ["500 Hz", "about 4.0 dB", "not tried", "4 of 5", "1", "0", "+1.5 st"]
-  expect cells(tab, 4) == ["1 kHz", "5.1 dB", "not tried", "6 of 9", "1", "1", "+2.0 st"]
-  expect cells(tab, 6) == ["4 kHz", "12.0 dB so far", "not tried", "1 of 1", "0", "0", "+2.0 st"]
-}
-
-fn cells(tab: BrowserTab, row: Int) -> List<Text> {
-  tab.texts(css("tbody tr:nth-child({row}) > *"))
+  expect chart_row(tab, :hz125)
+    == ["125 Hz", "not tried", "over 15 dB", "0 of 4", "0", "0", "+25.0 st"]
+  expect chart_row(tab, :hz250) == ["250 Hz", "not tried", "not tried", "0 of 0", "0", "0", "–"]
+  expect chart_row(tab, :hz500)
+    == ["500 Hz", "about 4.0 dB", "not tried", "4 of 5", "1", "0", "+1.5 st"]
+  expect chart_row(tab, :hz1000) == ["1 kHz", "5.1 dB", "not tried", "6 of 9", "1", "1", "+2.0 st"]
+  expect chart_row(tab, :hz4000)
+    == ["4 kHz", "12.0 dB so far", "not tried", "1 of 1", "0", "0", "+2.0 st"]
 }
 
 test "the download has a line for each answer" {
   tab = open_chart()
-  tab.click("Download answers")
-  lines = tab.downloads()[0].text().lines()
+  lines = downloaded(tab).lines()
   expect lines.size == 20
   expect lines[0] == "kind,fault_hz,lift_db,guess_hz,verdict"
   expect lines[4] == "peak,500,3.2,1000,octave_high"
@@ -139,7 +138,7 @@ test "starting over asks first, and then clears the chart and the round" {
   expect tab.count(css(".point")) == 0 and tab.count(css(".dot")) == 0
   tab.click("Start training")
   expect tab.is_disabled("Lock in")
-  expect tab.texts(css(".ladder b")).all(lift => lift == "12.0")
+  expect ladders(tab).all(lift => lift == "12.0")
 }
 
 test "each chart's labels are where its data is drawn" {

@@ -1,16 +1,10 @@
-import json
-import test_tabs { BrowserTab, css, open_tab, wait }
+import test_tabs { css, open_tab, wait }
 import ./fake_speaker { FakeSpeaker }
+import ./readings { ended_sizes, kept }
 import ./speaker { Speaker }
 import ./steps { answer_off_by, give_up, listen }
 
 with test_tabs, Speaker = FakeSpeaker {}
-
-fn kept(tab: BrowserTab) -> Profile { json.decode<Profile>(tab.stored(:local, "profile") else "") }
-
-fn ended_sizes(tab: BrowserTab) -> List<Int> {
-  kept(tab).sessions.ended.map(it => Int(it.turns.size))
-}
 
 test "a session carries on through a reload, a new choice and other screens, in every tab" {
   first = open_tab("/")

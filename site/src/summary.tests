@@ -3,12 +3,11 @@ import test_tabs { BrowserTab, css, open_blank_tab, open_tab, wait }
 import ./fake_speaker { FakeSpeaker, playing }
 import ./fixtures { mixed_errors, practice }
 import ./profile { Profile }
+import ./readings { ladders, shifts }
 import ./speaker { Speaker }
 import ./steps { answer_off_by, deal_until, give_up, listen, open_with }
 
 with test_tabs, Speaker = FakeSpeaker {}
-
-fn shifts(tab: BrowserTab) -> List<Text> { tab.texts(css(".shifts tbody tr > *")) }
 
 test "the twentieth result leads to a summary of that session" {
   var profile = Profile()
@@ -36,7 +35,7 @@ test "ending a session stops the sound, and leaves the hidden fault and every st
   expect not tab.is_visible("End session")
   give_up(tab, 3)
   _ = listen(tab)
-  (sound, strengths) = (playing(), tab.texts(css(".ladder b")))
+  (sound, strengths) = (playing(), ladders(tab))
   tab.click("End session")
   expect playing() is none
     and tab.is_visible("0 hits of 3")
@@ -45,7 +44,7 @@ test "ending a session stops the sound, and leaves the hidden fault and every st
 
   tab.click("Back to training")
   expect tab.is_visible("Round 1 of 20") and not tab.is_visible("End session")
-  expect tab.texts(css(".ladder b")) == strengths and tab.count(css(".tested, .truth")) == 0
+  expect ladders(tab) == strengths and tab.count(css(".tested, .truth")) == 0
   _ = listen(tab)
   expect playing() == sound
 }

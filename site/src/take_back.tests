@@ -1,11 +1,10 @@
-import json
 import test_tabs { BrowserTab, css, open_tab, wait }
 import ./fake_speaker { FakeSpeaker, heard_fault, playing }
 import ./fault { Kind }
 import ./fixtures { practice }
 import ./pitch { Band }
 import ./profile { Profile }
-import ./readings { drawn_fault }
+import ./readings { charted, downloaded, drawn_fault, due, ended_sizes, kept, shifts }
 import ./speaker { Speaker }
 import ./steps { answer_off_by, deal_until, give_up, listen, open_with, point }
 
@@ -20,23 +19,6 @@ fn meet(tab: BrowserTab, kind: Kind, band: Band, error: Int?) {
   } else {
     tab.click("I can’t hear it")
   }
-}
-
-fn due(tab: BrowserTab, kind: Kind, band: Band) -> Text {
-  tab.texts(css(".ladder.{kind.name} b"))[Int(band)]
-}
-
-// A band's figure for peaks, and its hits, from My chart.
-fn charted(tab: BrowserTab, band: Band) -> List<Text> {
-  tab.click("My chart")
-  cells = tab.texts(css("tbody tr:nth-child({Int(band) + 1}) > *"))
-  tab.click("Train")
-  [cells[1], cells[3]]
-}
-
-fn download(tab: BrowserTab) -> Text {
-  for control in ["My chart", "Download answers", "Train"] { tab.click(control) }
-  tab.downloads().last()?.text() else panic("nothing was downloaded")
 }
 
 fn take_back_a_third_peak() -> BrowserTab {
@@ -58,7 +40,7 @@ test "a miss that's taken back leaves no trace, in any tab or after a reload" {
     for tab in [first, second] {
       expect tab.is_visible("Round 3 of 20") and due(tab, :peak, :hz1000) == "5.0"
       expect charted(tab, :hz1000) == ["8.0 dB so far", "2 of 2"]
-      expect download(tab).lines()[1..].map(it => it.ends_with(",hit")) == [true, true]
+      expect downloaded(tab).lines()[1..].map(it => it.ends_with(",hit")) == [true, true]
     }
 
     first.reload()
@@ -100,7 +82,7 @@ test "a session's summary and figures leave out an answer that was taken back" {
   meet(tab, :whine, :hz2000, 12)
   for control in ["Take back", "End session"] { tab.click(control) }
   expect tab.is_visible("4 hits of 4") and tab.is_visible("None in 4 guesses.")
-  expect tab.texts(css(".shifts tbody tr > *")) == ["Peaks at 1 kHz", "12.0 dB", "2.0 dB"]
+  expect shifts(tab) == ["Peaks at 1 kHz", "12.0 dB", "2.0 dB"]
   for control in ["All sessions", "2k"] { tab.click(control) }
   expect tab.texts(css(".sessions tbody tr > :nth-child(4)")) == ["not tried"]
 }
@@ -110,12 +92,12 @@ test "taking back a band's fifty-first answer brings back its first" {
   practice(edit profile, :peak, :hz1000, [12])
   practice(edit profile, :peak, :hz1000, List.filled(49, some(0)))
   tab = open_with(profile)
-  before = download(tab)
+  before = downloaded(tab)
   meet(tab, :peak, :hz1000, none)
-  expect tab.is_visible("Round 11 of 20") and not download(tab).contains("octave_high")
+  expect tab.is_visible("Round 11 of 20") and not downloaded(tab).contains("octave_high")
   tab.click("Take back")
   expect due(tab, :peak, :hz1000) == "0.5" and charted(tab, :hz1000) == ["0.5 dB", "49 of 50"]
-  expect download(tab) == before
+  expect downloaded(tab) == before
   tab.click("My chart")
   expect tab.is_visible("1 in 50 guesses: 1 an octave too high, and 0 an octave too low.")
 }
@@ -157,8 +139,6 @@ fn slip(tab: BrowserTab) {
   _ = listen(tab)
   tab.click("I can’t hear it")
 }
-
-fn kept(tab: BrowserTab) -> Profile { json.decode<Profile>(tab.stored(:local, "profile") else "") }
 
 test "taking back a session's only answer leaves no session" {
   tab = open_tab("/")
@@ -207,7 +187,7 @@ test "an answer that's taken back doesn't keep its session open" {
   tab.click("Take back")
   expect tab.is_visible("Answer taken back") and tab.is_visible(round)
   wait(61s)
-  expect kept(tab).sessions.ended.map(it => Int(it.turns.size)) == [1]
+  expect ended_sizes(tab) == [1]
 }
 
 test "of two tabs that have both answered, only the later can take back, and then the earlier" {

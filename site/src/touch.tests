@@ -4,6 +4,7 @@ import random
 import test_tabs { BrowserTab, css, open_blank_tab, wait }
 import ./fake_speaker { FakeSpeaker, heard_fault, playing }
 import ./pitch
+import ./readings { markers }
 import ./speaker { Speaker }
 import ./steps { deal_until, listen }
 import ./trace
@@ -38,8 +39,6 @@ fn swipe_up(tab: BrowserTab, slant: F64 = 0.0, rest: Duration = 0s) {
   tab.finger_up()
   expect tab.bounding_box("Frequency").y < top - 50.0
 }
-
-fn markers(tab: BrowserTab) -> List<Text> { tab.texts(css(".marker")) }
 
 test "a swipe that scrolls to Lock in leaves the guess as it was" {
   set_time_limit(120s)

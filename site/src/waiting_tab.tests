@@ -7,6 +7,7 @@ import ./fault { Kind }
 import ./fixtures { practice }
 import ./pitch { Band }
 import ./profile { Profile }
+import ./readings { charted, kept, ladders, markers }
 import ./speaker { Speaker }
 import ./steps { answer_off_by, deal_until, give_up, go_on, listen, open_with, point }
 
@@ -14,23 +15,11 @@ with test_tabs, Speaker = FakeSpeaker {}
 
 const notice = "New round: another tab changed a band"
 
-fn kept(tab: BrowserTab) -> Profile {
-  json.decode<Profile>(tab.stored(:local, "profile") else json.encode(Profile()))
-}
-
 // A new listener who has then met these peaks at 1 kHz.
 fn after_peaks(errors: [Int?]) -> Profile {
   var profile = Profile()
   practice(edit profile, :peak, :hz1000, errors)
   profile
-}
-
-// The figure for peaks at 1 kHz, and that band's hits, from My chart.
-fn charted(tab: BrowserTab) -> List<Text> {
-  tab.click("My chart")
-  cells = tab.texts(css("tbody tr:nth-child(4) > *"))
-  tab.click("Train")
-  [cells[1], cells[3]]
 }
 
 fn expect_dropped(tab: BrowserTab) {
@@ -56,12 +45,12 @@ test "a round that was left waiting is dropped, and can't spoil a settled figure
   point(tab, 0)
   tab.store(:local, "profile", json.encode(after_peaks(List.filled(13, some(0)))))
   expect_dropped(tab)
-  expect charted(tab) == ["0.5 dB", "13 of 13"]
+  expect charted(tab, :hz1000) == ["0.5 dB", "13 of 13"]
   tab.click("A: Healthy")
   expect tab.is_visible(notice)
   _ = listen(tab)
   expect not tab.is_visible(notice)
-  expect name_a_peak(tab) == "+0.5 dB" and charted(tab) == ["0.5 dB", "14 of 14"]
+  expect name_a_peak(tab) == "+0.5 dB" and charted(tab, :hz1000) == ["0.5 dB", "14 of 14"]
 }
 
 test "Start over drops another tab's round, and tells only that tab" {
@@ -72,7 +61,8 @@ test "Start over drops another tab's round, and tells only that tab" {
   for control in ["B: Faulty", "My chart", "Start over", "Erase", "Train"] { second.click(control) }
   expect not second.is_visible(notice)
   expect_dropped(first)
-  expect name_a_peak(first) == "+12.0 dB" and charted(first) == ["12.0 dB so far", "1 of 1"]
+  expect name_a_peak(first) == "+12.0 dB"
+    and charted(first, :hz1000) == ["12.0 dB so far", "1 of 1"]
 }
 
 test "Take back drops another tab's round" {
@@ -101,14 +91,12 @@ test "a change to any band drops a round, but ending a session doesn't, and a re
   hidden = listen(first)
   point(first, hidden.pitch)
   second.click("End session")
-  expect first.texts(css(".marker")) == [pitch.label(hidden.pitch)] and not first.is_visible(notice)
+  expect markers(first) == [pitch.label(hidden.pitch)] and not first.is_visible(notice)
   first.click("Lock in")
   second.click("Back to training")
   give_up(second, 1)
   expect first.has_text(css("h2"), "Got it.") and not first.is_visible(notice)
 }
-
-fn ladders(tab: BrowserTab) -> List<Text> { tab.texts(css(".ladder b")) }
 
 // What a tab should be showing, going by the ticket's words.
 data Expected { is_open: Bool = false, is_answered: Bool = false, is_told: Bool = false }
