@@ -4,7 +4,7 @@ import test_tabs { BrowserTab, css, open_tab, wait }
 import ./fake_speaker { FakeSpeaker, heard_fault, playing }
 import ./fault { Fault }
 import ./profile { Profile }
-import ./steps { answer_off_by, listen }
+import ./steps { listen, play_round }
 
 with test_tabs, Speaker = FakeSpeaker {}
 
@@ -97,7 +97,7 @@ test "the help opens at its title, even after it's been read to its end" {
 test "every dialog opens with its title and the focus in view, at any size" {
   set_time_limit(120s)
   tab = open_tab("/")
-  _ = answer_off_by(tab, 0)
+  play_round(tab, 0)
   tab.click("My chart")
   opener = each("How it works", "Start over")
   var rng = random.new(3)
@@ -114,7 +114,7 @@ test "every dialog opens with its title and the focus in view, at any size" {
 test "every screen fits a small phone" {
   tab = open_tab("/")
   tab.resize(340, 700)
-  _ = answer_off_by(tab, 5)
+  play_round(tab, 5)
   for screen in [
     "Train", "Explore", "My chart", "Progress", "Train", "End session", "All sessions",
   ] {
@@ -153,7 +153,7 @@ test "a saved 10.1 kHz answer in the 125 Hz band is reported, and set aside" {
   tab.click("My chart")
   expect tab.count(css(".point")) == 0
   tab.click("Start training")
-  _ = answer_off_by(tab, 0)
+  play_round(tab, 0)
   expect tab.stored(:local, "profile.unread") == text and tab.count(css(".alert")) == 0
 }
 

@@ -13,6 +13,13 @@ pub fn practice(edit profile: Profile, kind: Kind, band: Band, errors: [Int?]) {
   }
 }
 
+// A new listener who has then met these peaks at 1 kHz.
+pub fn after_peaks(errors: [Int?]) -> Profile {
+  var profile = Profile()
+  practice(edit profile, :peak, :hz1000, errors)
+  profile
+}
+
 // Twenty errors, with three octave mix-ups, three faults unheard, and a habit of guessing high.
 pub const mixed_errors: List<Int?> = [
   2, 2, 12, 2, 2, 12, 2, 2, -12, 2, 2, none, 2, 2, none, 2, 2, none, 2, 2,

@@ -9,7 +9,7 @@ import ./profile { Profile }
 import ./readings { due, kept, ladders, markers, percent }
 import ./settings { Hunt, Range }
 import ./speaker { Speaker }
-import ./steps { answer_off_by, go_on, listen, point }
+import ./steps { go_on, listen, miss_rounds, open_with, play_round, point, store_profile }
 import ./track { Answer }
 
 with test_tabs, Speaker = FakeSpeaker {}
@@ -25,7 +25,7 @@ test "an answer moves the band that was tested and no other, and that's remember
 
   // The wrong answer is in another band, which mustn't move either.
   (error, lift, length) = each((0, "8.0", 81.0), (-12, "15.0", 100.0))
-  hidden = answer_off_by(tab, error)
+  hidden = play_round(tab, error)
   expected[position_of(hidden)] = lift
   expect ladders(tab) == expected
   expect tab.texts(css(".tested b")) == [lift] and percent(tab, ".tested i", "width") == length
@@ -41,7 +41,7 @@ test "each round has the chosen kind and range, at the strength that's shown for
   expect tab.texts(css(".resting > span")) == ["2 kHz", "4 kHz", "8 kHz"]
   for _ in 0..12 {
     shown = ladders(tab)
-    hidden = answer_off_by(tab, 0)
+    hidden = play_round(tab, 0)
     expect hidden.kind == :whine and hidden.pitch < 6
     expect shown[position_of(hidden)] == fault.lift_db(hidden.strength).to_fixed(1)
     tab.click("Next round")
@@ -58,7 +58,7 @@ test "a new choice replaces an open round, but leaves a result to be read" {
   point(tab, listen(tab).pitch)
   tab.click("Peaks")
   expect heard_fault() is none and tab.count(css(".marker")) == 0
-  expect answer_off_by(tab, 0).kind == :peak
+  expect play_round(tab, 0).kind == :peak
   tab.click("Whines")
   expect tab.has_text(css("h2"), "Got it.")
 }
@@ -88,11 +88,7 @@ test "whatever two tabs do, each hides a fault of a kind and in a band that it s
       :choose_hunt(hunt) => mover.click(hunt.label)
       :choose_range(range) => mover.click(range.label)
       :turn_down => mover.type("Volume", "{-rng.below(31)}")
-      :answer => {
-        _ = listen(mover)
-        mover.click("I can’t hear it")
-        mover.click("Next round")
-      }
+      :answer => miss_rounds(mover, 1)
     }
 
     has_moved = ladders(other) != before
@@ -136,7 +132,7 @@ test "a round that was waiting is played at the strength that another tab has re
   expect listen(tab).strength == 3
 
   // Once it's been heard, it's dropped instead.
-  tab.store(:local, "profile", json.encode(Profile()))
+  store_profile(tab, Profile())
   expect tab.is_visible("New round: another tab changed a band") and playing() != sound
   expect listen(tab).strength == 14
 }
@@ -165,19 +161,17 @@ fn well_used() -> Profile {
 test "through a long session, what's saved changes by each answer and by nothing else"
     with Clock = FakeClock { frozen: true } {
   set_time_limit(120s)
-  tab = open_tab("/")
   var expected = well_used()
-  tab.store(:local, "profile", json.encode(expected))
+  tab = open_with(expected)
   for turn in 0..60 {
     if turn % 6 == 0 {
       tab.click(["Peaks", "125–1k", "Whines", "500–8k", "Both", "All bands"][turn / 6 % 6])
       tab.type("Volume", "{-turn / 6}")
     }
 
-    hidden = listen(tab)
-    guess = [some(0), none, some(5)][turn % 3].map(error => pitch.nearest(hidden.pitch + error))
-    if guess is some(at) { point(tab, at) }
-    tab.click(if guess is none { "I can’t hear it" } else { "Lock in" })
+    error = [some(0), none, some(5)][turn % 3]
+    hidden = play_round(tab, error)
+    guess = error.map(it => pitch.nearest(hidden.pitch + it))
     band = Band.of(hidden.pitch)
     expect hidden.strength == expected.track(hidden.kind, band).strength
     given = Answer { truth: hidden.pitch, strength: hidden.strength, guess }

@@ -4,7 +4,7 @@ import ./fixtures { mixed_errors, practice }
 import ./profile { Profile }
 import ./readings { shifts }
 import ./speaker { Speaker }
-import ./steps { answer_off_by, deal_until, give_up, open_with }
+import ./steps { confirm_start_over, miss_rounds, open_with, play_round_in }
 import ./track { Answer }
 
 with test_tabs, Speaker = FakeSpeaker {}
@@ -68,8 +68,7 @@ test "answers from before sessions belong to none, and count in each one's figur
   tab.click("Progress")
   expect column(tab, 2).is_empty()
   tab.click("Start training")
-  deal_until(tab, :whine, :hz4000)
-  _ = answer_off_by(tab, 0)
+  play_round_in(tab, :whine, :hz4000, 0)
   tab.click("End session")
   expect shifts(tab) == ["Whines at 4 kHz", "12.0 dB", "8.0 dB"]
   tab.click("All sessions")
@@ -129,9 +128,9 @@ test "the chart follows the list's page, which outlasts a summary" {
 test "500 sessions are kept, until Start over erases them and the open one" {
   set_time_limit(120s)
   tab = open_with(daily(500))
-  give_up(tab, 1)
+  miss_rounds(tab, 1)
   for control in ["End session", "Back to training"] { tab.click(control) }
-  give_up(tab, 5)
+  miss_rounds(tab, 5)
   for control in ["My chart", "Start over"] { tab.click(control) }
   expect tab.has_text(css("dialog"), "all your sessions, including an open one")
   for control in ["Cancel", "Train"] { tab.click(control) }
@@ -140,7 +139,7 @@ test "500 sessions are kept, until Start over erases them and the open one" {
   expect tab.has_text(css("hgroup"), "500 sessions") and column(tab, 2)[0] == "0 of 1"
   expect tab.texts(css(".strip .date"))[0] == "Jan 2, 2025"
 
-  for control in ["My chart", "Start over", "Erase"] { tab.click(control) }
+  confirm_start_over(tab)
   for _ in 0..2 {
     tab.click("Progress")
     expect column(tab, 2).is_empty()

@@ -25,6 +25,11 @@ pub fn due(tab: BrowserTab, kind: Kind, band: Band) -> Text {
 // The labels of the guess and the fault that are marked on the scale.
 pub fn markers(tab: BrowserTab) -> List<Text> { tab.texts(css(".marker")) }
 
+// The lift in the label of the fault that's been revealed.
+pub fn revealed_lift(tab: BrowserTab) -> Text {
+  tab.texts(css(".truth"))[0].cut_text(", ").1 else panic("the fault has no lift")
+}
+
 // The cells of a summary's table of strengths.
 pub fn shifts(tab: BrowserTab) -> List<Text> { tab.texts(css(".shifts tbody tr > *")) }
 

@@ -1,11 +1,10 @@
-import json
 import test_tabs { BrowserTab, css, open_tab }
 import ./fake_speaker { FakeSpeaker, playing }
 import ./fixtures { practice }
 import ./profile { Profile }
 import ./readings { chart_row, downloaded, ladders }
 import ./speaker { Speaker }
-import ./steps { answer_off_by, listen }
+import ./steps { listen, open_with, play_round, store_profile }
 
 with test_tabs, Speaker = FakeSpeaker {}
 
@@ -16,8 +15,7 @@ fn open_chart() -> BrowserTab {
   practice(edit profile, :peak, :hz1000, [2, 2, 1, 6, 3, -11, 4, 13, -1])
   practice(edit profile, :peak, :hz4000, [2])
   practice(edit profile, :whine, :hz125, [none, none, 25, none])
-  tab = open_tab("/")
-  tab.store(:local, "profile", json.encode(profile))
+  tab = open_with(profile)
   tab.click("My chart")
   tab
 }
@@ -32,7 +30,7 @@ test "an empty chart leads to training, and the first hit is drawn" {
   expect tab.count(css(".point")) == 0
   expect tab.is_visible("It’s too soon to tell. That takes 10 more guesses.")
   tab.click("Start training")
-  _ = answer_off_by(tab, 0)
+  play_round(tab, 0)
   tab.click("My chart")
   expect tab.count(css(".point")) == 1
   expect tab.has_text(css("hgroup"), "You named 1 of 1 fault.")
@@ -66,12 +64,11 @@ test "each point is drawn at its band and its lift, and only neighbors are joine
 test "a band that's slipping loses its point, until it has a hit again" {
   var profile = Profile()
   practice(edit profile, :peak, :hz125, [0, 0, 0, 0, none, none, none, none, none])
-  tab = open_tab("/")
-  tab.store(:local, "profile", json.encode(profile))
+  tab = open_with(profile)
   tab.click("My chart")
   expect tab.count(css(".point")) == 0 and chart_row(tab, :hz125)[1] == "no recent hits"
   practice(edit profile, :peak, :hz125, [0])
-  tab.store(:local, "profile", json.encode(profile))
+  store_profile(tab, profile)
   expect tab.count(css(".point")) == 1 and chart_row(tab, :hz125)[1] == "15.0 dB so far"
 }
 
@@ -131,7 +128,7 @@ test "starting over asks first, and then clears the chart and the round" {
   expect tab.count(css(".point")) == 4
 
   tab.click("Train")
-  _ = answer_off_by(tab, 0)
+  play_round(tab, 0)
   tab.click("My chart")
   tab.click("Start over")
   tab.click("Erase")

@@ -6,9 +6,14 @@ import ./fault { Fault, Kind }
 import ./pitch { Band }
 import ./profile { Profile }
 
+// The tab hears of this as it would of another tab's write.
+pub fn store_profile(tab: BrowserTab, profile: Profile) {
+  tab.store(:local, "profile", json.encode(profile))
+}
+
 pub fn open_with(profile: Profile) -> BrowserTab {
   tab = open_tab("/")
-  tab.store(:local, "profile", json.encode(profile))
+  store_profile(tab, profile)
   tab
 }
 
@@ -24,14 +29,6 @@ pub fn point(tab: BrowserTab, at: Int) {
   for _ in 0..(at + 48) % 12 { tab.press("right") }
 }
 
-// Listens, and answers this many semitones too high.
-pub fn answer_off_by(tab: BrowserTab, error: Int) -> Fault {
-  hidden = listen(tab)
-  point(tab, hidden.pitch + error)
-  tab.click("Lock in")
-  hidden
-}
-
 // Drops rounds until one is of this kind, and in this band.
 pub fn deal_until(tab: BrowserTab, kind: Kind, band: Band) {
   tab.click("{kind.label}s")
@@ -41,11 +38,26 @@ pub fn deal_until(tab: BrowserTab, kind: Kind, band: Band) {
   }
 }
 
+// Listens, answers this many semitones too high, and stays on the result. An error of none is
+// "I can't hear it". Returns the round's fault.
+pub fn play_round(tab: BrowserTab, error: Int?) -> ignorable Fault {
+  hidden = listen(tab)
+  if error is some(semitones) { point(tab, hidden.pitch + semitones) }
+  tab.click(if error is none { "I can’t hear it" } else { "Lock in" })
+  hidden
+}
+
+// Leaves any result that's showing, and plays a round of this kind and band.
+pub fn play_round_in(tab: BrowserTab, kind: Kind, band: Band, error: Int?) {
+  if tab.is_visible("Next round") { tab.click("Next round") }
+  deal_until(tab, kind, band)
+  play_round(tab, error)
+}
+
 // Gives up on this many rounds, and goes on from each.
-pub fn give_up(tab: BrowserTab, rounds: Int) {
+pub fn miss_rounds(tab: BrowserTab, rounds: Int) {
   for _ in 0..rounds {
-    _ = listen(tab)
-    tab.click("I can’t hear it")
+    play_round(tab, none)
     go_on(tab)
   }
 }
@@ -55,4 +67,9 @@ pub fn go_on(tab: BrowserTab) {
   if not tab.is_visible("Round 20 of 20") { return tab.click("Next round") }
   tab.click("See summary")
   tab.click("Back to training")
+}
+
+// This stays on My chart.
+pub fn confirm_start_over(tab: BrowserTab) {
+  for control in ["My chart", "Start over", "Erase"] { tab.click(control) }
 }

@@ -1,20 +1,16 @@
 import clock { FakeClock }
 import test_tabs { BrowserTab, css, open_blank_tab, open_tab, wait }
 import ./fake_speaker { FakeSpeaker, playing }
-import ./fixtures { mixed_errors, practice }
-import ./profile { Profile }
+import ./fixtures { after_peaks, mixed_errors }
 import ./readings { ladders, shifts }
 import ./speaker { Speaker }
-import ./steps { answer_off_by, deal_until, give_up, listen, open_with }
+import ./steps { listen, miss_rounds, open_with, play_round_in }
 
 with test_tabs, Speaker = FakeSpeaker {}
 
 test "the twentieth result leads to a summary of that session" {
-  var profile = Profile()
-  practice(edit profile, :peak, :hz1000, mixed_errors[..19])
-  tab = open_with(profile)
-  deal_until(tab, :peak, :hz1000)
-  _ = answer_off_by(tab, 2)
+  tab = open_with(after_peaks(mixed_errors[..19]))
+  play_round_in(tab, :peak, :hz1000, 2)
   expect tab.has_text(css("h2"), "Got it.") and tab.is_visible("Round 20 of 20")
   expect tab.is_focused("See summary") and playing() is not none
   expect not tab.is_visible("Next round") and not tab.is_visible("End session")
@@ -33,7 +29,7 @@ test "ending a session stops the sound, and leaves the hidden fault and every st
   tab = open_tab("/")
   _ = listen(tab)
   expect not tab.is_visible("End session")
-  give_up(tab, 3)
+  miss_rounds(tab, 3)
   _ = listen(tab)
   (sound, strengths) = (playing(), ladders(tab))
   tab.click("End session")
@@ -50,11 +46,8 @@ test "ending a session stops the sound, and leaves the hidden fault and every st
 }
 
 test "a summary has only its own session's answers, and Progress opens each, newest first" {
-  var profile = Profile()
-  practice(edit profile, :peak, :hz1000, mixed_errors)
-  tab = open_with(profile)
-  deal_until(tab, :whine, :hz4000)
-  _ = answer_off_by(tab, 0)
+  tab = open_with(after_peaks(mixed_errors))
+  play_round_in(tab, :whine, :hz4000, 0)
   tab.click("End session")
   expect tab.is_visible("1 hit of 1") and tab.is_visible("None in 1 guess.")
   expect tab.has_text(css(".lean"), "this session had 1.")
@@ -70,7 +63,7 @@ test "a summary has only its own session's answers, and Progress opens each, new
 
 test "an open session isn't listed" {
   tab = open_tab("/")
-  give_up(tab, 1)
+  miss_rounds(tab, 1)
   tab.click("Progress")
   expect tab.count(css(".sessions")) == 0 and tab.has_text(css("hgroup"), "No session has ended")
   tab.click("Start training")
@@ -91,16 +84,16 @@ const late_evening = 1_799_469_000_000
 test "a session is dated by its first answer, and lasts an hour past its latest with the page closed"
     with Clock = FakeClock { ms: late_evening } {
   tab = open_in_new_york()
-  give_up(tab, 1)
+  miss_rounds(tab, 1)
   wait(10m)
-  give_up(tab, 1)
+  miss_rounds(tab, 1)
   tab.close()
   (away, score) = each((59m, "0 hits of 3"), (60m, "0 hits of 2"))
   wait(away)
 
   later = open_in_new_york()
   if away == 59m {
-    give_up(later, 1)
+    miss_rounds(later, 1)
     later.click("End session")
   } else {
     expect later.is_visible("Round 1 of 20")

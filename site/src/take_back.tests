@@ -1,31 +1,20 @@
 import test_tabs { BrowserTab, css, open_tab, wait }
 import ./fake_speaker { FakeSpeaker, heard_fault, playing }
-import ./fault { Kind }
-import ./fixtures { practice }
-import ./pitch { Band }
+import ./fixtures { after_peaks, practice }
 import ./profile { Profile }
 import ./readings { charted, downloaded, drawn_fault, due, ended_sizes, kept, shifts }
 import ./speaker { Speaker }
-import ./steps { answer_off_by, deal_until, give_up, listen, open_with, point }
+import ./steps {
+  confirm_start_over, listen, miss_rounds, open_with, play_round, play_round_in, point,
+}
 
 with test_tabs, Speaker = FakeSpeaker {}
 
-// Answers a fault of this kind and band, and stays on its result. An error of none gives up.
-fn meet(tab: BrowserTab, kind: Kind, band: Band, error: Int?) {
-  if tab.is_visible("Next round") { tab.click("Next round") }
-  deal_until(tab, kind, band)
-  if error is some(semitones) {
-    _ = answer_off_by(tab, semitones)
-  } else {
-    tab.click("I can’t hear it")
-  }
-}
-
 fn take_back_a_third_peak() -> BrowserTab {
   tab = open_tab("/")
-  for _ in 0..2 { meet(tab, :peak, :hz1000, 0) }
+  for _ in 0..2 { play_round_in(tab, :peak, :hz1000, 0) }
   expect due(tab, :peak, :hz1000) == "5.0"
-  meet(tab, :peak, :hz1000, none)
+  play_round_in(tab, :peak, :hz1000, none)
   expect due(tab, :peak, :hz1000) == "8.0" and not tab.is_visible("Answer taken back")
   tab.click("Take back")
   tab
@@ -53,9 +42,9 @@ test "a band whose only miss was taken back still goes down two rungs, and a hit
   tab = take_back_a_third_peak()
   for control in ["My chart", "Train", "Both"] { tab.click(control) }
   expect tab.is_visible("Answer taken back")
-  meet(tab, :peak, :hz1000, 0)
+  play_round_in(tab, :peak, :hz1000, 0)
   expect due(tab, :peak, :hz1000) == "3.2" and not tab.is_visible("Answer taken back")
-  meet(tab, :peak, :hz1000, 0)
+  play_round_in(tab, :peak, :hz1000, 0)
   expect due(tab, :peak, :hz1000) == "2.0"
   tab.click("Take back")
   expect due(tab, :peak, :hz1000) == "3.2" and charted(tab, :hz1000) == ["5.0 dB so far", "3 of 3"]
@@ -64,22 +53,20 @@ test "a band whose only miss was taken back still goes down two rungs, and a hit
 test "a band goes back to where it was, even if the top of the ladder cut its step short" {
   set_time_limit(120s)
   tab = open_tab("/")
-  meet(tab, :whine, :hz4000, 0)
-  meet(tab, :peak, :hz250, none)
+  play_round_in(tab, :whine, :hz4000, 0)
+  play_round_in(tab, :peak, :hz250, none)
   expect due(tab, :peak, :hz250) == "15.0"
   tab.click("Take back")
   expect due(tab, :peak, :hz250) == "12.0" and charted(tab, :hz250) == ["not tried", "0 of 0"]
   expect due(tab, :whine, :hz4000) == "8.0"
-  for _ in 0..2 { meet(tab, :peak, :hz250, none) }
+  for _ in 0..2 { play_round_in(tab, :peak, :hz250, none) }
   tab.click("Take back")
   expect due(tab, :peak, :hz250) == "15.0" and charted(tab, :hz250) == ["no hits yet", "0 of 1"]
 }
 
 test "a session's summary and figures leave out an answer that was taken back" {
-  var profile = Profile()
-  practice(edit profile, :peak, :hz1000, [0, 0, 0, 0])
-  tab = open_with(profile)
-  meet(tab, :whine, :hz2000, 12)
+  tab = open_with(after_peaks([0, 0, 0, 0]))
+  play_round_in(tab, :whine, :hz2000, 12)
   for control in ["Take back", "End session"] { tab.click(control) }
   expect tab.is_visible("4 hits of 4") and tab.is_visible("None in 4 guesses.")
   expect shifts(tab) == ["Peaks at 1 kHz", "12.0 dB", "2.0 dB"]
@@ -93,7 +80,7 @@ test "taking back a band's fifty-first answer brings back its first" {
   practice(edit profile, :peak, :hz1000, List.filled(49, some(0)))
   tab = open_with(profile)
   before = downloaded(tab)
-  meet(tab, :peak, :hz1000, none)
+  play_round_in(tab, :peak, :hz1000, none)
   expect tab.is_visible("Round 11 of 20") and not downloaded(tab).contains("octave_high")
   tab.click("Take back")
   expect due(tab, :peak, :hz1000) == "0.5" and charted(tab, :hz1000) == ["0.5 dB", "49 of 50"]
@@ -104,7 +91,7 @@ test "taking back a band's fifty-first answer brings back its first" {
 
 test "Take back is offered only with this tab's result, and deals a new round" {
   (tab, second) = (open_tab("/"), open_tab("/"))
-  give_up(tab, 4)
+  miss_rounds(tab, 4)
   shown = listen(tab)
   sound = playing()
   expect tab.is_visible("Round 5 of 20") and not tab.is_visible("Take back")
@@ -124,7 +111,7 @@ test "Take back is offered only with this tab's result, and deals a new round" {
   expect tab.is_visible("Round 5 of 20") and tab.is_visible("Take back")
   tab.press("enter")
   expect tab.is_visible("Round 6 of 20") and not tab.is_visible("Take back")
-  _ = answer_off_by(tab, 0)
+  play_round(tab, 0)
   tab.reload()
   expect tab.is_visible("Round 7 of 20") and not tab.is_visible("Take back")
 }
@@ -135,14 +122,9 @@ test "the help mentions Take back" {
   expect tab.has_text(css("dialog"), "“Take back”")
 }
 
-fn slip(tab: BrowserTab) {
-  _ = listen(tab)
-  tab.click("I can’t hear it")
-}
-
 test "taking back a session's only answer leaves no session" {
   tab = open_tab("/")
-  slip(tab)
+  play_round(tab, none)
   expect tab.is_visible("End session")
   tab.click("Take back")
   expect tab.is_visible("Round 1 of 20") and not tab.is_visible("End session")
@@ -150,27 +132,25 @@ test "taking back a session's only answer leaves no session" {
 }
 
 test "a nineteenth answer can be taken back, and a twentieth can't, since its session has ended" {
-  var profile = Profile()
-  practice(edit profile, :peak, :hz1000, List.filled(18, some(0)))
-  tab = open_with(profile)
-  slip(tab)
+  tab = open_with(after_peaks(List.filled(18, some(0))))
+  play_round(tab, none)
   expect tab.is_visible("Take back")
   tab.click("Next round")
-  slip(tab)
+  play_round(tab, none)
   expect tab.is_visible("See summary") and not tab.is_visible("Take back")
 }
 
 test "Take back goes when the session is ended or erased" {
   set_time_limit(120s)
   (tab, other) = (open_tab("/"), open_tab("/"))
-  slip(tab)
+  play_round(tab, none)
   wait(59m)
   expect tab.is_visible("Take back")
   match each(0..4) {
     0 => wait(61s)
     1 => other.click("End session")
     2 => for control in ["End session", "Back to training"] { tab.click(control) }
-    else => for control in ["My chart", "Start over", "Erase"] { other.click(control) }
+    else => confirm_start_over(other)
   }
 
   expect not tab.is_visible("Take back") and tab.is_visible("Round 1 of 20")
@@ -179,9 +159,9 @@ test "Take back goes when the session is ended or erased" {
 test "an answer that's taken back doesn't keep its session open" {
   set_time_limit(120s)
   tab = open_tab("/")
-  give_up(tab, 1)
+  miss_rounds(tab, 1)
   wait(50m)
-  slip(tab)
+  play_round(tab, none)
   (pause, round) = each((9m, "Round 2 of 20"), (10m, "Round 1 of 20"))
   wait(pause)
   tab.click("Take back")
@@ -192,9 +172,9 @@ test "an answer that's taken back doesn't keep its session open" {
 
 test "of two tabs that have both answered, only the later can take back, and then the earlier" {
   (first, second) = (open_tab("/"), open_tab("/"))
-  slip(first)
+  play_round(first, none)
   after_first = kept(first)
-  slip(second)
+  play_round(second, none)
   expect not first.is_visible("Take back") and first.has_text(css("h2"), "That one got away.")
   second.click("Take back")
   expect kept(first) == after_first
@@ -204,10 +184,10 @@ test "of two tabs that have both answered, only the later can take back, and the
 
 test "with a full disk, an answer that was never saved is taken back alone" {
   tab = open_tab("/")
-  give_up(tab, 2)
+  miss_rounds(tab, 2)
   before = kept(tab)
   tab.set_storage_full(true)
-  slip(tab)
+  play_round(tab, none)
   tab.set_storage_full(each(true, false))
   tab.click("Take back")
   expect tab.is_visible("Round 3 of 20") and kept(tab) == before

@@ -3,7 +3,7 @@ import ./fake_speaker { FakeSpeaker, heard_fault, playing }
 import ./fault { Fault }
 import ./readings { drawn_fault, percent }
 import ./speaker { Speaker }
-import ./steps { answer_off_by, go_on, listen, point }
+import ./steps { go_on, listen, play_round, point }
 
 with test_tabs, Speaker = FakeSpeaker {}
 
@@ -60,7 +60,7 @@ test "the fault is hidden until the answer, and then is drawn where it was heard
 
 test "after a miss, the guess can be heard and exaggerated, but not moved" {
   tab = open_tab("/")
-  hidden = answer_off_by(tab, 5)
+  hidden = play_round(tab, 5)
   expect tab.has_text(css(".prompt"), "get stronger, from +12.0 dB to +15.0 dB.")
   tab.press_in("Frequency", "left")
   expect percent(tab, ".guess", "left") == F64(hidden.pitch + 55)
@@ -74,7 +74,7 @@ test "after a miss, the guess can be heard and exaggerated, but not moved" {
   expect playing() is not none and heard_fault() is none
   expect tab.count(css(".marker")) == 0 and tab.is_disabled("I can’t hear it")
   expect tab.is_focused("Frequency")
-  _ = answer_off_by(tab, 0)
+  play_round(tab, 0)
   expect not tab.is_checked("Make it obvious")
 }
 
@@ -99,8 +99,7 @@ test "however many rounds are missed, only the wobble changes the level" {
   set_time_limit(120s)
   tab = open_tab("/")
   for _ in 0..40 {
-    expect listen(tab).strength >= 14
-    tab.click("I can’t hear it")
+    expect play_round(tab, none).strength >= 14
     go_on(tab)
   }
 

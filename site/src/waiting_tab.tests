@@ -4,23 +4,19 @@ import random
 import test_tabs { BrowserTab, css, open_tab }
 import ./fake_speaker { FakeSpeaker, heard_fault }
 import ./fault { Kind }
-import ./fixtures { practice }
+import ./fixtures { after_peaks, practice }
 import ./pitch { Band }
 import ./profile { Profile }
-import ./readings { charted, kept, ladders, markers }
+import ./readings { charted, kept, ladders, markers, revealed_lift }
 import ./speaker { Speaker }
-import ./steps { answer_off_by, deal_until, give_up, go_on, listen, open_with, point }
+import ./steps {
+  confirm_start_over, deal_until, go_on, listen, miss_rounds, open_with, play_round, play_round_in,
+  point, store_profile,
+}
 
 with test_tabs, Speaker = FakeSpeaker {}
 
 const notice = "New round: another tab changed a band"
-
-// A new listener who has then met these peaks at 1 kHz.
-fn after_peaks(errors: [Int?]) -> Profile {
-  var profile = Profile()
-  practice(edit profile, :peak, :hz1000, errors)
-  profile
-}
 
 fn expect_dropped(tab: BrowserTab) {
   before = kept(tab)
@@ -31,26 +27,20 @@ fn expect_dropped(tab: BrowserTab) {
   expect tab.is_disabled("Lock in") and tab.is_disabled("I can’t hear it") and kept(tab) == before
 }
 
-// Names the next peak at 1 kHz, and returns the lift that it's then shown at.
-fn name_a_peak(tab: BrowserTab) -> Text {
-  deal_until(tab, :peak, :hz1000)
-  _ = answer_off_by(tab, 0)
-  tab.texts(css(".truth"))[0].cut_text(", ").1 else panic("the fault has no lift")
-}
-
 test "a round that was left waiting is dropped, and can't spoil a settled figure" {
   set_time_limit(120s)
   tab = open_tab("/")
   deal_until(tab, :peak, :hz1000)
   point(tab, 0)
-  tab.store(:local, "profile", json.encode(after_peaks(List.filled(13, some(0)))))
+  store_profile(tab, after_peaks(List.filled(13, some(0))))
   expect_dropped(tab)
   expect charted(tab, :hz1000) == ["0.5 dB", "13 of 13"]
   tab.click("A: Healthy")
   expect tab.is_visible(notice)
   _ = listen(tab)
   expect not tab.is_visible(notice)
-  expect name_a_peak(tab) == "+0.5 dB" and charted(tab, :hz1000) == ["0.5 dB", "14 of 14"]
+  play_round_in(tab, :peak, :hz1000, 0)
+  expect revealed_lift(tab) == "+0.5 dB" and charted(tab, :hz1000) == ["0.5 dB", "14 of 14"]
 }
 
 test "Start over drops another tab's round, and tells only that tab" {
@@ -58,10 +48,13 @@ test "Start over drops another tab's round, and tells only that tab" {
   (first, second) = (open_with(after_peaks(List.filled(8, some(0)))), open_tab("/"))
   deal_until(first, :peak, :hz1000)
   expect heard_fault()?.strength == 0
-  for control in ["B: Faulty", "My chart", "Start over", "Erase", "Train"] { second.click(control) }
+  second.click("B: Faulty")
+  confirm_start_over(second)
+  second.click("Train")
   expect not second.is_visible(notice)
   expect_dropped(first)
-  expect name_a_peak(first) == "+12.0 dB"
+  play_round_in(first, :peak, :hz1000, 0)
+  expect revealed_lift(first) == "+12.0 dB"
     and charted(first, :hz1000) == ["12.0 dB so far", "1 of 1"]
 }
 
@@ -75,7 +68,8 @@ test "Take back drops another tab's round" {
   second.click("Take back")
   expect not second.is_visible(notice)
   expect_dropped(first)
-  expect name_a_peak(first) == "+8.0 dB"
+  play_round_in(first, :peak, :hz1000, 0)
+  expect revealed_lift(first) == "+8.0 dB"
 }
 
 test "a change to any band drops a round, but ending a session doesn't, and a result stays" {
@@ -84,7 +78,7 @@ test "a change to any band drops a round, but ending a session doesn't, and a re
   deal_until(first, :peak, :hz1000)
   var profile = Profile()
   practice(edit profile, :whine, :hz4000, [0])
-  first.store(:local, "profile", json.encode(profile))
+  store_profile(first, profile)
   second.reload()
   expect_dropped(first)
 
@@ -94,7 +88,7 @@ test "a change to any band drops a round, but ending a session doesn't, and a re
   expect markers(first) == [pitch.label(hidden.pitch)] and not first.is_visible(notice)
   first.click("Lock in")
   second.click("Back to training")
-  give_up(second, 1)
+  miss_rounds(second, 1)
   expect first.has_text(css("h2"), "Got it.") and not first.is_visible(notice)
 }
 
@@ -123,7 +117,8 @@ test "whatever two tabs do, a round is dropped just when the other changes a str
       for control in ["End session", "Back to training"] { tab.click(control) }
       expected[mover].is_answered = false
     } else if roll == 1 and not kept(tab).answers().is_empty() {
-      for control in ["My chart", "Start over", "Erase", "Train"] { tab.click(control) }
+      confirm_start_over(tab)
+      tab.click("Train")
       expected[mover] = Expected { is_told: expected[mover].is_told }
     } else if expected[mover].is_answered {
       if roll < 12 and tab.is_visible("Take back") { tab.click("Take back") } else { go_on(tab) }
@@ -170,11 +165,11 @@ test "a change to any band that this tab hasn't heard of drops its round as it's
 
 test "a full disk isn't taken for another tab" {
   tab = open_tab("/")
-  give_up(tab, 1)
+  miss_rounds(tab, 1)
   tab.set_storage_full(true)
   for turn in 0..4 {
     if turn == 3 { tab.set_storage_full(false) }
-    _ = answer_off_by(tab, 0)
+    play_round(tab, 0)
     expect tab.has_text(css("h2"), "Got it.")
     go_on(tab)
     expect not tab.is_visible(notice)
@@ -187,7 +182,7 @@ test "the notice fits a phone, and nothing moves when it goes" {
   width = each(320, 390, 1280)
   tab.resize(width, 700)
   _ = listen(tab)
-  tab.store(:local, "profile", json.encode(after_peaks(List.filled(13, some(0)))))
+  store_profile(tab, after_peaks(List.filled(13, some(0))))
   words = tab.bounding_box(css(".news p"))
   expect words.y + words.height < 700.0
     and not words.overlaps(tab.bounding_box(css(".screen-note")))
