@@ -1,13 +1,14 @@
-// What becomes of a round in one tab while another changes the bands.
+// What becomes of an unanswered round when the choices or the ladders change, in any tab.
 import json
 import random
 import test_tabs { BrowserTab, css, open_tab }
-import ./fake_speaker { FakeSpeaker, heard_fault }
-import ./fault { Kind }
+import ./fake_speaker { FakeSpeaker, heard_fault, playing }
+import ./fault { Fault, Kind }
 import ./fixtures { after_peaks, practice }
 import ./pitch { Band }
 import ./profile { Profile }
 import ./readings { charted, kept, ladders, markers, revealed_lift }
+import ./settings { Hunt, Range }
 import ./speaker { Speaker }
 import ./steps {
   confirm_start_over, deal_until, go_on, listen, miss_rounds, open_with, play_round, play_round_in,
@@ -25,6 +26,43 @@ fn expect_dropped(tab: BrowserTab) {
   point(tab, 0)
   tab.press("enter")
   expect tab.is_disabled("Lock in") and tab.is_disabled("I can’t hear it") and kept(tab) == before
+}
+
+test "a new choice replaces an open round, but leaves a result to be read" {
+  tab = open_tab("/")
+  point(tab, listen(tab).pitch)
+  tab.click("500–8k")
+  expect heard_fault() is none and tab.count(css(".marker")) == 0
+  point(tab, listen(tab).pitch)
+  tab.click("Peaks")
+  expect heard_fault() is none and tab.count(css(".marker")) == 0
+  expect play_round(tab, 0).kind == :peak
+  tab.click("Whines")
+  expect tab.has_text(css("h2"), "Got it.")
+}
+
+test "a choice in another tab replaces an open round too" {
+  (first, second) = (open_tab("/"), open_tab("/"))
+  first.click("Peaks")
+  second.click("Whines")
+  expect first.attribute("Whines", "aria-pressed") == "true"
+  expect listen(first).kind == :whine
+}
+
+test "a round that was waiting is played at the strength that another tab has reached" {
+  tab = open_tab("/")
+  tab.click("A: Healthy")
+  point(tab, 0)
+  sound = playing()
+  tab.store(:local, "profile", json.encode(Profile()).replace(`"strength":14`, `"strength":3`))
+  expect playing() == sound and markers(tab) == ["1.00 kHz"]
+  expect not tab.is_visible(notice)
+  expect listen(tab).strength == 3
+
+  // Once it's been heard, it's dropped instead.
+  store_profile(tab, Profile())
+  expect tab.is_visible(notice) and playing() != sound
+  expect listen(tab).strength == 14
 }
 
 test "a round that was left waiting is dropped, and can't spoil a settled figure" {
@@ -92,7 +130,58 @@ test "a change to any band drops a round, but ending a session doesn't, and a re
   expect first.has_text(css("h2"), "Got it.") and not first.is_visible(notice)
 }
 
-// What a tab should be showing, going by the ticket's words.
+test "two tabs that answer at the same time both count, if the first moves no band" {
+  (first, second) = (open_tab("/"), open_tab("/"))
+  first.store(:local, "profile", json.encode(Profile()).replace(`"strength":14`, `"strength":0`))
+  second.reload()
+  point(first, listen(first).pitch)
+  point(second, listen(second).pitch)
+  first.click("Lock in")
+  second.click("Lock in")
+  expect kept(first).answers().count(answer => answer.is_hit()) == 2
+  expect ladders(first) == ladders(second)
+}
+
+type Move = choose_hunt(Hunt) | choose_range(Range) | answer | turn_down
+
+test "whatever two tabs do, each hides a fault of a kind and in a band that it shows as chosen" {
+  set_time_limit(120s)
+  moves = Hunt.all.map(hunt => Move.choose_hunt(hunt))
+    + Range.all.map(range => Move.choose_range(range))
+    + [Move.answer, Move.turn_down]
+  tabs = [open_tab("/"), open_tab("/")]
+  var rng = random.new(each(1, 2))
+  for _ in 0..25 {
+    (is_first, move) = (rng.chance(0.5), moves[rng.below(moves.size)])
+    (mover, other) = if is_first { (tabs[0], tabs[1]) } else { (tabs[1], tabs[0]) }
+    (waiting, before) = (heard_in(other), ladders(other))
+    match move {
+      :choose_hunt(hunt) => mover.click(hunt.label)
+      :choose_range(range) => mover.click(range.label)
+      :turn_down => mover.type("Volume", "{-rng.below(31)}")
+      :answer => miss_rounds(mover, 1)
+    }
+
+    has_moved = ladders(other) != before
+    expect other.is_visible(notice) == has_moved
+    if move is :answer | :turn_down and not has_moved { expect heard_in(other) == waiting }
+    for tab in tabs {
+      hidden = heard_in(tab)
+      expect not tab.texts(css(".resting > span")).has(Band.of(hidden.pitch).label)
+      expect tab.attribute(if hidden.kind == :peak { "Whines" } else { "Peaks" }, "aria-pressed")
+        == "false"
+    }
+  }
+}
+
+// The tabs share one fake speaker, so this switches, to be sure that it played last.
+fn heard_in(tab: BrowserTab) -> Fault {
+  tab.click("A: Healthy")
+  listen(tab)
+}
+
+// What a tab should be showing: a round that takes an answer, a result, or the notice. This models
+// README.md's rule on dropped rounds, and shares no code with the page.
 data Expected { is_open: Bool = false, is_answered: Bool = false, is_told: Bool = false }
 
 // Hits at the foot of a ladder and misses at its top change no strength, so some bands begin there.
