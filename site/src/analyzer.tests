@@ -2,7 +2,7 @@ import test_tabs { css, open_tab }
 import ./fake_speaker { FakeSpeaker }
 import ./readings { markers, percent }
 import ./speaker { Speaker }
-import ./steps { point }
+import ./steps { listen, point }
 
 with test_tabs, Speaker = FakeSpeaker {}
 
@@ -40,4 +40,13 @@ test "the marker follows a drag, even past the edge, and stays where it's let go
   tab.pointer_up()
   tab.point_at("Frequency", 0.5 * width, 50.0)
   expect markers(tab) == ["250 Hz"]
+}
+
+test "the right mouse button makes no guess" {
+  tab = open_tab("/")
+  _ = listen(tab)
+  tab.right_click("Frequency")
+  expect markers(tab).is_empty()
+  tab.click("Frequency")
+  expect markers(tab).size == 1
 }

@@ -73,6 +73,21 @@ test "an answer that can't be saved is lost to the chart and to its session alik
   expect tab.is_visible("Round 3 of 20") and kept(tab).answers().size == 2
 }
 
+test "Start over leaves the settings" {
+  tab = open_tab("/")
+  choices = ["Whines", "500–8k"]
+  for choice in choices { tab.click(choice) }
+  tab.type("Volume", "-20")
+  play_round(tab, 0)
+  confirm_start_over(tab)
+  tab.click("Train")
+  for _ in 0..2 {
+    expect choices.all(it => tab.attribute(it, "aria-pressed") == "true")
+    expect tab.value("Volume") == "-20"
+    tab.reload()
+  }
+}
+
 test "Start over leaves the set-aside copy of an unreadable profile" {
   tab = open_tab("/")
   tab.store(:local, "profile", "torn")

@@ -67,6 +67,18 @@ test "a swipe makes no guess, and a sideways drag does" {
   expect markers(tab) == ["2.00 kHz"] and tab.is_enabled("Lock in")
 }
 
+test "a finger that slides too little to drag points where it lifts" {
+  set_time_limit(120s)
+  tab = open_phone()
+  _ = listen(tab)
+  tap_at(tab, 0)
+  tab.finger_down("Frequency", across(tab, 0), 100.0)
+  tab.finger_move("Frequency", across(tab, 0) + 11.0, 100.0)
+  expect markers(tab) == ["1.00 kHz"]
+  tab.finger_up()
+  expect markers(tab) == ["1.19 kHz"]
+}
+
 test "in Explore, a swipe neither moves the fault nor plays it, and a tap does both" {
   set_time_limit(120s)
   tab = open_phone()

@@ -1,9 +1,9 @@
 import test_tabs { css, open_tab }
 import ./fake_speaker { FakeSpeaker, heard_fault, playing }
 import ./fault { Fault }
-import ./readings { drawn_fault, percent }
+import ./readings { charted, drawn_fault, due, percent }
 import ./speaker { Speaker }
-import ./steps { go_on, listen, play_round, point }
+import ./steps { go_on, listen, play_round, play_round_in, point }
 
 with test_tabs, Speaker = FakeSpeaker {}
 
@@ -76,6 +76,37 @@ test "after a miss, the guess can be heard and exaggerated, but not moved" {
   expect tab.is_focused("Frequency")
   play_round(tab, 0)
   expect not tab.is_checked("Make it obvious")
+}
+
+test "Make it obvious changes the fault that's shown, and nothing that's saved" {
+  tab = open_tab("/")
+  play_round_in(tab, :peak, :hz1000, 0)
+  label = pitch.label(listen(tab).pitch)
+  tab.click("Make it obvious")
+  expect tab.texts(css(".truth")) == ["{label}, +15.0 dB"] and due(tab, :peak, :hz1000) == "8.0"
+  expect charted(tab, :hz1000) == ["12.0 dB so far", "1 of 1"]
+  expect tab.texts(css(".truth")) == ["{label}, +15.0 dB"]
+  tab.click("Take back")
+  expect due(tab, :peak, :hz1000) == "12.0"
+}
+
+test "a fault that's as strong as they go can't be made obvious" {
+  tab = open_tab("/")
+  play_round_in(tab, :peak, :hz1000, none)
+  expect tab.is_visible("Make it obvious")
+  play_round_in(tab, :peak, :hz1000, none)
+  words = "Peaks in the 1 kHz band stay at +15.0 dB, which is as strong as they go."
+  expect tab.has_text(css(".prompt"), words) and not tab.is_visible("Make it obvious")
+}
+
+test "a round can be answered after Stop, and the next one begins in silence" {
+  tab = open_tab("/")
+  _ = listen(tab)
+  tab.click("Stop")
+  point(tab, 0)
+  expect tab.is_enabled("Lock in")
+  for control in ["Lock in", "Next round"] { tab.click(control) }
+  expect playing() is none and tab.count(css(".switch[aria-pressed='false']")) == 2
 }
 
 test "giving up drops the guess that was half made" {

@@ -96,6 +96,21 @@ test "Start over drops another tab's round, and tells only that tab" {
     and charted(first, :hz1000) == ["12.0 dB so far", "1 of 1"]
 }
 
+test "a round is dropped behind another screen too, but this tab's Start over brings no notice" {
+  set_time_limit(120s)
+  (first, second) = (open_tab("/"), open_tab("/"))
+  first.click("Peaks")
+  _ = listen(first)
+  first.click("My chart")
+  play_round(second, 0)
+  first.click("Train")
+  expect_dropped(first)
+  _ = listen(first)
+  confirm_start_over(first)
+  first.click("Train")
+  expect not first.is_visible(notice) and first.is_disabled("I can’t hear it")
+}
+
 test "Take back drops another tab's round" {
   set_time_limit(120s)
   (first, second) = (open_with(after_peaks([0])), open_tab("/"))
