@@ -39,9 +39,14 @@ function connectTo(browser) {
   })
 }
 
+// The source of a call. Each argument is data or another function, and no function keeps its scope.
+function sourceOf(code, ...args) {
+  return `(${code})(${args.map((it) => typeof it === "function" ? it : JSON.stringify(it))})`
+}
+
 // Opens the page in a new tab with its own storage, and returns a function that runs another in it.
-export async function open(send, url, setUp, options, width) {
-  const call = (code, argument) => `(${code})(${JSON.stringify(argument)})`
+// Each of `firstCalls` is a function and its arguments, to run before the page's own script.
+export async function openTab(send, url, firstCalls, width) {
   const { browserContextId } = await send("Target.createBrowserContext", {})
   const { targetId } = await send("Target.createTarget", { url: "about:blank", browserContextId })
   const { sessionId } = await send("Target.attachToTarget", { targetId, flatten: true })
@@ -49,10 +54,12 @@ export async function open(send, url, setUp, options, width) {
   if (width) {
     await send("Emulation.setDeviceMetricsOverride", { width, height: 740, deviceScaleFactor: 1, mobile: false }, sessionId)
   }
-  await send("Page.addScriptToEvaluateOnNewDocument", { source: call(setUp, options) }, sessionId)
+  for (const call of firstCalls) {
+    await send("Page.addScriptToEvaluateOnNewDocument", { source: sourceOf(...call) }, sessionId)
+  }
   await send("Page.navigate", { url }, sessionId)
-  return async (code, argument) => {
-    const expression = call(code, argument)
+  return async (code, ...args) => {
+    const expression = sourceOf(code, ...args)
     const request = { expression, awaitPromise: true, returnByValue: true, userGesture: true }
     const { result, exceptionDetails } = await send("Runtime.evaluate", request, sessionId)
     assert(!exceptionDetails, result.description)
@@ -60,7 +67,7 @@ export async function open(send, url, setUp, options, width) {
   }
 }
 
-// Runs `check`, which gets the first two arguments for `open`. `scripts` are served beside the site.
+// Runs `check`, which gets the first two arguments for `openTab`. `scripts` are served beside the site.
 // Its third is the network. While that has a function `fail`, every response is left to it.
 export async function inChromium(check, scripts = {}) {
   if (spawnSync(CHROME_PATH, ["--version"]).error) {

@@ -1,7 +1,7 @@
 // Opens the built page with a recorder on its output, for the scripts that listen to it.
 import assert from "node:assert/strict"
-import { open } from "./chromium.mjs"
 import { aWeightedLevel, spectrumOf } from "./meter.mjs"
+import { openPage } from "./page.mjs"
 
 // Runs on the audio thread. It watches every sample for the largest, and when it's asked, waits a
 // second for the sound to settle and records the next 2.7. It keeps time by counting samples, so a
@@ -58,24 +58,13 @@ function prepare({ settings, draws }) {
       return words.reverse()
     }
   }
-
-  window.until = async (find) => {
-    while (!find()) await new Promise((resolve) => setTimeout(resolve, 20))
-    return find()
-  }
 }
 
 // Opens the page, and returns the things that a listener can do with it.
 export async function openPlayer(send, url, options) {
-  const run = await open(send, url, prepare, options)
+  const page = await openPage(send, url, prepare, options), { run } = page
   return {
-    run,
-
-    press: (label) => run(async (label) => {
-      const button = await until(() => [...document.querySelectorAll("button:enabled")]
-        .find((it) => (it.ariaLabel ?? it.textContent) === label))
-      button.click()
-    }, label),
+    ...page,
 
     pressOnScale: (key) => run((key) => {
       document.querySelector("#scale").dispatchEvent(new KeyboardEvent("keydown", { key, bubbles: true }))
@@ -87,14 +76,13 @@ export async function openPlayer(send, url, options) {
     }, value),
 
     revealedHertz: () => run(async () => {
-      const heading = () => document.querySelector("h2").textContent
-      const [, figure, kilo] = await until(() => heading().match(/at ([\d.]+) (k?)Hz/))
+      const [, figure, kilo] = await until("the fault should be revealed", () => textOf("h2").match(/at ([\d.]+) (k?)Hz/))
       return figure * (kilo ? 1000 : 1)
     }),
 
     async record() {
       const { samples, largest, rate } = await run(async () => {
-        const { port } = await until(() => window.recorder)
+        const { port } = await until("the sound should load", () => window.recorder)
         port.postMessage("record")
         return new Promise((resolve) => { port.onmessage = (message) => resolve(message.data) })
       })

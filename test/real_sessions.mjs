@@ -2,7 +2,8 @@
 // Tries what the simulated browser can't: the largest history in real storage, a clock that jumps, and
 // where lines break.
 import assert from "node:assert/strict"
-import { inChromium, open } from "./chromium.mjs"
+import { inChromium } from "./chromium.mjs"
+import { openPage } from "./page.mjs"
 
 // Twenty answers that test every kind and band, and figures with all their digits.
 function fullSession(number) {
@@ -19,24 +20,7 @@ function fullSession(number) {
 // Runs in the page before its own script.
 function prepare(profile) {
   localStorage.profile = JSON.stringify(profile)
-  window.pause = (ms) => new Promise((resolve) => setTimeout(resolve, ms))
-  window.until = async (find) => {
-    while (!find()) await pause(20)
-    return find()
-  }
-  window.textOf = (selector) => document.querySelector(selector).textContent
   window.savedSessions = () => JSON.parse(localStorage.profile).sessions
-
-  // Returns how many milliseconds the press took.
-  window.press = async (label) => {
-    const button = await until(() => [...document.querySelectorAll("button:enabled")]
-      .find((it) => (it.ariaLabel ?? it.textContent) === label))
-    const start = performance.now()
-    button.click()
-    await pause(0)
-    document.body.getBoundingClientRect()
-    return Math.round(performance.now() - start)
-  }
 
   const realNow = Date.now
   window.setClock = (hours) => { Date.now = () => realNow() + hours * 3_600_000 }
@@ -45,9 +29,9 @@ function prepare(profile) {
 const tracks = Array(14).fill({})
 
 // Most presses take under 0.1 s. The limit leaves room for a slow, busy machine.
-async function pressQuickly(run, labels) {
+async function pressQuickly(page, labels) {
   for (const label of labels) {
-    const took = await run((label) => press(label), label)
+    const took = await page.press(label)
     console.log(`${label}: ${took} ms`)
     assert(took < 3000, `${label} is slow`)
   }
@@ -55,26 +39,26 @@ async function pressQuickly(run, labels) {
 
 async function checkLargestHistory(send, url) {
   const ended = Array.from({ length: 500 }, (_, i) => fullSession(i + 1))
-  const run = await open(send, url, prepare, { tracks, sessions: { ended } })
-  await pressQuickly(run, ["Progress", "4k"])
-  assert.equal(await run(() => textOf(".improvement strong")), "keener")
+  const page = await openPage(send, url, prepare, { tracks, sessions: { ended } })
+  await pressQuickly(page, ["Progress", "4k"])
+  assert.equal(await page.run(() => textOf(".improvement strong")), "keener")
 
   // The chart itself is empty, so the 501st session has no firm figure.
-  await pressQuickly(run, ["Train", "B: Faulty", "I can’t hear it", "End session", "All sessions"])
-  assert.equal(await run(() => textOf(".improvement strong")), "too soon to tell")
-  const kept = await run(() => savedSessions().ended)
+  await pressQuickly(page, ["Train", "B: Faulty", "I can’t hear it", "End session", "All sessions"])
+  assert.equal(await page.run(() => textOf(".improvement strong")), "too soon to tell")
+  const kept = await page.run(() => savedSessions().ended)
   assert.equal(kept.length, 500)
   assert.deepEqual(kept.slice(0, 499), ended.slice(1))
 }
 
 // The device sleeps for two hours, and then its clock is put back by three.
 async function checkJumpingClock(send, url) {
-  const run = await open(send, url, prepare, { tracks })
-  const [first, second] = await run(async () => {
+  const page = await openPage(send, url, prepare, { tracks })
+  const [first, second] = await page.run(async () => {
     for (const label of ["B: Faulty", "I can’t hear it", "Next round"]) await press(label)
-    await until(() => textOf(".session-bar p") === "Round 2 of 20")
+    await until("the session should go on", () => textOf(".session-bar p") === "Round 2 of 20")
     setClock(2)
-    await until(() => textOf(".session-bar p") === "Round 1 of 20")
+    await until("the session should end", () => textOf(".session-bar p") === "Round 1 of 20")
     setClock(-1)
     for (const label of ["B: Faulty", "I can’t hear it", "End session"]) await press(label)
     return savedSessions().ended
@@ -92,22 +76,22 @@ async function checkLargestTakeBack(send, url) {
   const ended = Array.from({ length: 500 }, (_, i) => fullSession(i + 1))
   const current = { ...fullSession(501), latest: new Date().toISOString() }
   current.turns.length = 17
-  const run = await open(send, url, prepare, { tracks: full, sessions: { ended, open: current } })
-  await pressQuickly(run, ["B: Faulty", "I can’t hear it", "Next round"])
-  const before = await run(() => localStorage.profile)
-  await pressQuickly(run, ["B: Faulty", "I can’t hear it"])
-  assert(await run(() => localStorage.profile) !== before, "the answer should be saved")
-  await pressQuickly(run, ["Take back"])
-  assert(await run(() => localStorage.profile) === before, "the answer should leave no trace")
+  const page = await openPage(send, url, prepare, { tracks: full, sessions: { ended, open: current } })
+  await pressQuickly(page, ["B: Faulty", "I can’t hear it", "Next round"])
+  const before = await page.run(() => localStorage.profile)
+  await pressQuickly(page, ["B: Faulty", "I can’t hear it"])
+  assert(await page.run(() => localStorage.profile) !== before, "the answer should be saved")
+  await pressQuickly(page, ["Take back"])
+  assert(await page.run(() => localStorage.profile) === before, "the answer should leave no trace")
 }
 
 // Take back is pressed before the page has heard that it's too late: because another tab has saved an
 // answer, or because the device has slept for two hours.
 async function checkLateTakeBack(send, url, cause) {
-  const run = await open(send, url, prepare, { tracks })
-  const [profile, notice] = await run(async (cause) => {
+  const page = await openPage(send, url, prepare, { tracks })
+  const [profile, notice] = await page.run(async (cause) => {
     for (const label of ["B: Faulty", "I can’t hear it"]) await press(label)
-    const button = await until(() => document.querySelector(".take-back button"))
+    const button = await until("Take back should be offered", () => findButton("Take back"))
     if (cause === "sleep") {
       setClock(2)
     } else {
@@ -117,7 +101,7 @@ async function checkLateTakeBack(send, url, cause) {
     }
 
     button.click()
-    await until(() => !button.isConnected)
+    await until("Take back should go", () => !button.isConnected)
     return [JSON.parse(localStorage.profile), textOf(".take-back")]
   }, cause)
   const { ended, open: current } = profile.sessions
@@ -149,16 +133,16 @@ async function checkPhone(send, url, width) {
     for (const { answer } of turns.slice(0, 14)) answer.guess = answer.truth
   }
 
-  const run = await open(send, url, prepare, { tracks, sessions: { ended } }, width)
-  await run(() => press("Progress"))
+  const page = await openPage(send, url, prepare, { tracks, sessions: { ended } }, width)
+  await page.press("Progress")
   for (const band of ["1k", "125"]) {
-    await run((band) => press(band), band)
-    const pieces = await run(measurePieces)
+    await page.press(band)
+    const pieces = await page.run(measurePieces)
 
     // Each of the fifteen rows has a time and a score, and two headers have the band.
     assert.equal(pieces.length, 32)
     assert.deepEqual(pieces.filter((it) => it.lines !== 1), [], `at ${width} px`)
-    const scrolled = await run(() => [...document.querySelectorAll("html, .band-table")]
+    const scrolled = await page.run(() => [...document.querySelectorAll("html, .band-table")]
       .filter((it) => it.scrollWidth > it.clientWidth).length)
     assert.equal(scrolled, 0, `Progress scrolls sideways at ${width} px`)
   }

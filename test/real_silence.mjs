@@ -3,17 +3,9 @@
 // sounded, and the page has to carry on once the trouble is over.
 import assert from "node:assert/strict"
 import { setTimeout as pause } from "node:timers/promises"
-import { inChromium, open } from "./chromium.mjs"
+import { inChromium } from "./chromium.mjs"
+import { openPage } from "./page.mjs"
 import { openPlayer, scripts } from "./player.mjs"
-
-// Waits until something is true in the page.
-async function expectSoon(player, what, condition) {
-  const deadline = Date.now() + 20_000
-  while (!await player.run(`() => Boolean((${condition})())`)) {
-    assert(Date.now() < deadline, what)
-    await pause(50)
-  }
-}
 
 // Each of these runs in the page, and keeps it silent for a while. Those that won't pass by
 // themselves set `mend`.
@@ -63,13 +55,13 @@ async function checkMishap(send, url, { name, isMidRound, begin }) {
     await player.press("B: Faulty")
   }
 
-  await expectSoon(player, `no answer should be taken during ${name}`, () =>
+  await player.until(`no answer should be taken during ${name}`, () =>
     document.querySelector("[aria-label='B: Faulty'][aria-pressed=true]")
       && document.querySelector(".actions button").disabled)
 
   await player.run(() => { window.mend?.() })
   await player.press("B: Faulty")
-  await expectSoon(player, `the round should go on after ${name}`, () =>
+  await player.until(`the round should go on after ${name}`, () =>
     window.recorder?.context.state === "running"
       && !document.querySelector(".actions button").disabled && !document.querySelector(".alert"))
   assert((await player.record()).peak > 0.01, `B should be heard after ${name}`)
@@ -96,20 +88,20 @@ function prepareToHold() {
 // The dice for a peak at 1 kHz, which is just what Explore begins with.
 const peakAt1k = [0, 3, 6, 0, 20, 20]
 
+const areAnswersDisabled = () => [...document.querySelectorAll(".actions button")].map((button) => button.disabled)
+
 async function expectNoAnswerTaken(player) {
   await player.pressOnScale("ArrowRight")
   await player.pressOnScale("Enter")
-  assert.deepEqual(await player.run(() => ({
-    hint: document.querySelector(".hint")?.textContent,
-    disabled: [...document.querySelectorAll(".actions button")].map((button) => button.disabled),
-    saved: localStorage.getItem("profile"),
-  })), { hint: "Listen to B before you answer.", disabled: [true, true], saved: null })
+  assert.equal(await player.run(() => textOf(".hint")), "Listen to B before you answer.")
+  assert.deepEqual(await player.run(areAnswersDisabled), [true, true])
+  assert.equal(await player.run(() => localStorage.getItem("profile")), null)
 }
 
 async function expectAnswerTaken(player) {
-  await expectSoon(player, "an answer should be taken", () => !document.querySelector(".actions button").disabled)
+  await player.until("an answer should be taken", () => !document.querySelector(".actions button").disabled)
   await player.press("I can’t hear it")
-  await expectSoon(player, "the answer should be saved", () => localStorage.profile)
+  await player.until("the answer should be saved", () => localStorage.profile)
 }
 
 // B is pressed while the sound is loading or paused, and counts only if it's still chosen afterward.
@@ -118,7 +110,7 @@ async function checkHeldFault(send, url, { isPaused, goesBackToA }) {
   await player.run(prepareToHold)
   if (isPaused) {
     await player.press("A: Healthy")
-    await player.run(async () => { await until(() => window.recorder) })
+    await player.until("the sound should load", () => window.recorder)
   }
 
   await player.run(() => hold())
@@ -142,14 +134,13 @@ async function checkBriefFault(send, url, { next, expectation }) {
   await player.press("A: Healthy")
   await player.record()
   await player.run(async (next) => {
-    const find = (label) => [...document.querySelectorAll("button")].find((it) => (it.ariaLabel ?? it.textContent) === label)
     const { postMessage } = MessagePort.prototype
     await new Promise((resolve) => {
       MessagePort.prototype.postMessage = function (...args) { postMessage.apply(this, args); resolve() }
-      find("B: Faulty").click()
+      findButton("B: Faulty").click()
     })
     for (const end = recorder.context.currentTime + 0.1; recorder.context.currentTime < end;);
-    find(next).click()
+    findButton(next).click()
   }, next)
   await pause(500)
   await expectation(player)
@@ -159,7 +150,7 @@ async function checkBriefFault(send, url, { next, expectation }) {
 // chosen while the sound flows. The first hold is on loading, and the rest are pauses.
 async function checkDrawnPresses(send, url, seed) {
   const player = await openPlayer(send, url, { draws: peakAt1k })
-  await expectSoon(player, "the page should be drawn", () => document.querySelector(".hint"))
+  await player.until("the page should be drawn", () => document.querySelector(".hint"))
   await player.run(prepareToHold)
   const state = { side: null, isHeld: false, hasSounded: false, hunt: "Both" }
   const moves = {
@@ -177,7 +168,7 @@ async function checkDrawnPresses(send, url, seed) {
       Object.assign(state, { side: state.side && "A", hasSounded: false })
     },
     async hold() {
-      await player.run(state.isHeld ? async () => { await release(); await until(() => window.recorder) } : () => hold())
+      await player.run(state.isHeld ? async () => { await release(); await until("the sound should load", () => window.recorder) } : () => hold())
       state.isHeld = !state.isHeld
     },
   }
@@ -187,21 +178,23 @@ async function checkDrawnPresses(send, url, seed) {
   for (const [i, name] of names.entries()) {
     await moves[name]()
     state.hasSounded ||= state.side === "B" && !state.isHeld
-    const isWaiting = () => document.querySelector(".hint").textContent === "Listen to B before you answer."
     const story = names.slice(0, i + 1).join(", ")
     if (state.hasSounded) {
-      await expectSoon(player, `B has sounded, after ${story}`, `() => !(${isWaiting})()`)
+      await player.until(`B has sounded, after ${story}`, () =>
+        document.querySelector(".hint").textContent !== "Listen to B before you answer.")
     } else {
       await pause(200)
-      assert(await player.run(isWaiting), `B hasn't sounded, after ${story}`)
+      assert.equal(await player.run(() => textOf(".hint")), "Listen to B before you answer.",
+        `B hasn't sounded, after ${story}`)
     }
   }
 }
 
-const warning = () => document.querySelector(".alert")?.textContent
+const warning = () => textOf(".alert")
+const hasNoWarning = () => !textOf(".alert")
 
 async function expectLoadFailure(player) {
-  await expectSoon(player, "the page should warn", warning)
+  await player.until("the page should warn", warning)
   assert.equal(await player.run(warning), "The sound couldn’t be loaded. Check your connection, and press A or B to try again.")
 }
 
@@ -216,7 +209,7 @@ async function checkFailedDownload(send, url, network) {
 
   delete network.fail
   await player.press("B: Faulty")
-  await expectSoon(player, "the warning should go", `() => !(${warning})()`)
+  await player.until("the warning should go", hasNoWarning)
   assert((await player.record()).peak > 0.01, "B should be heard")
   await expectAnswerTaken(player)
   assert.equal(await player.revealedHertz(), 1000)
@@ -253,7 +246,7 @@ async function checkRetries(send, url, network, [name, fail]) {
   await inEach(async (player, _, i) => {
     for (let tries = 0; tries <= i; tries++) {
       await player.press("B: Faulty")
-      await player.run(async () => { await until(() => contexts.every((it) => it.hasTried)) })
+      await player.until("the download should be tried", () => contexts.every((it) => it.hasTried))
       await pause(100)
       await expectLoadFailure(player)
     }
@@ -262,8 +255,8 @@ async function checkRetries(send, url, network, [name, fail]) {
   delete network.fail
   await inEach(async (player, labels) => {
     for (const label of labels) await player.press(label)
-    await expectSoon(player, `${labels} should bring the sound, after ${name}`, `() => !(${warning})()`)
-    await player.run(async () => { await until(() => window.recorder?.context.state === "running") })
+    await player.until(`${labels} should bring the sound, after ${name}`, hasNoWarning)
+    await player.until("the sound should run", () => window.recorder?.context.state === "running")
 
     // A browser allows a page only a few.
     assert.equal(await player.run(() => contexts.filter((it) => it.state !== "closed").length), 1)
@@ -273,18 +266,11 @@ async function checkRetries(send, url, network, [name, fail]) {
 
 // A page that can't make sound says so, and takes no answers.
 async function checkSilence(send, url, breakSound) {
-  const run = await open(send, url, breakSound)
-  const buttons = await run(async () => {
-    const until = async (selector) => {
-      while (!document.querySelector(selector)) await new Promise((resolve) => setTimeout(resolve, 20))
-      return document.querySelector(selector)
-    }
-    ;(await until("[aria-label='B: Faulty']")).click()
-    await until(".alert.danger")
-    return [...document.querySelectorAll(".actions button")].map((button) => button.disabled)
-  })
-  assert.deepEqual(buttons, [true, true])
-  assert.equal(await run(warning), "This browser couldn’t start the sound. The page needs Web Audio, and an https address.")
+  const page = await openPage(send, url, breakSound)
+  await page.press("B: Faulty")
+  await page.until("the page should warn", () => document.querySelector(".alert.danger"))
+  assert.deepEqual(await page.run(areAnswersDisabled), [true, true])
+  assert.equal(await page.run(warning), "This browser couldn’t start the sound. The page needs Web Audio, and an https address.")
 }
 
 async function check(send, url, network) {
