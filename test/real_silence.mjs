@@ -7,38 +7,34 @@ import { inChromium } from "./chromium.mjs"
 import { openPage } from "./page.mjs"
 import { openPlayer, scripts } from "./player.mjs"
 
-// Each of these runs in the page, and keeps it silent for a while. Those that won't pass by
-// themselves set `mend`.
+// These three run in the page, and keep it silent until `mend` is called there. Mending only takes
+// the obstacle away, and starts no sound itself.
+function stallDownload() {
+  const { addModule } = AudioWorklet.prototype
+  const mended = new Promise((resolve) => { window.mend = resolve })
+  AudioWorklet.prototype.addModule = function (...args) {
+    return mended.then(() => addModule.apply(this, args))
+  }
+}
+
+async function keepPaused() {
+  const { context } = recorder
+  context.resume = () => Promise.reject(new DOMException("interrupted", "InvalidStateError"))
+  await context.suspend()
+  window.mend = () => delete context.resume
+}
+
+function keepDeviceBusy() {
+  const real = AudioContext
+  window.AudioContext = function () { throw new DOMException("busy", "NotSupportedError") }
+  window.mend = () => { window.AudioContext = real }
+}
+
 const mishaps = [
   { name: "a call", isMidRound: true, begin: () => recorder.context.suspend() },
-  {
-    name: "a call that won't give way",
-    isMidRound: true,
-    begin: async () => {
-      const { context } = recorder
-      await context.suspend()
-      context.resume = () => Promise.reject(new DOMException("interrupted", "InvalidStateError"))
-      window.mend = () => delete context.resume
-    },
-  },
-  {
-    name: "a slow download of the synthesizer",
-    begin: () => {
-      const { addModule } = AudioWorklet.prototype
-      const mended = new Promise((resolve) => { window.mend = resolve })
-      AudioWorklet.prototype.addModule = function (...args) {
-        return mended.then(() => addModule.apply(this, args))
-      }
-    },
-  },
-  {
-    name: "a busy device",
-    begin: () => {
-      const real = AudioContext
-      window.AudioContext = function () { throw new DOMException("busy", "NotSupportedError") }
-      window.mend = () => { window.AudioContext = real }
-    },
-  },
+  { name: "a call that won't give way", isMidRound: true, begin: keepPaused },
+  { name: "a slow download of the synthesizer", begin: stallDownload },
+  { name: "a busy device", begin: keepDeviceBusy },
 ]
 
 // No answer is taken in silence. Once the trouble is over, pressing B is enough to carry on.
@@ -67,23 +63,22 @@ async function checkMishap(send, url, { name, isMidRound, begin }) {
   assert((await player.record()).peak > 0.01, `B should be heard after ${name}`)
 }
 
-// Runs in the page. `hold` keeps the sound from loading, or pauses it if it has, until `release`.
-function prepareToHold() {
-  const { addModule } = AudioWorklet.prototype
-  let loading
-  AudioWorklet.prototype.addModule = async function (...args) {
-    await loading
-    return addModule.apply(this, args)
-  }
-
-  window.hold = async () => {
-    const context = window.recorder?.context
-    if (!context) return void (loading = new Promise((resolve) => { window.release = resolve }))
-    context.resume = () => Promise.reject(new DOMException("interrupted", "InvalidStateError"))
-    await context.suspend()
-    window.release = () => { delete context.resume; return context.resume() }
-  }
+// Keeps the sound from loading, or pauses it if it has loaded, until `release`.
+async function hold(player) {
+  const isLoaded = await player.run(() => "recorder" in window)
+  await player.run(isLoaded ? keepPaused : stallDownload)
 }
+
+// The sound then flows without another press.
+async function release(player) {
+  await player.run(async () => {
+    mend()
+    await window.recorder?.context.resume()
+  })
+  await expectLoaded(player)
+}
+
+const expectLoaded = (player) => player.until("the sound should load", () => window.recorder)
 
 // The dice for a peak at 1 kHz, which is just what Explore begins with.
 const peakAt1k = [0, 3, 6, 0, 20, 20]
@@ -107,17 +102,16 @@ async function expectAnswerTaken(player) {
 // B is pressed while the sound is loading or paused, and counts only if it's still chosen afterward.
 async function checkHeldFault(send, url, { isPaused, goesBackToA }) {
   const player = await openPlayer(send, url, { draws: peakAt1k })
-  await player.run(prepareToHold)
   if (isPaused) {
     await player.press("A: Healthy")
-    await player.until("the sound should load", () => window.recorder)
+    await expectLoaded(player)
   }
 
-  await player.run(() => hold())
+  await hold(player)
   await player.press("B: Faulty")
   if (goesBackToA) await player.press("A: Healthy")
   await expectNoAnswerTaken(player)
-  await player.run(() => release())
+  await release(player)
   if (goesBackToA) {
     assert((await player.record()).peak > 0.01, "A should be heard")
     await expectNoAnswerTaken(player)
@@ -151,7 +145,6 @@ async function checkBriefFault(send, url, { next, expectation }) {
 async function checkDrawnPresses(send, url, seed) {
   const player = await openPlayer(send, url, { draws: peakAt1k })
   await player.until("the page should be drawn", () => document.querySelector(".hint"))
-  await player.run(prepareToHold)
   const state = { side: null, isHeld: false, hasSounded: false, hunt: "Both" }
   const moves = {
     async a() { await player.press("A: Healthy"); state.side = "A" },
@@ -168,7 +161,7 @@ async function checkDrawnPresses(send, url, seed) {
       Object.assign(state, { side: state.side && "A", hasSounded: false })
     },
     async hold() {
-      await player.run(state.isHeld ? async () => { await release(); await until("the sound should load", () => window.recorder) } : () => hold())
+      await (state.isHeld ? release(player) : hold(player))
       state.isHeld = !state.isHeld
     },
   }
