@@ -2,6 +2,7 @@
 import browser
 import sound
 import ./filter { sample_rate }
+import ./handover { Handover }
 import ./scene { Scene }
 import ./synth { Synth }
 
@@ -22,12 +23,7 @@ pub BrowserSpeaker is Speaker {
   fn outcome(self) -> Speaker.outcome { await latest_outcome() }
 }
 
-var wanted: Scene? = none
-
-// Scenes are numbered as they're asked for. These are the latest to have got to each stage.
-var asked = 0
-var sent = 0
-var sounded = 0
+var handover = Handover()
 
 // A browser allows sound only after a click or a key press, so this is made for the first scene.
 var audio: AudioContext? = none
@@ -44,19 +40,18 @@ pub var trouble: Trouble? = none
 pub live is_silenced = @trouble is not none or @is_loading or @is_paused
 
 fn ask_for(scene: Scene?) {
-  @wanted = scene
-  @asked += 1
+  @handover.ask_for(scene)
   start()
 }
 
 fn latest_outcome() -> Speaker.outcome {
-  number = @asked
-  await until @sounded >= number or @sent > number
-  if @sounded == number { :sounded } else { :replaced }
+  number = @handover.asked
+  await until @handover.is_decided(number)
+  if @handover.sounded_last(number) { :sounded } else { :replaced }
 }
 
 fn start() {
-  if @wanted is none { return }
+  if @handover.wanted is none { return }
   if @audio is none {
     @audio = open()
     if @audio is none { @trouble = :unsupported }
@@ -91,7 +86,7 @@ action discard(context: AudioContext) {
 // A phone suspends the context for a call, and doesn't always bring it back. Pressing the side
 // that's already lit asks for no new scene, so any press has to do.
 task start_on_press {
-  run while @wanted is not none and @is_silenced
+  run while @handover.wanted is not none and @is_silenced
 
   document.on_click(_ => start())
   document.on_keydown(_ => start())
@@ -121,9 +116,9 @@ task follow_scenes {
   @trouble = none
   @is_loading = false
   loop {
-    await until @sounded != @asked and not @is_paused
-    (number, recipe) = (@asked, @wanted.map(it => it.recipe()))
-    is_new = number != @sent
+    await until not @handover.is_done() and not @is_paused
+    (number, recipe) = (@handover.asked, @handover.wanted.map(it => it.recipe()))
+    is_new = not @handover.is_sent()
 
     // These go together, so that a scene can't begin unnoticed just before it's replaced.
     has_begun = await synth.run((edit it) => {
@@ -132,8 +127,7 @@ task follow_scenes {
       had_begun
     })
 
-    if has_begun { @sounded = @sent }
-    @sent = number
+    @handover.note_reply(number, has_begun)
     if not is_new and not has_begun { await sleep(5ms) }
   }
 }
