@@ -1,6 +1,7 @@
 // The only module that touches the browser's audio. All that it plays comes from a Synth.
 import browser
 import sound
+import worker { Kept }
 import ./filter { sample_rate }
 import ./handover { Handover }
 import ./scene { Scene }
@@ -11,7 +12,7 @@ pub port Speaker {
   // Plays a scene until the next call. None is silence.
   play(scene: Scene?)
 
-  // Waits until the latest scene has begun to sound, or a later one has taken its place first.
+  // Waits until the latest scene has sounded, or a later one has taken its place first.
   outcome() within forever -> sounded | replaced
 }
 
@@ -23,21 +24,31 @@ pub BrowserSpeaker is Speaker {
   fn outcome(self) -> Speaker.outcome { await latest_outcome() }
 }
 
+// The synthesizer only speaks when it's asked, so the page polls to learn that a scene has sounded.
+// It makes a block of samples every 2.7 ms, so asking much sooner would only get the same answer.
+const poll_interval = 5ms
+
 var handover = Handover()
 
 // A browser allows sound only after a click or a key press, so this is made for the first scene.
 var audio: AudioContext? = none
 
-var is_loading = false
-var is_paused = false
-
-// Why the last try at starting the sound failed. It stays until a try succeeds.
+// Why a try at starting the sound failed.
 pub type Trouble = unsupported | not_loaded
 
-pub var trouble: Trouble? = none
+type Status = unstarted | loading(after: Trouble?) | failed(Trouble) | paused | running
+
+var status = Status.unstarted
+
+// This stays through the next try, until one succeeds.
+pub live trouble: Trouble? = match @status {
+  :loading(earlier) => earlier
+  :failed(cause) => cause
+  :unstarted | :paused | :running => none
+}
 
 // Whether sound has been asked for and can't be heard, for now or for good.
-pub live is_silenced = @trouble is not none or @is_loading or @is_paused
+pub live is_silenced = @status is :loading(_) | :failed(_) | :paused
 
 fn ask_for(scene: Scene?) {
   @handover.ask_for(scene)
@@ -54,8 +65,7 @@ fn start() {
   if @handover.wanted is none { return }
   if @audio is none {
     @audio = open()
-    if @audio is none { @trouble = :unsupported }
-    @is_loading = true
+    @status = if @audio is none { :failed(:unsupported) } else { :loading(@trouble) }
   }
 
   wake()
@@ -78,7 +88,6 @@ action wake() {
 action discard(context: AudioContext) {
   overlap if running
 
-  @trouble = :not_loaded
   @audio = none
   await context.close() catch _ {}
 }
@@ -93,41 +102,61 @@ task start_on_press {
   await until not @is_silenced
 }
 
-task follow_state {
+fn status_once_loaded(context: AudioContext) -> Status {
+  if context.state == :running { :running } else { :paused }
+}
+
+task follow_pauses {
   run while @audio is not none
 
   context = @audio else return
   loop {
-    @is_paused = context.state != :running
     _ = await context.next_statechange()
+    if @status is :paused | :running { @status = status_once_loaded(context) }
   }
 }
 
+// The synthesizer plays for as long as this task runs.
 task follow_scenes {
   run while @audio is not none
 
   context = @audio else return
-  var (node, synth) = await sound.keep(context, () => Synth(), Synth.fill) else {
-    if context.supports("audioWorklet") { discard(context) } else { @trouble = :unsupported }
-    return
-  }
-
-  node.connect(context.destination)
-  @trouble = none
-  @is_loading = false
+  var synth = await load_synth(context) else return note_failed_load(context)
+  @status = status_once_loaded(context)
   loop {
-    await until not @handover.is_done() and not @is_paused
-    (number, recipe) = (@handover.asked, @handover.wanted.map(it => it.recipe()))
-    is_new = not @handover.is_sent()
-
-    // These go together, so that a scene can't begin unnoticed just before it's replaced.
-    has_begun = await synth.run((edit it) => {
-      had_begun = it.has_begun()
-      if is_new { it.play(recipe) }
-      had_begun
-    })
-
-    @handover.note_reply(number, has_begun)
-    if not is_new and not has_begun { await sleep(5ms) }
+    await until @status is :running and not @handover.is_done()
+    await hand_over(edit synth)
   }
+}
+
+fn load_synth(context: AudioContext) -> Kept<Synth>? {
+  (node, synth) = try await sound.keep(context, () => Synth(), Synth.fill)
+  node.connect(context.destination)
+  synth
+}
+
+// No cause is given, but in a browser that has worklets, it's the download that failed.
+fn note_failed_load(context: AudioContext) {
+  if context.supports("audioWorklet") {
+    @status = :failed(:not_loaded)
+    discard(context)
+  } else {
+    @status = :failed(:unsupported)
+  }
+}
+
+// Sends the wanted scene if it's new, and learns whether the last one sent has sounded.
+fn hand_over(edit synth: Kept<Synth>) {
+  (number, recipe) = (@handover.asked, @handover.wanted.map(it => it.recipe()))
+  is_new = not @handover.is_sent()
+
+  // These go together, so that a scene can't sound unnoticed just before it's replaced.
+  had_sounded = await synth.run((edit it) => {
+    reply = it.has_sounded()
+    if is_new { it.play(recipe) }
+    reply
+  })
+
+  @handover.note_reply(number, had_sounded)
+  if not is_new and not had_sounded { await sleep(poll_interval) }
 }

@@ -28,7 +28,7 @@ pub fn Synth.play(edit self, take recipe: Recipe?) {
 }
 
 // Whether any sample has been made of what it was last asked to play.
-pub fn Synth.has_begun(self) -> Bool { not @has_change }
+pub fn Synth.has_sounded(self) -> Bool { not @has_change }
 
 // Every sample that the page plays is written here.
 pub fn Synth.fill(edit self, edit block: [F32]) {

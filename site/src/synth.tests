@@ -134,14 +134,14 @@ test "it starts silent, fades in, and fades out to nothing" {
 test "a sound that's waiting for a fade to end hasn't begun" {
   var synth = Synth()
   synth.play(loudest(:rinse, none))
-  expect not synth.has_begun()
+  expect not synth.has_sounded()
   _ = render(edit synth, 0.01)
-  expect synth.has_begun()
+  expect synth.has_sounded()
   synth.play(loudest(:drying, none))
   _ = render(edit synth, 0.03)
-  expect not synth.has_begun()
+  expect not synth.has_sounded()
   _ = render(edit synth, 0.02)
-  expect synth.has_begun()
+  expect synth.has_sounded()
 }
 
 test "of several changes during a fade, the last is played" {
