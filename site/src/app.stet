@@ -1,25 +1,43 @@
-// The page's frame, and the wire from its state to the speaker.
-import icons { Icon }
+// Where the page starts. This wires its state to the speaker, and has the claims about the whole
+// page, which Stet allows in no other file.
 import widgets/dialog
-import widgets/shortcuts
-import widgets/tabs
 import ./dice
-import ./explore { Explore }
+import ./explore
+import ./frame { Frame }
 import ./game
-import ./help { Help, Shortcut }
 import ./history { History }
 import ./profile { Profile }
-import ./progress { Progress }
-import ./results { Results }
-import ./round { Round, Side }
+import ./round { Round }
 import ./saved
-import ./scene { quietest }
-import ./session { SessionId }
-import ./speaker { BrowserSpeaker, Speaker, Trouble }
-import ./train { Train }
+import ./speaker { BrowserSpeaker, Speaker }
 
 with Speaker = BrowserSpeaker {}
 
+view Page() {
+  <Frame/>
+}
+
+live heard = if frame.screen == :explore { explore.scene } else { game.scene }
+
+task play {
+  restart on @heard
+
+  Speaker.play(@heard)
+  if frame.screen != :explore and game.side == :faulty and not game.round.has_played_fault {
+    open_once_sounded(game.round)
+  }
+}
+
+// This outlasts a switch to A, since B counts however briefly it sounded.
+action open_once_sounded(asked: Round) {
+  overlap if running
+
+  claim before game.note_sounded(heard) { heard == asked and Speaker.outcome returned :sounded }
+
+  if await Speaker.outcome() is :sounded { game.note_sounded(asked) }
+}
+
+// Nothing is erased until the listener has confirmed it.
 claim before saved.erase() { dialog.confirm returned true }
 
 // All that's played is at the listener's volume, moved only by what was rolled for that side.
@@ -28,14 +46,14 @@ claim before Speaker.play(asked) {
     rolled = game.round.dice
     wobble = if game.side == :plain { rolled.plain_wobble } else { rolled.faulty_wobble }
     sound.volume == saved.settings.volume
-      and sound.wobble == if @screen == :explore { 0 } else { wobble }
+      and sound.wobble == if frame.screen == :explore { 0 } else { wobble }
   }
 }
 
 // In training, A is the round's machine with no fault. Until the answer, B is that machine with
 // just the fault that the answer will be marked against.
 claim before Speaker.play(asked) {
-  if @screen != :explore and asked is some(sound) {
+  if frame.screen != :explore and asked is some(sound) {
     sound.machine == game.round.dice.machine
       and (if game.side == :plain { sound.fault is none })
       and (if game.side == :faulty and game.round.answer is none {
@@ -67,7 +85,7 @@ claim before Profile.record(listener, kind, band, given, _) {
 
 // A round is opened to an answer only by the sound of its own fault.
 claim before open_once_sounded(asked) {
-  asked == game.round and @screen != :explore and game.side == :faulty
+  asked == game.round and frame.screen != :explore and game.side == :faulty
 }
 
 claim never uses game.note_sounded except [open_once_sounded]
@@ -84,141 +102,3 @@ claim before saved.take_back(undo) { game.recorded?.undo == undo }
 claim never uses saved.take_back except [game.take_back]
 claim never uses Profile.take_back except [saved.take_back]
 claim never uses History.rewind except [Profile.take_back]
-
-table Screen | label: Str {
-  train      | "Train"
-  explore    | "Explore"
-  results    | "My chart"
-  progress   | "Progress"
-}
-
-var screen = Screen.train
-var shows_help = false
-var listener = shortcuts.Listener()
-
-// Nothing goes on playing from a screen whose Stop button is out of sight.
-fn show(next: Screen) {
-  if next == @screen { return }
-  stop()
-  progress.list_newest()
-  @screen = next
-}
-
-fn show_summary(id: SessionId) {
-  show(:progress)
-  progress.open(id)
-  game.leave_ended_session()
-}
-
-fn stop() {
-  game.stop()
-  explore.stop()
-}
-
-fn run(shortcut: Shortcut) {
-  match shortcut {
-    :play_healthy => listen_to(:plain)
-    :play_faulty => listen_to(:faulty)
-    :play_guess => listen_to(:guessed)
-    :stop => stop()
-    :help => @shows_help = true
-  }
-}
-
-// Someone who listens by the keys will want to point by them too, so the scale gets the focus.
-fn listen_to(side: Side) {
-  match @screen {
-    :train => game.listen_to(side)
-    :explore => explore.listen_to(side)
-    :results | :progress => return
-  }
-
-  Window.focus("scale")
-}
-
-live heard = if @screen == :explore { explore.scene } else { game.scene }
-
-task play {
-  restart on @heard
-
-  Speaker.play(@heard)
-  if @screen != :explore and game.side == :faulty and not game.round.has_played_fault {
-    open_once_sounded(game.round)
-  }
-}
-
-// This outlasts a switch to A, since B counts however briefly it sounded.
-action open_once_sounded(asked: Round) {
-  overlap if running
-
-  claim before game.note_sounded(heard) { heard == asked and Speaker.outcome returned :sounded }
-
-  if await Speaker.outcome() is :sounded { game.note_sounded(asked) }
-}
-
-view Page() {
-  <div
-    class="page dark"
-    on.keydown={if @listener.press(event, help.commands) is some(shortcut) { run(shortcut) }}
-  >
-    <header class="masthead">
-      <h1><Icon name={icons.audio_lines}/>"Name That Frequency"</h1>
-      <tabs.Tabs
-        id="screens"
-        aria-label="Screens"
-        items={Screen.all}
-        selected={@screen}
-        on.select={show(value)}
-      >
-        view label(tab) { {tab.label} }
-      </tabs.Tabs>
-      <VolumeSlider/>
-      <button class="ghost icon" aria-label="How it works" on.click={@shows_help = true}>
-        <Icon name={icons.circle_help}/>
-      </button>
-    </header>
-    <main>
-      <Troubles/>
-      <tabs.Panel id="screens">
-        match @screen {
-          :train => <Train on.summary={show_summary(value)}/>
-          :explore => <Explore/>
-          :results => <Results on.train={show(:train)}/>
-          :progress => <Progress on.train={show(:train)} on.summary={show_summary(value)}/>
-        }
-      </tabs.Panel>
-    </main>
-    if @shows_help { <Help on.close={@shows_help = false}/> }
-    <dialog.ConfirmDialog/>
-  </div>
-}
-
-view Troubles() {
-  if speaker.trouble is some(trouble) {
-    <p class="alert danger" role="alert">{advice_for(trouble)}</p>
-  }
-  if saved.is_damaged {
-    <p class="alert warning" role="alert">
-      "Your saved answers couldn’t be read, so the chart begins again."
-    </p>
-  }
-}
-
-table advice_for(trouble: Trouble) -> Str {
-  :unsupported => "This browser couldn’t start the sound. The page needs Web Audio, and an https address."
-  :not_loaded  => "The sound couldn’t be loaded. Check your connection, and press A or B to try again."
-}
-
-view VolumeSlider() {
-  <div class="volume">
-    <Icon name={icons.volume_2}/>
-    <input
-      type="range"
-      aria-label="Volume"
-      min={quietest}
-      max="0"
-      value={saved.settings.volume}
-      on.input={saved.set_volume(value)}
-    />
-  </div>
-}
