@@ -23,18 +23,9 @@ task play {
   restart on @heard
 
   Speaker.play(@heard)
-  if frame.screen != :explore and game.side == :faulty and not game.round.has_played_fault {
-    open_once_sounded(game.round)
+  if frame.screen != :explore and game.side == :faulty and not game.round.has_sounded {
+    game.open_once_sounded(game.round)
   }
-}
-
-// This outlasts a switch to A, since B counts however briefly it sounded.
-action open_once_sounded(asked: Round) {
-  overlap if running
-
-  claim before game.note_sounded(heard) { heard == asked and Speaker.outcome returned :sounded }
-
-  if await Speaker.outcome() is :sounded { game.note_sounded(asked) }
 }
 
 // Nothing is erased until the listener has confirmed it.
@@ -74,7 +65,7 @@ claim before saved.record(kind, band, given, dealt) {
     and game.round.answer == given
     and given.truth == hidden.pitch
     and given.strength == hidden.strength
-    and game.round.has_played_fault
+    and game.round.has_sounded
     and dealt == game.round.strengths
 }
 
@@ -84,12 +75,12 @@ claim before Profile.record(listener, kind, band, given, _) {
 }
 
 // A round is opened to an answer only by the sound of its own fault.
-claim before open_once_sounded(asked) {
+claim before game.open_once_sounded(asked) {
   asked == game.round and frame.screen != :explore and game.side == :faulty
 }
 
-claim never uses game.note_sounded except [open_once_sounded]
-claim never uses Round.note_fault_played except [game.note_sounded]
+claim never uses game.note_sounded except [game.open_once_sounded]
+claim never uses Round.note_sounded except [game.note_sounded]
 
 // An answer has only one way into the profile.
 claim never uses saved.record except [game.answer]

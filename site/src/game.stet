@@ -5,7 +5,7 @@ import ./profile { Recorded }
 import ./round { Round, Side }
 import ./saved
 import ./session { session_length }
-import ./speaker
+import ./speaker { Speaker }
 
 pub var round = deal()
 
@@ -50,20 +50,30 @@ fn deal() -> Round {
 
 pub fn listen_to(side: Side) {
   claim @round.dice == old @round.dice and @round.answer == old @round.answer
-  claim @round.has_played_fault == old @round.has_played_fault
+  claim @round.has_sounded == old @round.has_sounded
   claim if side == :faulty { @side == :faulty }
 
   if side == :guessed and @round.guess() is none { return }
   @side = side
 }
 
+// The speaker has just been asked for this round's B. The wait outlasts a switch to A, since B
+// counts however briefly it sounded.
+pub action open_once_sounded(asked: Round) {
+  overlap if running
+
+  claim before note_sounded(heard) { heard == asked and Speaker.outcome returned :sounded }
+
+  if await Speaker.outcome() is :sounded { note_sounded(asked) }
+}
+
 // B has sounded, as it was in the round `asked`. That takes a moment, so the round may have gone.
-pub fn note_sounded(asked: Round) {
-  claim @round.has_played_fault
-    == (old @round.has_played_fault or (asked.dice == @round.dice and asked.fault == @round.fault))
+fn note_sounded(asked: Round) {
+  claim @round.has_sounded
+    == (old @round.has_sounded or (asked.dice == @round.dice and asked.fault == @round.fault))
 
   if asked.dice != @round.dice or asked.fault != @round.fault { return }
-  @round.note_fault_played()
+  @round.note_sounded()
   @was_overtaken = false
 }
 
@@ -93,7 +103,7 @@ pub fn take_back() {
 // A round begins on the healthy side, so that the ear has something to compare with.
 pub fn next_round() {
   claim last deal returned dealt and identical(@round, dealt)
-  claim @round.answer is none and not @round.has_played_fault and @recorded is none
+  claim @round.answer is none and not @round.has_sounded and @recorded is none
 
   @round = deal()
   @pointed = none
@@ -104,7 +114,7 @@ pub fn next_round() {
 
 fn drop_overtaken_round() {
   claim saved.record never called
-  claim last deal returned dealt and identical(@round, dealt) and not @round.has_played_fault
+  claim last deal returned dealt and identical(@round, dealt) and not @round.has_sounded
 
   next_round()
   @was_overtaken = true
@@ -135,7 +145,7 @@ task follow_choices {
 task follow_strengths {
   loop {
     await until @round.answer is none and @round.strengths != saved.profile.strengths()
-    if @round.has_played_fault { drop_overtaken_round() } else { catch_up() }
+    if @round.has_sounded { drop_overtaken_round() } else { catch_up() }
   }
 }
 

@@ -1,4 +1,4 @@
-// One round: a fault is hidden, listened for, and answered once.
+// One round. It's dealt with a hidden fault, opens when its B has sounded, and takes one answer.
 import ./dice { Dice }
 import ./fault { Fault, Strength, strongest }
 import ./pitch { Pitch }
@@ -19,13 +19,15 @@ pub type Round {
 
   // Every band's strength when the round was dealt.
   pub readonly strengths: Strengths,
-  pub readonly has_played_fault: Bool = false,
+
+  // Whether B has come out of the speaker, which takes more than choosing it.
+  pub readonly has_sounded: Bool = false,
   pub readonly answer: Answer? = none,
 }
   // The fault is in the band that the answer will be put down to.
   claim @dice.band.covers(@fault.pitch) and @fault.kind == @dice.kind
   claim @fault.strength == @strengths.at(@dice.kind, @dice.band)
-  claim @has_played_fault or @answer is none
+  claim @has_sounded or @answer is none
 
   // Nothing changes a round's dice or its fault, or takes back its answer.
   claim every method {
@@ -33,7 +35,7 @@ pub type Round {
   }
 
 pub fn Round.new(profile: Profile, dice: Dice) -> Round {
-  claim result.dice == dice and result.answer is none and not result.has_played_fault
+  claim result.dice == dice and result.answer is none and not result.has_sounded
   claim result.fault.pitch == dice.band.center - 6 + dice.offset
   claim result.fault.strength == profile.track(dice.kind, dice.band).strength
   claim result.strengths == profile.strengths()
@@ -43,14 +45,14 @@ pub fn Round.new(profile: Profile, dice: Dice) -> Round {
   Round { dice, fault, strengths: profile.strengths() }
 }
 
-pub fn Round.note_fault_played(edit self) { @has_played_fault = true }
+pub fn Round.note_sounded(edit self) { @has_sounded = true }
 
-pub fn Round.can_answer(self) -> Bool { @has_played_fault and @answer is none }
+pub fn Round.can_answer(self) -> Bool { @has_sounded and @answer is none }
 
-// Returns the answer to record. That's none if there's been one already, or if the fault hasn't
-// been played, since such an answer would say nothing about the listener's hearing.
+// Returns the answer to record. That's none if there's been one already, or if B hasn't
+// sounded, since such an answer would say nothing about the listener's hearing.
 pub fn Round.settle(edit self, guess: Pitch?) -> Answer? {
-  claim (result is not none) == (old @has_played_fault and old @answer is none)
+  claim (result is not none) == (old @has_sounded and old @answer is none)
   claim if result is some(given) {
     @answer == given and given == Answer { truth: @fault.pitch, strength: @fault.strength, guess }
   } else {

@@ -7,10 +7,10 @@ const rolled = Dice {
   faulty_wobble: -12,
 }
 
-test "a round takes no answer until its fault has been played, and then takes one" {
+test "a round takes no answer until its B has sounded, and then takes one" {
   var round = Round(Profile(), rolled)
   expect round.settle(15) is none
-  round.note_fault_played()
+  round.note_sounded()
   expect round.settle(3) == Answer { truth: 15, strength: 14, guess: 3 }
   expect round.settle(15) is none
   expect round.guess() == 3
@@ -19,7 +19,7 @@ test "a round takes no answer until its fault has been played, and then takes on
 test "after the answer, the guess can be heard, and both can be exaggerated" {
   var round = Round(Profile(), rolled)
   expect round.scene(:faulty, true, 0).fault == Fault { kind: :whine, pitch: 15, strength: 14 }
-  round.note_fault_played()
+  round.note_sounded()
   _ = round.settle(3)
   expect round.scene(:guessed, false, 0).fault == Fault { kind: :whine, pitch: 3, strength: 14 }
   expect round.scene(:guessed, true, 0).fault == Fault { kind: :whine, pitch: 3, strength: 15 }

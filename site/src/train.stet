@@ -216,7 +216,7 @@ view Actions(on.go_on) {
 }
 
 fn next_step() -> Str {
-  if not game.round.has_played_fault { return "Listen to B before you answer." }
+  if not game.round.has_sounded { return "Listen to B before you answer." }
   if speaker.is_silenced { return "Waiting for sound. Try pressing B." }
   if game.pointed is none { return "Now point at the scale." }
   "Within a third of an octave counts."
