@@ -57,14 +57,16 @@ claim before Speaker.play(asked) {
 claim never uses Round.new except [game.deal, game.catch_up]
 claim never uses dice.roll except [game.deal]
 
-// What's recorded is the answer that the round has just taken, under its fault's kind and band.
+// What's recorded is an answer to the open round, under its fault's kind and band. game.answer
+// claims that the round then has that very answer.
 claim before saved.record(kind, band, given, dealt) {
   hidden = game.round.fault
   kind == hidden.kind
     and band.covers(hidden.pitch)
-    and game.round.answer == given
+    and game.round.answer is none
     and given.truth == hidden.pitch
     and given.strength == hidden.strength
+    and any Round.settle(_, _) returned taken { taken == given }
     and game.round.has_sounded
     and dealt == game.round.strengths
 }

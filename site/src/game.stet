@@ -6,6 +6,7 @@ import ./round { Round, Side }
 import ./saved
 import ./session { session_length }
 import ./speaker { Speaker }
+import ./track { Answer }
 
 pub var round = deal()
 
@@ -83,13 +84,26 @@ pub fn point_at(pitch: Pitch) { @pointed = pitch }
 
 pub fn exaggerate(is_on: Bool) { @is_exaggerated = is_on }
 
+// The round is answered, and so shows its fault, only once the answer has been recorded.
 pub fn answer(guess: Pitch?) {
+  spec hidden = old @round.fault
+  spec meant = Answer { truth: hidden.pitch, strength: hidden.strength, guess }
+  claim if old @can_answer {
+    if @recorded is none { not @round.has_sounded } else { @round.answer == meant }
+  }
+
   if not @can_answer { return }
-  given = @round.settle(guess) else return
-  @pointed = guess
-  @recorded = saved.record(@round.dice.kind, @round.dice.band, given, @round.strengths)
-  if @recorded is none { return drop_overtaken_round() }
-  @has_taken_back = false
+  var answered = @round
+  given = answered.settle(guess) else return
+  match saved.record(@round.dice.kind, @round.dice.band, given, @round.strengths) {
+    :overtaken => drop_overtaken_round()
+    :recorded(effects) => {
+      @round = answered
+      @pointed = guess
+      @recorded = effects
+      @has_taken_back = false
+    }
+  }
 }
 
 // The fault has been shown, so its round is dropped, and not opened again.

@@ -20,14 +20,20 @@ pub fn set_hunt(hunt: Hunt) { @settings_slot.change(it => it.hunt = hunt) }
 
 pub fn set_range(range: Range) { @settings_slot.change(it => it.range = range) }
 
-// Records nothing if any band has moved since the round was `dealt`, which another tab may have
-// done a moment ago.
-pub fn record(kind: Kind, band: Band, answer: Answer, dealt: Strengths) -> Recorded? {
+pub type Receipt = recorded(Recorded) | overtaken
+
+// The answer is overtaken, and left out, if any ladder has moved since its round was `dealt`. Only
+// the write can tell, since this tab may not have heard of another's change yet.
+pub fn record(kind: Kind, band: Band, answer: Answer, dealt: Strengths) -> Receipt {
   proved require band.covers(answer.truth) and answer.strength == dealt.at(kind, band)
 
   now = Clock.now()
   @profile_slot.change(it => {
-    if it.strengths() == dealt { some(it.record(kind, band, answer, now)) } else { none }
+    if it.strengths() == dealt {
+      Receipt.recorded(it.record(kind, band, answer, now))
+    } else {
+      Receipt.overtaken
+    }
   })
 }
 
