@@ -28,8 +28,9 @@ task play {
   }
 }
 
-// Nothing is erased until the listener has confirmed it.
+// Nothing is erased until the listener has confirmed it, and the round always goes too.
 claim before saved.erase() { dialog.confirm returned true }
+claim never uses saved.erase except [game.start_over]
 
 // All that's played is at the listener's volume, moved only by what was rolled for that side.
 claim before Speaker.play(asked) {

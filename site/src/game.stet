@@ -1,4 +1,5 @@
-// The state of the training screen.
+// The state of the training screen, and every step in a round's life. A round is dealt, opens once
+// its B has sounded, is answered, and gives way to the next. It can be dropped at any point.
 import ./dice
 import ./pitch { Pitch }
 import ./profile { Recorded }
@@ -114,6 +115,14 @@ pub fn take_back() {
   next_round()
 }
 
+// The round goes too, since it was dealt from the ladders that are erased.
+pub fn start_over() {
+  claim @round.answer is none and not @round.has_sounded
+
+  saved.erase()
+  next_round()
+}
+
 // A round begins on the healthy side, so that the ear has something to compare with.
 pub fn next_round() {
   claim last deal returned dealt and identical(@round, dealt)
@@ -154,8 +163,10 @@ task follow_choices {
   }
 }
 
-// This tab deals a new round whenever it changes a band itself, so only another tab does this. Any
-// band counts, since a round that stayed would otherwise be a clue.
+// Only another tab can move a ladder under an unanswered round. This tab moves one in `answer`,
+// which leaves its round answered, and in `take_back` and `start_over`, which deal a new one.
+// app.stet claims that there's no other way. Any ladder counts, since a round that stayed would
+// otherwise be a clue.
 task follow_strengths {
   loop {
     await until @round.answer is none and @round.strengths != saved.profile.strengths()

@@ -80,7 +80,6 @@ action ask_to_erase() {
 
   detail = "This erases your answers and all your sessions, including an open one. It puts every band back to its first strength."
   if await dialog.confirm("Start over?", detail: detail, accept: "Erase", is_destructive: true) {
-    saved.erase()
-    game.next_round()
+    game.start_over()
   }
 }
