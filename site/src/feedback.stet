@@ -1,8 +1,7 @@
 // What the page says about an answer.
-import json { Json }
 import ./fault { Kind, Strength, lift_label }
 import ./pitch { Band }
-import ./track { Answer }
+import ./track { Answer, Shift }
 
 pub fn headline(answer: Answer) -> Text {
   opening = match answer.verdict() {
@@ -22,9 +21,6 @@ pub fn distance(answer: Answer) -> Text {
   if error == 0 { return "You were spot on." }
   "You were {error.abs().with_noun("semitone", "semitones")} {if error > 0 { "high" } else { "low" }}."
 }
-
-// How an answer moved its band.
-pub data Shift is Json { from: Strength, to: Strength }
 
 pub fn consequence(kind: Kind, band: Band, shift: Shift) -> Text {
   subject = "{kind.label}s in the {band.label} band"

@@ -1,6 +1,5 @@
-import ./feedback { Shift }
 import ./sensitivity { Sensitivity }
-import ./track { Answer }
+import ./track { Answer, Shift }
 
 // Each answer's guess and figures are made from its serial number, so that a stray one shows.
 fn turn(serial: Int) -> Turn {

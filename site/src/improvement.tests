@@ -1,6 +1,5 @@
-import ./feedback { Shift }
 import ./session { Figures, Turn }
-import ./track { Answer }
+import ./track { Answer, Shift }
 
 // Each step gives a session's figures for the lowest bands' peaks, and how many of those it tested.
 // Every session tests whines at 500 Hz too, which mustn't count for the peaks there.

@@ -2,12 +2,11 @@
 // sessions. They're saved as one value, so no answer can reach one without the other.
 import json { Json }
 import ./fault { Kind, Strength, faintest, strongest }
-import ./feedback { Shift }
 import ./history { History, Place }
 import ./pitch { Band }
 import ./sensitivity
 import ./session { BandFigures, Figures, Session, Turn }
-import ./track { Answer, Track, strength_after }
+import ./track { Answer, Shift, Track, strength_after }
 
 const band_count = 7
 const track_count = 2 * band_count

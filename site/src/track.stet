@@ -24,6 +24,9 @@ pub fn Answer.is_hit(self) -> Bool {
 // How many semitones too high the guess was.
 pub fn Answer.error(self) -> Int? { (try @guess) - @truth }
 
+// How an answer moved its ladder.
+pub data Shift is Json { from: Strength, to: Strength }
+
 pub type Track {
   pub readonly strength: Strength = first_strength,
   pub readonly answers: List<Answer> = [],
