@@ -98,6 +98,11 @@ pub fn History.is_idle(self, now: Moment) -> Bool {
   @open is some(current) and current.is_idle(now)
 }
 
+// The session that an answer would join, if it wouldn't begin a new one.
+pub fn History.open_at(self, now: Moment) -> Session? {
+  if @is_idle(now) { none } else { @open }
+}
+
 pub fn History.end_if_idle(edit self, now: Moment) {
   claim if old @open is some(current) and now - current.latest >= 60m {
     @open is none and keeps_all(old self, @ended)

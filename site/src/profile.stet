@@ -1,11 +1,11 @@
 // All that's known about one listener: a track for each kind of fault in each band, and their
 // sessions. They're saved as one value, so no answer can reach one without the other.
 import json { Json }
-import ./fault { Kind, Strength, faintest, strongest }
+import ./fault { Kind, Strength }
 import ./history { History, Place }
 import ./pitch { Band }
-import ./sensitivity
-import ./session { BandFigures, Figures, Session, Turn }
+import ./sensitivity { Sensitivity }
+import ./session { Figures, Session, Turn }
 import ./track { Answer, Shift, Track, strength_after }
 
 const band_count = 7
@@ -63,6 +63,18 @@ pub fn Profile.strengths(self) -> Strengths {
   Strengths { rungs: @tracks.map(it => it.strength) }
 }
 
+// What My chart says of one kind of fault in one band.
+pub fn Profile.figure(self, kind: Kind, band: Band) -> Sensitivity {
+  sensitivity.estimate(@track(kind, band).answers)
+}
+
+fn Profile.figures(self) -> Figures {
+  Figures {
+    peaks: Band.all.map(band => @figure(:peak, band)),
+    whines: Band.all.map(band => @figure(:whine, band)),
+  }
+}
+
 // All that one answer changed, as it was before and after. The earlier track is kept whole, since a
 // full one drops its oldest answer to make room.
 pub type Undo {
@@ -92,11 +104,6 @@ pub fn Profile.record(
   spec before = (old self).track(kind, band).strength
   claim @track(kind, band).strength == strength_after((old self).track(kind, band), answer)
   claim @track(kind, band).answers.last() == answer
-  claim if answer.is_hit() {
-    @track(kind, band).strength < before or @track(kind, band).strength == before == faintest
-  } else {
-    @track(kind, band).strength > before or @track(kind, band).strength == before == strongest
-  }
 
   claim every other_kind: Kind {
     every other_band: Band {
@@ -122,22 +129,27 @@ pub fn Profile.record(
   }
 
   track_before = copy @track(kind, band)
-  session_before = if @sessions.is_idle(now) { none } else { @sessions.open }
-  @tracks[position(kind, band)].record(answer)
-  track_after = copy @track(kind, band)
-  shift = Shift { from: track_before.strength, to: track_after.strength }
-  figures = Figures { peaks: @figures(:peak), whines: @figures(:whine) }
-  place = @sessions.record(Turn { kind, answer, shift }, figures, now)
-  undo = @sessions.open.map(session_after => Undo {
-    kind,
-    band,
-    track_before,
-    track_after,
-    session_before,
-    session_after,
-  })
+  session_before = @sessions.open_at(now)
+  shift = @tracks[position(kind, band)].record(answer)
+  place = @sessions.record(Turn { kind, answer, shift }, @figures(), now)
+  Recorded { shift, place, undo: @undo_to(kind, band, track_before, session_before) }
+}
 
-  Recorded { shift, place, undo }
+// The way back from the answer that's just been recorded, unless that ended its session.
+fn Profile.undo_to(
+  self,
+  kind: Kind,
+  band: Band,
+  take track_before: Track,
+  take session_before: Session?,
+) -> Undo? {
+  proved require every answer in track_before.answers { band.covers(answer.truth) }
+  proved require if @sessions.open is some(current) {
+    history.is_one_short(session_before, current)
+  }
+
+  session_after = try @sessions.open
+  Undo { kind, band, track_before, track_after: @track(kind, band), session_before, session_after }
 }
 
 // Once anything has been built on an answer, it can't be taken back both wholly and alone.
@@ -167,10 +179,6 @@ pub fn Profile.take_back(edit self, undo: Undo) -> Bool {
   @tracks[position(undo.kind, undo.band)] = undo.track_before
   @sessions.rewind(undo.session_before)
   true
-}
-
-fn Profile.figures(self, kind: Kind) -> BandFigures {
-  Band.all.map(band => sensitivity.estimate(@track(kind, band).answers))
 }
 
 pub fn Profile.end_session(edit self) { @sessions.end() }

@@ -6,7 +6,6 @@ import ./habits
 import ./improvement { Comparison }
 import ./pitch { Band, Pitch }
 import ./profile { Profile }
-import ./sensitivity
 import ./session { Session }
 
 pub data Row {
@@ -24,13 +23,12 @@ pub Row is fields.Fields
 pub fn rows(profile: Profile) -> List<Row> { Band.all.map(band => row(profile, band)) }
 
 fn row(profile: Profile, band: Band) -> Row {
-  (peaks, whines) = (profile.track(:peak, band).answers, profile.track(:whine, band).answers)
-  answers = peaks + whines
+  answers = profile.track(:peak, band).answers + profile.track(:whine, band).answers
   (mix_ups, lean) = (habits.mix_ups(answers), habits.lean(answers))
   Row {
     band: band.label,
-    peak: sensitivity.estimate(peaks).label(),
-    whine: sensitivity.estimate(whines).label(),
+    peak: profile.figure(:peak, band).label(),
+    whine: profile.figure(:whine, band).label(),
     hits: "{answers.count(it => it.is_hit())} of {answers.size}",
     octave_high: mix_ups.high,
     octave_low: mix_ups.low,

@@ -26,7 +26,7 @@ pub data Point { title: Text, found: Sensitivity }
 fn by_band(profile: Profile, kind: Kind) -> List<Point> {
   Band.all.map(band => Point {
     title: "{kind.label}s at {band.label}",
-    found: sensitivity.estimate(profile.track(kind, band).answers),
+    found: profile.figure(kind, band),
   })
 }
 

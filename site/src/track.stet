@@ -46,8 +46,11 @@ pub spec fn strength_after(track: Track, answer: Answer) -> Int {
 
 // One rung down for a hit and two up for a miss settles where two answers in three are right.
 // Until the first miss a hit goes down two, to get through the easy rungs quickly.
-pub fn Track.record(edit self, answer: Answer) {
+pub fn Track.record(edit self, answer: Answer) -> ignorable Shift {
   claim @strength == strength_after(old self, answer)
+  claim result == Shift { from: old @strength, to: @strength }
+
+  // Whatever the rule's figures are, a hit makes it harder and a miss easier, short of the ends.
   claim if answer.is_hit() {
     @strength < old @strength or @strength == old @strength == faintest
   } else {
@@ -62,8 +65,10 @@ pub fn Track.record(edit self, answer: Answer) {
   spec earlier = old @answers
   claim @answers == earlier[(if earlier.size < 50 { 0 } else { 1 })..] + [answer]
 
+  from = @strength
   step = if not answer.is_hit() { 2 } else if @answers.all(it => it.is_hit()) { -2 } else { -1 }
   @strength = (@strength + step).clamp(faintest, strongest)
   if @answers.size >= answers_kept { _ = @answers.remove(0) }
   @answers.push(answer)
+  Shift { from, to: @strength }
 }
