@@ -36,7 +36,7 @@ claim never uses saved.erase except [game.start_over]
 claim before Speaker.play(asked) {
   if asked is some(sound) {
     rolled = game.round.dice
-    wobble = if game.side == :plain { rolled.plain_wobble } else { rolled.faulty_wobble }
+    wobble = if game.side == :healthy { rolled.healthy_wobble } else { rolled.faulty_wobble }
     sound.volume == saved.settings.volume
       and sound.wobble == if frame.screen == :explore { 0 } else { wobble }
   }
@@ -47,7 +47,7 @@ claim before Speaker.play(asked) {
 claim before Speaker.play(asked) {
   if frame.screen != :explore and asked is some(sound) {
     sound.machine == game.round.dice.machine
-      and (if game.side == :plain { sound.fault is none })
+      and (if game.side == :healthy { sound.fault is none })
       and (if game.side == :faulty and game.round.answer is none {
         sound.fault == game.round.fault
       })

@@ -10,7 +10,7 @@ pub data Dice {
   band: Band,
   offset: Offset,
   machine: Machine,
-  plain_wobble: Wobble,
+  healthy_wobble: Wobble,
   faulty_wobble: Wobble,
 }
 
@@ -24,7 +24,7 @@ pub fn roll(settings: Settings) -> Dice {
   claim drew(3, Machine.all, result.machine)
 
   // So neither level, from -2 to +2 dB, says anything about the fault or about the other level.
-  claim drew(4, range_list(-20, 21), Int(result.plain_wobble))
+  claim drew(4, range_list(-20, 21), Int(result.healthy_wobble))
   claim drew(5, range_list(-20, 21), Int(result.faulty_wobble))
 
   Dice {
@@ -32,7 +32,7 @@ pub fn roll(settings: Settings) -> Dice {
     band: pick(settings.range.bands()),
     offset: Random.below(octave),
     machine: pick(Machine.all),
-    plain_wobble: roll_wobble(),
+    healthy_wobble: roll_wobble(),
     faulty_wobble: roll_wobble(),
   }
 }

@@ -21,11 +21,11 @@ test "every pitch comes up, and every band about as often" {
 test "the faulty side is as often the quieter as the louder, in every band" {
   band = each(Band.all)
   rolls = many_rolls(Settings {}).filter(dice => dice.band == band)
-  louder = rolls.count(dice => dice.faulty_wobble > dice.plain_wobble)
-  quieter = rolls.count(dice => dice.faulty_wobble < dice.plain_wobble)
+  louder = rolls.count(dice => dice.faulty_wobble > dice.healthy_wobble)
+  quieter = rolls.count(dice => dice.faulty_wobble < dice.healthy_wobble)
   expect 420 < louder < 560 and 420 < quieter < 560
   expect Set.of(rolls.map(dice => dice.faulty_wobble)).size == 41
-  expect Set.of(rolls.map(dice => dice.plain_wobble)).size == 41
+  expect Set.of(rolls.map(dice => dice.healthy_wobble)).size == 41
 }
 
 // A side's level has a spread of 1.2 dB, so luck moves the mean of 500 rolls by about 0.05 dB.
@@ -36,7 +36,7 @@ test "neither side's level leans with the fault's pitch or kind, or with the mac
   for kind in Kind.all { groups.push(rolls.filter(dice => dice.kind == kind)) }
   for machine in Machine.all { groups.push(rolls.filter(dice => dice.machine == machine)) }
   for group in groups {
-    expect mean_db(group.map(dice => dice.plain_wobble)).is_near(0.0, 0.2)
+    expect mean_db(group.map(dice => dice.healthy_wobble)).is_near(0.0, 0.2)
     expect mean_db(group.map(dice => dice.faulty_wobble)).is_near(0.0, 0.2)
   }
 }

@@ -18,7 +18,7 @@ pub var side: Side? = none
 // There's nothing to give away here, so the level doesn't wobble.
 pub live scene = @side.map(it => Scene {
   machine: @machine,
-  fault: if it == :plain { none } else { @placed },
+  fault: if it == :healthy { none } else { @placed },
   wobble: 0,
   volume: saved.settings.volume,
 })
@@ -51,7 +51,7 @@ pub view Explore() {
     </div>
     <Analyzer
       machine={@machine}
-      fault={if @side == :plain { none } else { @placed }}
+      fault={if @side == :healthy { none } else { @placed }}
       pointed={@placed.pitch}
       is_running={@side is not none}
       is_locked={false}

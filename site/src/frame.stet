@@ -47,7 +47,7 @@ fn stop() {
 
 fn run(shortcut: Shortcut) {
   match shortcut {
-    :play_healthy => listen_to(:plain)
+    :play_healthy => listen_to(:healthy)
     :play_faulty => listen_to(:faulty)
     :play_guess => listen_to(:guessed)
     :stop => stop()

@@ -132,7 +132,7 @@ pub fn next_round() {
   @pointed = none
   @recorded = none
   @is_exaggerated = false
-  if @side is not none { @side = :plain }
+  if @side is not none { @side = :healthy }
 }
 
 fn drop_overtaken_round() {

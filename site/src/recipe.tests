@@ -7,10 +7,10 @@ test "the A-weighting agrees with the standard's table" {
 }
 
 test "a whine adds to its own semitone and to no other" (machine: Machine, at: pitch.Pitch) {
-  plain = Recipe(machine, none)
+  healthy = Recipe(machine, none)
   faulty = Recipe(machine, Fault { kind: :whine, pitch: at, strength: 0 })
   for semitone in pitch.lowest..=pitch.highest {
-    expect (faulty.power_at(semitone) > plain.power_at(semitone)) == (semitone == at)
+    expect (faulty.power_at(semitone) > healthy.power_at(semitone)) == (semitone == at)
   }
 }
 

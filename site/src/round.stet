@@ -8,7 +8,7 @@ import ./track { Answer }
 
 // The listener switches between these. The last is the same fault, moved to where they pointed.
 pub table Side | letter: Str | label: Str {
-  plain        | "A"         | "Healthy"
+  healthy      | "A"         | "Healthy"
   faulty       | "B"         | "Faulty"
   guessed      | "C"         | "Your guess"
 }
@@ -72,18 +72,18 @@ pub fn Round.strength(self, is_exaggerated: Bool) -> Strength {
 pub fn Round.scene(self, side: Side, is_exaggerated: Bool, volume: Volume) -> Scene {
   // The level is set by the dice and the listener, and owes nothing to the fault.
   claim result.volume == volume and result.machine == @dice.machine
-  claim result.wobble == if side == :plain { @dice.plain_wobble } else { @dice.faulty_wobble }
-  claim if side == :plain { result.fault is none }
+  claim result.wobble == if side == :healthy { @dice.healthy_wobble } else { @dice.faulty_wobble }
+  claim if side == :healthy { result.fault is none }
   claim if side == :faulty and @answer is none { result.fault == @fault }
 
   strength = @strength(is_exaggerated)
   fault = match side {
-    :plain => none
+    :healthy => none
     :faulty => some(Fault { ..@fault, strength })
     :guessed => @guess().map(pitch => Fault { kind: @fault.kind, pitch, strength })
   }
 
-  wobble = if side == :plain { @dice.plain_wobble } else { @dice.faulty_wobble }
+  wobble = if side == :healthy { @dice.healthy_wobble } else { @dice.faulty_wobble }
   Scene { machine: @dice.machine, fault, wobble, volume }
 }
 

@@ -3,7 +3,7 @@ const rolled = Dice {
   band: :hz2000,
   offset: 9,
   machine: :rinse,
-  plain_wobble: 7,
+  healthy_wobble: 7,
   faulty_wobble: -12,
 }
 
