@@ -44,7 +44,7 @@ em { color: var(--kind); font-style: normal; }
 .deck { display: grid; grid-template: "picture prompt" 1fr "picture switches" auto / 9.5rem 1fr; gap: 0.75rem 2rem; margin-block: 0.5rem 1.25rem; }
 .deck > svg { grid-area: picture; align-self: end; }
 .prompt { grid-area: prompt; }
-.prompt h2, .results h2 { margin: 0; color: var(--tint, inherit); font-size: clamp(1.25rem, 3vw, 1.9rem); line-height: 1.2; }
+.prompt h2, .panels h2 { margin: 0; color: var(--tint, inherit); font-size: clamp(1.25rem, 3vw, 1.9rem); line-height: 1.2; }
 .prompt p { max-width: 56rem; margin: 0.35rem 0 0; font-size: 1rem; line-height: 1.4; color: var(--muted-foreground); }
 .switches { grid-area: switches; display: flex; flex-wrap: wrap; align-items: center; gap: 0.6rem; }
 
@@ -79,12 +79,12 @@ em { color: var(--kind); font-style: normal; }
 .actions label { margin-inline-end: 0.75rem; }
 .hint { margin: 0 0.5rem 0 0; color: var(--muted-foreground); }
 
-/* The chart's screen. */
-.results { display: grid; grid-template-columns: repeat(auto-fit, minmax(min(100%, 24rem), 1fr)); gap: 1rem; }
-.results > header, .results > .full { grid-column: 1 / -1; }
-.results > header { display: flex; flex-wrap: wrap; align-items: center; justify-content: space-between; gap: 0.75rem; margin-top: 0.5rem; }
-.results h2:focus { outline: none; }
-.results .score { color: var(--foreground); font-size: 1.15rem; font-weight: 600; }
+/* The screens that are made of panels: My chart, Progress and a session's summary. */
+.panels { display: grid; grid-template-columns: repeat(auto-fit, minmax(min(100%, 24rem), 1fr)); gap: 1rem; }
+.panels > header, .panels > .full { grid-column: 1 / -1; }
+.panels > header { display: flex; flex-wrap: wrap; align-items: center; justify-content: space-between; gap: 0.75rem; margin-top: 0.5rem; }
+.panels h2:focus { outline: none; }
+.panels .score { color: var(--foreground); font-size: 1.15rem; font-weight: 600; }
 .panel { min-width: 0; padding: 1.1rem clamp(0.75rem, 2.5vw, 1.4rem); border: 1px solid var(--grid); border-radius: var(--radius); background: var(--screen); }
 .panel h3 { margin: 0; font-size: 1.15rem; }
 .panel > p { margin: 0.25rem 0 0; color: var(--muted-foreground); }

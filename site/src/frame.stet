@@ -7,7 +7,7 @@ import ./explore { Explore }
 import ./game
 import ./help { Help, Shortcut }
 import ./progress { Progress }
-import ./results { Results }
+import ./my_chart { MyChart }
 import ./round { Side }
 import ./saved
 import ./scene { quietest }
@@ -18,7 +18,7 @@ import ./train { Train }
 pub table Screen | label: Str {
   train          | "Train"
   explore        | "Explore"
-  results        | "My chart"
+  my_chart       | "My chart"
   progress       | "Progress"
 }
 
@@ -60,7 +60,7 @@ fn listen_to(side: Side) {
   match @screen {
     :train => game.listen_to(side)
     :explore => explore.listen_to(side)
-    :results | :progress => return
+    :my_chart | :progress => return
   }
 
   Window.focus("scale")
@@ -93,7 +93,7 @@ pub view Frame() {
         match @screen {
           :train => <Train on.summary={show_summary(value)}/>
           :explore => <Explore/>
-          :results => <Results on.train={show(:train)}/>
+          :my_chart => <MyChart on.train={show(:train)}/>
           :progress => <Progress on.train={show(:train)} on.summary={show_summary(value)}/>
         }
       </tabs.Panel>

@@ -42,7 +42,7 @@ pub view Progress(on.train, on.summary: SessionId) {
 }
 
 view Overview(ended: [Session], on.train, on.summary: SessionId) {
-  <div class="results">
+  <div class="panels">
     <header>
       <hgroup>
         <h2>"Your progress"</h2>

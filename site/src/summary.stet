@@ -8,7 +8,7 @@ import ./session { Session }
 pub view Summary(ended: Session, on.train, on.close) {
   live answers = ended.answers()
 
-  <div class="results">
+  <div class="panels">
     <header>
       <hgroup>
         // No button gets the focus, since an Enter that's still held would skip the summary.

@@ -33,7 +33,7 @@ pub view Train(on.summary: SessionId) {
     <div class="deck">
       <Dishwasher program={game.round.dice.machine.label} is_running={game.side is not none}/>
       <div class="prompt" role="status">
-        if game.round.answer is some(answer) { <Outcome answer={answer}/> } else { <Question/> }
+        if game.round.answer is some(answer) { <RoundResult answer={answer}/> } else { <Question/> }
       </div>
       <TakeBack/>
       <Switches
@@ -72,7 +72,7 @@ view Question() {
   </p>
 }
 
-view Outcome(answer: Answer) {
+view RoundResult(answer: Answer) {
   live dice = game.round.dice
 
   <h2 class={answer.verdict().name}>{feedback.headline(answer)}</h2>

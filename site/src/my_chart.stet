@@ -1,4 +1,4 @@
-// The listener's chart.
+// The screen called My chart.
 import browser
 import extra/data_table
 import widgets/dialog
@@ -9,10 +9,10 @@ import ./saved
 import ./sensitivity_chart { SensitivityChart }
 import ./track { answers_kept }
 
-pub view Results(on.train) {
+pub view MyChart(on.train) {
   live answers = saved.profile.answers()
 
-  <div class="results">
+  <div class="panels">
     <header>
       <hgroup>
         <h2>"How you hear"</h2>
