@@ -53,13 +53,13 @@ fn well_used() -> Profile {
   var profile = Profile()
   for kind in Kind.all {
     for i, band in Band.all {
-      for turn in 0..50 {
-        is_hit = turn >= 50 - i - 7 * Int(kind)
+      for serial in 0..50 {
+        is_hit = serial >= 50 - i - 7 * Int(kind)
         guess: pitch.Pitch? = if is_hit { band.center } else { none }
         profile.record(
           kind,
           band,
-          Answer { truth: band.pitch_at(turn % 12), strength: 9, guess },
+          Answer { truth: band.pitch_at(serial % 12), strength: 9, guess },
           Clock.now(),
         )
       }
@@ -74,13 +74,13 @@ test "through a long session, what's saved changes by each answer and by nothing
   set_time_limit(120s)
   var expected = well_used()
   tab = open_with(expected)
-  for turn in 0..60 {
-    if turn % 6 == 0 {
-      tab.click(["Peaks", "125–1k", "Whines", "500–8k", "Both", "All bands"][turn / 6 % 6])
-      tab.type("Volume", "{-turn / 6}")
+  for serial in 0..60 {
+    if serial % 6 == 0 {
+      tab.click(["Peaks", "125–1k", "Whines", "500–8k", "Both", "All bands"][serial / 6 % 6])
+      tab.type("Volume", "{-serial / 6}")
     }
 
-    error = [some(0), none, some(5)][turn % 3]
+    error = [some(0), none, some(5)][serial % 3]
     hidden = play_round(tab, error)
     guess = error.map(it => pitch.nearest(hidden.pitch + it))
     band = Band.of(hidden.pitch)

@@ -1,12 +1,12 @@
 // A listener's sessions, in the order that they were played.
 import json { Json }
-import ./session { Figures, Session, SessionId, Turn, session_length }
+import ./session { Figures, Session, SessionId, Entry, session_length }
 
 pub const sessions_kept = 500
 
 pub type History { pub readonly ended: List<Session> = [], pub readonly open: Session? = none }
   claim @ended.size <= 500
-  claim if @open is some(current) { current.turns.size < 20 }
+  claim if @open is some(current) { current.entries.size < 20 }
 
   // An ended session never changes, moves or reopens, and goes only as the oldest of 501.
   claim every method { carries_on(old @ended, @ended) }
@@ -28,20 +28,20 @@ spec fn keeps_all(before: History, ended: [Session]) -> Bool {
   }
 }
 
-// Whether this turn went into one session, and nothing else into any.
-pub spec fn counts_once(before: History, turn: Turn, now: Moment, after: History) -> Bool {
+// Whether this entry went into one session, and nothing else into any.
+pub spec fn counts_once(before: History, entry: Entry, now: Moment, after: History) -> Bool {
   if before.open is some(current) and now - current.latest < 60m {
     joined = after.newest() else return false
     joined.id == current.id
-      and joined.turns == current.turns + [turn]
-      and if current.turns.size == 19 {
+      and joined.entries == current.entries + [entry]
+      and if current.entries.size == 19 {
         after.open is none and adds(before.ended, joined, after.ended)
       } else {
         after.open is not none and identical(after.ended, before.ended)
       }
   } else {
     begun = after.open else return false
-    begun.turns == [turn] and begun.id.began == now and keeps_all(before, after.ended)
+    begun.entries == [entry] and begun.id.began == now and keeps_all(before, after.ended)
   }
 }
 
@@ -56,21 +56,21 @@ pub fn History.new() -> History { History {} }
 // Where an answer was counted. Rounds are numbered from 1.
 pub data Place { session: SessionId, round: Int }
 
-pub fn History.record(edit self, turn: Turn, figures: Figures, now: Moment) -> Place {
-  claim counts_once(old self, turn, now, self)
+pub fn History.record(edit self, entry: Entry, figures: Figures, now: Moment) -> Place {
+  claim counts_once(old self, entry, now, self)
   claim @newest() is some(newest)
     and newest.latest == now
     and identical(newest.figures, figures)
     and result.session == newest.id
-    and result.round == newest.turns.size
+    and result.round == newest.entries.size
 
   @end_if_idle(now)
   current = match @open.take() {
-    some(earlier) => earlier.followed_by(turn, figures, now)
-    none => Session((@ended.last()?.id.number else 0) + 1, turn, figures, now)
+    some(earlier) => earlier.followed_by(entry, figures, now)
+    none => Session((@ended.last()?.id.number else 0) + 1, entry, figures, now)
   }
 
-  place = Place { session: current.id, round: current.turns.size }
+  place = Place { session: current.id, round: current.entries.size }
   if current.is_full() { @keep(current) } else { @open = current }
   place
 }
@@ -84,8 +84,8 @@ pub fn History.rewind(edit self, earlier: Session?) {
 
 // Whether `earlier` has all of this session's answers but the last.
 pub spec fn is_one_short(earlier: Session?, later: Session) -> Bool {
-  kept = earlier else return later.turns.size == 1
-  kept.id == later.id and kept.turns == later.turns[..later.turns.size - 1]
+  kept = earlier else return later.entries.size == 1
+  kept.id == later.id and kept.entries == later.entries[..later.entries.size - 1]
 }
 
 pub fn History.end(edit self) {
@@ -126,5 +126,5 @@ pub fn History.round_number(self, answered: Place?) -> Int {
     return place.round
   }
 
-  (@open?.turns.size else 0) + 1
+  (@open?.entries.size else 0) + 1
 }

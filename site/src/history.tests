@@ -2,9 +2,9 @@ import ./sensitivity { Sensitivity }
 import ./track { Answer, Shift }
 
 // Each answer's guess and figures are made from its serial number, so that a stray one shows.
-fn turn(serial: Int) -> Turn {
+fn entry(serial: Int) -> Entry {
   answer = Answer { truth: 0, strength: 9, guess: serial % 49 }
-  Turn { kind: :peak, answer, shift: Shift { from: 9, to: 8 } }
+  Entry { kind: :peak, answer, shift: Shift { from: 9, to: 8 } }
 }
 
 fn figures(serial: Int) -> Figures {
@@ -14,12 +14,12 @@ fn figures(serial: Int) -> Figures {
 
 fn minute(count: Int) -> Moment { Moment.epoch() + 1m * count }
 
-fn sizes(history: History) -> List<Int> { history.ended.map(it => Int(it.turns.size)) }
+fn sizes(history: History) -> List<Int> { history.ended.map(it => Int(it.entries.size)) }
 
 test "the twentieth answer ends a session, and the next begins another" {
   var history = History()
   for serial in 0..41 {
-    place = history.record(turn(serial), figures(serial), minute(serial))
+    place = history.record(entry(serial), figures(serial), minute(serial))
     expect place.round == serial % 20 + 1
     expect place.session == SessionId { number: serial / 20 + 1, began: minute(serial / 20 * 20) }
     expect history.ended.size == (serial + 1) / 20
@@ -32,25 +32,28 @@ test "the twentieth answer ends a session, and the next begins another" {
 
 test "a session ends just 60 minutes after its latest answer" {
   var history = History()
-  for at in [0, 10] { _ = history.record(turn(at), figures(at), minute(at)) }
+  for at in [0, 10] { _ = history.record(entry(at), figures(at), minute(at)) }
   (pause, round) = each((60m - 1ms, 3), (60m, 1), (24h * 365_000, 1), (0s - 24h, 3))
-  expect history.record(turn(0), figures(0), minute(10) + pause).round == round
+  expect history.record(entry(0), figures(0), minute(10) + pause).round == round
 }
 
 test "the 501st session pushes out just the oldest, however it ends" {
   var history = History()
   for serial in 0..500 {
-    _ = history.record(turn(serial), figures(serial), minute(-serial))
+    _ = history.record(entry(serial), figures(serial), minute(-serial))
     history.end()
   }
 
   before = copy history.ended
-  for serial in 0..19 { _ = history.record(turn(serial), figures(serial), minute(0)) }
+  for serial in 0..19 {
+    _ = history.record(entry(serial), figures(serial), minute(0))
+  }
+
   expect history.ended == before
   match each(0..3) {
     0 => history.end()
     1 => history.end_if_idle(minute(60))
-    else => _ = history.record(turn(0), figures(0), minute(0))
+    else => _ = history.record(entry(0), figures(0), minute(0))
   }
 
   expect history.ended.size == 500 and history.ended[..499] == before[1..]
@@ -77,7 +80,7 @@ test "a history agrees with plain lists, and reads back as it was saved" (steps:
       }
       :answer(count) => for _ in 0..count {
         serial += 1
-        _ = history.record(turn(serial), figures(serial), minute(now))
+        _ = history.record(entry(serial), figures(serial), minute(now))
         if not is_open { model.push([]) }
         model[model.size - 1].push((serial, now))
         is_open = model[model.size - 1].size < 20
@@ -94,6 +97,6 @@ test "a history agrees with plain lists, and reads back as it was saved" (steps:
   for i, answers in model {
     (kept, last) = (history.ended[i], answers[answers.size - 1])
     expect kept.id == SessionId { number: i + 1, began: minute(answers[0].1) }
-    expect kept.turns == answers.map(it => turn(it.0)) and kept.figures == figures(last.0)
+    expect kept.entries == answers.map(it => entry(it.0)) and kept.figures == figures(last.0)
   }
 }

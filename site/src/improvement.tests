@@ -1,4 +1,4 @@
-import ./session { Figures, Turn }
+import ./session { Figures, Entry }
 import ./track { Answer, Shift }
 
 // Each step gives a session's figures for the lowest bands' peaks, and how many of those it tested.
@@ -8,18 +8,18 @@ fn sessions(steps: [(List<Sensitivity>, Int)]) -> List<Session> {
     (peaks, tested) = steps[i]
     untested = List.filled(7, Sensitivity.untested)
     figures = Figures { peaks: peaks + untested[peaks.size..], whines: untested }
-    var played = Session(i + 1, turn(:whine, :hz500), figures, Moment.epoch())
+    var played = Session(i + 1, entry(:whine, :hz500), figures, Moment.epoch())
     for band in Band.all[..tested] {
-      played = played.followed_by(turn(:peak, band), figures, Moment.epoch())
+      played = played.followed_by(entry(:peak, band), figures, Moment.epoch())
     }
 
     played
   })
 }
 
-fn turn(kind: Kind, band: Band) -> Turn {
+fn entry(kind: Kind, band: Band) -> Entry {
   answer = Answer { truth: band.center, strength: 9, guess: none }
-  Turn { kind, answer, shift: Shift { from: 9, to: 11 } }
+  Entry { kind, answer, shift: Shift { from: 9, to: 11 } }
 }
 
 fn settled(lifts: [F64]) -> List<Sensitivity> { lifts.map(it => Sensitivity.settled(it)) }

@@ -9,7 +9,7 @@ with test_tabs, Speaker = FakeSpeaker {}
 
 // A saved session that tested peaks in the three lowest bands, and left them at these figures.
 fn saved_session(number: Int, peaks: List<Sensitivity>) -> Text {
-  turns = [-36, -24, -12].map(
+  entries = [-36, -24, -12].map(
     truth => json.fill(
       `{"kind":"peak","answer":{"truth":?,"strength":9},"shift":{"from":9,"to":11}}`,
       truth,
@@ -18,7 +18,7 @@ fn saved_session(number: Int, peaks: List<Sensitivity>) -> Text {
   untested = List.filled(7, Sensitivity.untested)
   figures = session.Figures { peaks: peaks + untested[3..], whines: untested }
   id = session.SessionId { number, began: Moment.epoch() }
-  "\{\"id\":{json.encode(id)},\"latest\":{json.encode(id.began)},\"figures\":{json.encode(figures)},\"turns\":[{turns.join(",")}]}"
+  "\{\"id\":{json.encode(id)},\"latest\":{json.encode(id.began)},\"figures\":{json.encode(figures)},\"turns\":[{entries.join(",")}]}"
 }
 
 fn open_progress(newest: List<Sensitivity>) -> BrowserTab {

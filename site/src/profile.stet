@@ -5,7 +5,7 @@ import ./fault { Kind, Strength }
 import ./history { History, Place }
 import ./pitch { Band }
 import ./sensitivity { Sensitivity }
-import ./session { Figures, Session, Turn }
+import ./session { Figures, Session, Entry }
 import ./track { Answer, Shift, Track, strength_after }
 
 const band_count = 7
@@ -115,7 +115,7 @@ pub fn Profile.record(
   // It counts in one session, with what it did to its band, and the chart as it now stands.
   claim history.counts_once(
     old @sessions,
-    Turn { kind, answer, shift: Shift { from: before, to: @track(kind, band).strength } },
+    Entry { kind, answer, shift: Shift { from: before, to: @track(kind, band).strength } },
     now,
     @sessions,
   )
@@ -131,7 +131,7 @@ pub fn Profile.record(
   track_before = copy @track(kind, band)
   session_before = @sessions.open_at(now)
   shift = @tracks[position(kind, band)].record(answer)
-  place = @sessions.record(Turn { kind, answer, shift }, @figures(), now)
+  place = @sessions.record(Entry { kind, answer, shift }, @figures(), now)
   Recorded { shift, place, undo: @undo_to(kind, band, track_before, session_before) }
 }
 

@@ -71,7 +71,7 @@ fn row(ended: Session, chosen: Band) -> Row {
   Row {
     number: ended.id.number,
     began: ended.id.began,
-    hits: "{ended.hits()} of {ended.turns.size}",
+    hits: "{ended.hits()} of {ended.entries.size}",
     peak: ended.figures.at(:peak, chosen).label(),
     whine: ended.figures.at(:whine, chosen).label(),
   }

@@ -12,7 +12,7 @@ pub fn kept(tab: BrowserTab) -> Profile {
 
 // How many answers are saved in each ended session.
 pub fn ended_sizes(tab: BrowserTab) -> List<Int> {
-  kept(tab).sessions.ended.map(it => Int(it.turns.size))
+  kept(tab).sessions.ended.map(it => Int(it.entries.size))
 }
 
 // The lift that each ladder is due at, from the lowest band up, with peaks before whines.

@@ -37,7 +37,7 @@ test "of two tabs that both answer round 20, one ends the session and the other 
   for tab in [first, second] { _ = listen(tab) }
   for tab in [first, second] { tab.click("I can’t hear it") }
   expect first.is_visible("Round 20 of 20") and second.is_visible("Round 1 of 20")
-  expect ended_sizes(first) == [20] and kept(first).sessions.open?.turns.size == 1
+  expect ended_sizes(first) == [20] and kept(first).sessions.open?.entries.size == 1
 }
 
 test "an hour with no answer ends the session once, and leaves each tab's round as it was" {

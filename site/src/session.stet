@@ -8,10 +8,12 @@ import ./track { Answer, Shift }
 pub const session_length = 20
 pub const longest_pause = 60m
 
-// An answer, and what it did to its band.
-pub data Turn is Json { kind: Kind, answer: Answer, shift: Shift }
+// A session's record of one answer, and of what it did to its ladder.
+pub data Entry is Json { kind: Kind, answer: Answer, shift: Shift }
 
-fn Turn.tests(self, kind: Kind, band: Band) -> Bool { @kind == kind and band.covers(@answer.truth) }
+fn Entry.tests(self, kind: Kind, band: Band) -> Bool {
+  @kind == kind and band.covers(@answer.truth)
+}
 
 // Numbers begin again after Start over, and a clock can go back, so it takes both to name a
 // session.
@@ -33,38 +35,39 @@ pub fn Figures.at(self, kind: Kind, band: Band) -> Sensitivity {
 // `latest` and `figures` are as of its last answer.
 pub type Session {
   pub readonly id: SessionId,
-  pub readonly turns: List<Turn>,
+  pub readonly entries: List<Entry>,
   pub readonly latest: Moment,
   pub readonly figures: Figures,
 }
-  claim 1 <= @turns.size <= 20
+  claim 1 <= @entries.size <= 20
 
-pub Session is Json
+// Saved sessions have an older name for their entries.
+pub Session is Json { entries as "turns" }
 
-pub fn Session.new(number: Int, first: Turn, figures: Figures, now: Moment) -> Session {
-  Session { id: SessionId { number, began: now }, turns: [first], latest: now, figures }
+pub fn Session.new(number: Int, first: Entry, figures: Figures, now: Moment) -> Session {
+  Session { id: SessionId { number, began: now }, entries: [first], latest: now, figures }
 }
 
-pub fn Session.followed_by(self, turn: Turn, figures: Figures, now: Moment) -> Session {
+pub fn Session.followed_by(self, entry: Entry, figures: Figures, now: Moment) -> Session {
   proved require not @is_full()
 
-  Session { id: @id, turns: @turns + [turn], latest: now, figures }
+  Session { id: @id, entries: @entries + [entry], latest: now, figures }
 }
 
-pub fn Session.is_full(self) -> Bool { @turns.size == session_length }
+pub fn Session.is_full(self) -> Bool { @entries.size == session_length }
 
 pub fn Session.is_idle(self, now: Moment) -> Bool { now - @latest >= longest_pause }
 
-pub fn Session.answers(self) -> List<Answer> { @turns.map(it => it.answer) }
+pub fn Session.answers(self) -> List<Answer> { @entries.map(it => it.answer) }
 
-pub fn Session.hits(self) -> Size { @turns.count(it => it.answer.is_hit()) }
+pub fn Session.hits(self) -> Size { @entries.count(it => it.answer.is_hit()) }
 
 pub fn Session.has_tested(self, kind: Kind, band: Band) -> Bool {
-  @turns.any(it => it.tests(kind, band))
+  @entries.any(it => it.tests(kind, band))
 }
 
 // A band's strength before and after this session, if it was tested.
 pub fn Session.shift(self, kind: Kind, band: Band) -> Shift? {
-  own = @turns.filter(it => it.tests(kind, band))
+  own = @entries.filter(it => it.tests(kind, band))
   Shift { from: (try own.first()).shift.from, to: (try own.last()).shift.to }
 }

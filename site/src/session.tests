@@ -2,13 +2,13 @@ fn untested() -> Figures {
   Figures { peaks: List.filled(7, :untested), whines: List.filled(7, :untested) }
 }
 
-fn turn(kind: Kind, truth: pitch.Pitch, from: fault.Strength, to: fault.Strength) -> Turn {
-  Turn { kind, answer: Answer { truth, strength: from, guess: none }, shift: Shift { from, to } }
+fn entry(kind: Kind, truth: pitch.Pitch, from: fault.Strength, to: fault.Strength) -> Entry {
+  Entry { kind, answer: Answer { truth, strength: from, guess: none }, shift: Shift { from, to } }
 }
 
 test "a band's shift runs from before its first answer to after its last" {
-  var played = Session(1, turn(:peak, -6, 14, 12), untested(), Moment.epoch())
-  for next in [turn(:whine, 0, 3, 5), turn(:peak, 5, 12, 10), turn(:peak, 6, 7, 6)] {
+  var played = Session(1, entry(:peak, -6, 14, 12), untested(), Moment.epoch())
+  for next in [entry(:whine, 0, 3, 5), entry(:peak, 5, 12, 10), entry(:peak, 6, 7, 6)] {
     played = played.followed_by(next, untested(), Moment.epoch())
   }
 
@@ -19,7 +19,7 @@ test "a band's shift runs from before its first answer to after its last" {
 }
 
 test "a saved session is refused unless it has 1 to 20 answers, and fourteen possible figures" {
-  first = turn(:peak, 0, 14, 12)
+  first = entry(:peak, 0, 14, 12)
   (text, one) = (json.encode(Session(1, first, untested(), Moment.epoch())), json.encode(first))
   for count in [0, 1, 20, 21] {
     read = json.try_decode<Session>(text.replace(one, List.filled(count, one).join(",")))

@@ -56,9 +56,9 @@ test "B seems as loud as A on every machine, across the bands and down the ladde
   machine = each(Machine.all)
   healthy = measured_phons(machine, none)
   for i, band in pitch.Band.all {
-    turn = 7 * Int(machine) + i
+    serial = 7 * Int(machine) + i
     for kind in Kind.all {
-      hidden = Fault { kind, pitch: band.pitch_at(5 * turn % 12), strength: 15 - 3 * turn % 16 }
+      hidden = Fault { kind, pitch: band.pitch_at(5 * serial % 12), strength: 15 - 3 * serial % 16 }
       expect measured_phons(machine, hidden)
         .is_near(healthy, if hidden.strength <= 9 { 0.3 } else { 1.0 })
     }

@@ -112,7 +112,7 @@ test "no touch that scrolls the page points, and a tap or a sideways drag points
   is_exploring = each(false, true)
   tab.tap(if is_exploring { "Explore" } else { "B: Faulty" })
   var rng = random.new(7), scrolls = 0, drags = 0, taps = 0
-  for turn in 0..24 {
+  for serial in 0..24 {
     if is_exploring and playing() is not none { tab.press("s") }
 
     // This leaves room to scroll either way.
@@ -121,7 +121,8 @@ test "no touch that scrolls the page points, and a tap or a sideways drag points
     var x = 110.0 + F64(rng.below(140)), y = 60.0 + F64(rng.below(30))
     tab.finger_down("Frequency", x, y)
     if rng.chance(0.3) { wait(500ms) }
-    (angle, length) = (tau * (F64(turn) + rng.float()) / 20.0, if turn < 20 { 70.0 } else { 0.0 })
+    (angle, length) =
+      (tau * (F64(serial) + rng.float()) / 20.0, if serial < 20 { 70.0 } else { 0.0 })
     for (direction, distance) in [(tau * rng.float(), F64(rng.below(13))), (angle, length)] {
       x = (x + distance * direction.cos()).round()
       y = (y + distance * direction.sin()).round()

@@ -16,7 +16,7 @@ pub fn give_and_take_back(edit listener: Profile, given: Given) -> Bool {
   claim if result {
     identical(listener, after_waiting(old listener, given.at))
   } else {
-    listener.sessions.open is none and listener.sessions.ended.last()?.turns.size == 20
+    listener.sessions.open is none and listener.sessions.ended.last()?.entries.size == 20
   }
 
   undo = give(edit listener, given).undo else return false

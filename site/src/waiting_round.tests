@@ -271,8 +271,8 @@ test "a full disk isn't taken for another tab" {
   tab = open_tab("/")
   miss_rounds(tab, 1)
   tab.set_storage_full(true)
-  for turn in 0..4 {
-    if turn == 3 { tab.set_storage_full(false) }
+  for serial in 0..4 {
+    if serial == 3 { tab.set_storage_full(false) }
     play_round(tab, 0)
     expect tab.has_text(css("h2"), "Got it.")
     go_on(tab)
