@@ -26,6 +26,7 @@ function prepare(profile) {
   window.setClock = (hours) => { Date.now = () => realNow() + hours * 3_600_000 }
 }
 
+// Saved data calls the ladders "tracks", and a session's entries "turns".
 const tracks = Array(14).fill({})
 
 // Most presses take under 0.1 s. The limit leaves room for a slow, busy machine.
@@ -67,7 +68,7 @@ async function checkJumpingClock(send, url) {
   assert(second.id.began < first.id.began, "sessions should stay in the order played")
 }
 
-// Every track is full, and there are 500 sessions, and 18 answers in an open one.
+// Every ladder is full, and there are 500 sessions, and 18 answers in an open one.
 async function checkLargestTakeBack(send, url) {
   const full = tracks.map((_, i) => ({
     strength: 9,

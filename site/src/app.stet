@@ -74,7 +74,7 @@ claim before saved.record(kind, band, given, dealt) {
 
 // Every new answer is at the strength that its band is due, in the very profile that it joins.
 claim before Profile.record(listener, kind, band, given, _) {
-  given.strength == listener.track(kind, band).strength
+  given.strength == listener.ladder(kind, band).strength
 }
 
 // A round is opened to an answer only by the sound of its own fault.

@@ -10,7 +10,8 @@ pub table Kind | label: Str {
 pub const faintest = 0
 pub const strongest = 15
 
-// A rung on the ladder of lifts below. There's no rung above the top, whatever is answered.
+// A ladder's rung, which is a position in the lifts below. There's no rung above the top, whatever
+// is answered.
 pub type Strength = Int where faintest <= it <= strongest
 
 // A fault's lift is how much it raises the noise in the third of an octave around it, as an

@@ -1,7 +1,7 @@
 // What the page says about an answer.
 import ./fault { Kind, Strength, lift_label }
+import ./ladder { Answer, Shift }
 import ./pitch { Band }
-import ./track { Answer, Shift }
 
 pub fn headline(answer: Answer) -> Text {
   opening = match answer.verdict() {

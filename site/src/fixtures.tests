@@ -1,13 +1,13 @@
 // Profiles for a page test to begin with.
 import ./fault { Kind }
+import ./ladder { Answer }
 import ./pitch { Band }
 import ./profile { Profile }
-import ./track { Answer }
 
 // Each error is in semitones from the band's center, or is none for a fault that wasn't heard.
 pub fn practice(edit profile: Profile, kind: Kind, band: Band, errors: [Int?]) {
   for error in errors {
-    strength = profile.track(kind, band).strength
+    strength = profile.ladder(kind, band).strength
     guess = error.map(it => pitch.nearest(band.center + it))
     profile.record(kind, band, Answer { truth: band.center, strength, guess }, Clock.now())
   }

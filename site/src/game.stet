@@ -1,13 +1,13 @@
 // The state of the training screen, and every step in a round's life. A round is dealt, opens once
 // its B has sounded, is answered, and gives way to the next. It can be dropped at any point.
 import ./dice
+import ./ladder { Answer }
 import ./pitch { Pitch }
 import ./profile { Recorded }
 import ./round { Round, Side }
 import ./saved
 import ./session { session_length }
 import ./speaker { Speaker }
-import ./track { Answer }
 
 pub var round = deal()
 

@@ -3,12 +3,12 @@ import json
 import test_tabs { css, open_tab }
 import ./fake_speaker { FakeSpeaker }
 import ./fault { Fault, Kind }
+import ./ladder { Answer }
 import ./pitch { Band }
 import ./profile { Profile }
 import ./readings { due, ladders, percent }
 import ./speaker { Speaker }
 import ./steps { go_on, listen, open_with, play_round }
-import ./track { Answer }
 
 with test_tabs, Speaker = FakeSpeaker {}
 
@@ -48,7 +48,7 @@ test "each round has the chosen kind and range, at the strength that's shown for
   expect Band.all.all(band => due(tab, :peak, band) == "12.0")
 }
 
-// Every track is full, and has a strength of its own, so a slip in any of them shows.
+// Every ladder is full, and has a strength of its own, so a slip in any of them shows.
 fn well_used() -> Profile {
   var profile = Profile()
   for kind in Kind.all {
@@ -84,7 +84,7 @@ test "through a long session, what's saved changes by each answer and by nothing
     hidden = play_round(tab, error)
     guess = error.map(it => pitch.nearest(hidden.pitch + it))
     band = Band.of(hidden.pitch)
-    expect hidden.strength == expected.track(hidden.kind, band).strength
+    expect hidden.strength == expected.ladder(hidden.kind, band).strength
     given = Answer { truth: hidden.pitch, strength: hidden.strength, guess }
     expected.record(hidden.kind, band, given, Clock.now())
     go_on(tab)

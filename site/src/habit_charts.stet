@@ -1,8 +1,8 @@
 // The two panels on how a listener goes wrong. With `is_final`, no more answers are to come.
 import ./habits { Lean, MixUps, guesses_to_tell, widest_error }
+import ./ladder { Answer }
 import ./pitch { Band, highest, lowest, octave }
 import ./trace { percent_across }
-import ./track { Answer }
 import ./verdict { hit_margin }
 
 pub view OctavePanel(answers: [Answer], is_final: Bool = false) {

@@ -1,6 +1,6 @@
 // How a listener goes wrong. Octave mix-ups are counted by themselves and left out of the lean,
 // where a few of them would swamp all the rest.
-import ./track { Answer }
+import ./ladder { Answer }
 
 pub data MixUps { high: Size, low: Size, guesses: Size }
 

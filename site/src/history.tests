@@ -1,5 +1,5 @@
+import ./ladder { Answer, Shift }
 import ./sensitivity { Sensitivity }
-import ./track { Answer, Shift }
 
 // Each answer's guess and figures are made from its serial number, so that a stray one shows.
 fn entry(serial: Int) -> Entry {

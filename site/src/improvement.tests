@@ -1,5 +1,5 @@
+import ./ladder { Answer, Shift }
 import ./session { Figures, Entry }
-import ./track { Answer, Shift }
 
 // Each step gives a session's figures for the lowest bands' peaks, and how many of those it tested.
 // Every session tests whines at 500 Hz too, which mustn't count for the peaks there.

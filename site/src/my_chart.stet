@@ -4,10 +4,10 @@ import extra/data_table
 import widgets/dialog
 import ./game
 import ./habit_charts { LeanPanel, OctavePanel }
+import ./ladder { answers_kept }
 import ./report
 import ./saved
 import ./sensitivity_chart { SensitivityChart }
-import ./track { answers_kept }
 
 pub view MyChart(on.train) {
   live answers = saved.profile.answers()

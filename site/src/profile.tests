@@ -1,9 +1,9 @@
-test "a hit on a 2 kHz whine leaves the other thirteen tracks alone" {
+test "a hit on a 2 kHz whine leaves the other thirteen ladders alone" {
   var profile = Profile()
   profile.record(:whine, :hz2000, Answer { truth: 12, strength: 14, guess: 13 }, Moment.epoch())
-  expect Band.all.map(band => Int(profile.track(:whine, band).strength))
+  expect Band.all.map(band => Int(profile.ladder(:whine, band).strength))
     == [14, 14, 14, 14, 12, 14, 14]
-  expect Band.all.all(band => profile.track(:peak, band).strength == 14)
+  expect Band.all.all(band => profile.ladder(:peak, band).strength == 14)
   expect profile.answers().size == 1
 }
 
@@ -31,11 +31,12 @@ test "a profile reads back as it was saved" (rounds: List<Played>) {
   expect json.try_decode<Profile>(json.encode(profile)) == profile
 }
 
-// A saved profile in which one track has this many answers, all to a fault at `truth`.
+// A saved profile in which one ladder has this many answers, all to a fault at `truth`.
 fn saved_with(position: Int, truth: Int, count: Int) -> Text {
   answers = List.filled(count, "\{\"truth\":{truth},\"strength\":14}").join(",")
-  tracks = List.filled_by(14, i => if i == position { "\{\"answers\":[{answers}]}" } else { "\{}" })
-  "\{\"tracks\":[{tracks.join(",")}]}"
+  ladders =
+    List.filled_by(14, i => if i == position { "\{\"answers\":[{answers}]}" } else { "\{}" })
+  "\{\"tracks\":[{ladders.join(",")}]}"
 }
 
 test "a saved answer is read under its own band, and refused under any other" {
@@ -51,7 +52,7 @@ test "a saved answer is read under its own band, and refused under any other" {
 expect json.try_decode<Profile>(saved_with(3, 0, 50)) is not none
 expect json.try_decode<Profile>(saved_with(3, 0, 51)) is none
 
-test "a saved profile with a track missing, or a strength past the top, is refused" {
+test "a saved profile with a ladder missing, or a strength past the top, is refused" {
   expect json.try_decode<Profile>(`{"tracks":[{}]}`) is none
   too_strong = json.encode(Profile()).replace(`"strength":14`, `"strength":16`)
   expect json.try_decode<Profile>(too_strong) is none
@@ -63,7 +64,7 @@ fn Profile.miss(edit self, band: Band, now: Moment) -> ignorable Undo? {
   @record(:peak, band, Answer { truth: band.center, strength: 14, guess: none }, now).undo
 }
 
-test "any answer but a session's twentieth can be taken back, once, even from a full track" {
+test "any answer but a session's twentieth can be taken back, once, even from a full ladder" {
   var profile = Profile()
   for i in 0..61 {
     before = copy profile

@@ -1,11 +1,11 @@
 import test_tabs { BrowserTab, css, open_tab }
 import ./fake_speaker { FakeSpeaker }
 import ./fixtures { mixed_errors, practice }
+import ./ladder { Answer }
 import ./profile { Profile }
 import ./readings { shifts }
 import ./speaker { Speaker }
 import ./steps { confirm_start_over, miss_rounds, open_with, play_round_in }
-import ./track { Answer }
 
 with test_tabs, Speaker = FakeSpeaker {}
 
@@ -53,9 +53,9 @@ fn saved_before_sessions() -> Text {
     "\{\"truth\":0,\"strength\":{strengths[i]}{guess}}"
   })
 
-  var tracks: List<Text> = List.filled(14, `{"strength":14,"answers":[]}`)
-  tracks[3] = "\{\"strength\":10,\"answers\":[{answers.join(",")}]}"
-  "\{\"tracks\":[{tracks.join(",")}]}"
+  var ladders: List<Text> = List.filled(14, `{"strength":14,"answers":[]}`)
+  ladders[3] = "\{\"strength\":10,\"answers\":[{answers.join(",")}]}"
+  "\{\"tracks\":[{ladders.join(",")}]}"
 }
 
 test "answers from before sessions belong to none, and count in each one's figures" {
@@ -102,7 +102,7 @@ test "the chart has My chart's marks for the chosen band, oldest first" {
 fn daily(days: Int) -> Profile {
   var profile = Profile()
   for day in 0..days {
-    answer = Answer { truth: 0, strength: profile.track(:peak, :hz1000).strength, guess: 0 }
+    answer = Answer { truth: 0, strength: profile.ladder(:peak, :hz1000).strength, guess: 0 }
     profile.record(:peak, :hz1000, answer, Moment.from_seconds(1_735_732_800) + 24h * day)
     profile.end_session()
   }

@@ -23,7 +23,7 @@ pub Row is fields.Fields
 pub fn rows(profile: Profile) -> List<Row> { Band.all.map(band => row(profile, band)) }
 
 fn row(profile: Profile, band: Band) -> Row {
-  answers = profile.track(:peak, band).answers + profile.track(:whine, band).answers
+  answers = profile.ladder(:peak, band).answers + profile.ladder(:whine, band).answers
   (mix_ups, lean) = (habits.mix_ups(answers), habits.lean(answers))
   Row {
     band: band.label,
@@ -65,7 +65,7 @@ pub fn answers_as_csv(profile: Profile) -> Text {
   var out = csv.Writer.for_programs(',', line_ending: :lf)
   out.write_row(["kind", "fault_hz", "lift_db", "guess_hz", "verdict"])
   for kind in Kind.all {
-    for answer in Band.all.flat_map(band => profile.track(kind, band).answers) {
+    for answer in Band.all.flat_map(band => profile.ladder(kind, band).answers) {
       guess = answer.guess.map(whole_hertz) else ""
       lift = lift_db(answer.strength).to_fixed(1)
       out.write_row([kind.name, whole_hertz(answer.truth), lift, guess, answer.verdict().name])

@@ -1,10 +1,10 @@
 // One round. It's dealt with a hidden fault, opens when its B has sounded, and takes one answer.
 import ./dice { Dice }
 import ./fault { Fault, Strength, strongest }
+import ./ladder { Answer }
 import ./pitch { Pitch }
 import ./profile { Profile, Strengths }
 import ./scene { Scene, Volume }
-import ./track { Answer }
 
 // The listener switches between these. The last is the same fault, moved to where they pointed.
 pub table Side | letter: Str | label: Str {
@@ -37,10 +37,10 @@ pub type Round {
 pub fn Round.new(profile: Profile, dice: Dice) -> Round {
   claim result.dice == dice and result.answer is none and not result.has_sounded
   claim result.fault.pitch == dice.band.center - 6 + dice.offset
-  claim result.fault.strength == profile.track(dice.kind, dice.band).strength
+  claim result.fault.strength == profile.ladder(dice.kind, dice.band).strength
   claim result.strengths == profile.strengths()
 
-  strength = profile.track(dice.kind, dice.band).strength
+  strength = profile.ladder(dice.kind, dice.band).strength
   fault = Fault { kind: dice.kind, pitch: dice.band.pitch_at(dice.offset), strength }
   Round { dice, fault, strengths: profile.strengths() }
 }

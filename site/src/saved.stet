@@ -1,11 +1,11 @@
 // What's kept in the browser between visits.
 import storage
 import ./fault { Kind }
+import ./ladder { Answer }
 import ./pitch { Band }
 import ./profile { Profile, Recorded, Strengths, Undo }
 import ./scene { Volume }
 import ./settings { Hunt, Range, Settings }
-import ./track { Answer }
 
 live profile_slot = storage.slot("profile", Profile())
 live settings_slot = storage.slot("settings", Settings {})

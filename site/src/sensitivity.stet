@@ -2,7 +2,7 @@
 import json { Json }
 import math
 import ./fault { Strength, faintest, lift_db, strongest }
-import ./track { Answer }
+import ./ladder { Answer }
 
 const turns_to_estimate = 2
 const turns_to_settle = 6

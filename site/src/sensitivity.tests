@@ -1,15 +1,19 @@
 import random
-import ./track { Track }
+import ./ladder { Ladder }
 
-fn answer(edit track: Track, is_hit: Bool) {
-  track.record(Answer { truth: 0, strength: track.strength, guess: if is_hit { 0 } else { none } })
+fn answer(edit ladder: Ladder, is_hit: Bool) {
+  ladder.record(Answer {
+    truth: 0,
+    strength: ladder.strength,
+    guess: if is_hit { 0 } else { none },
+  })
 }
 
 // The label after a run such as "hhm", of hits and misses.
 fn after_run(run: Str) -> Text {
-  var track = Track()
-  for mark in run.bytes { answer(edit track, mark == 'h') }
-  estimate(track.answers).label()
+  var ladder = Ladder()
+  for mark in run.bytes { answer(edit ladder, mark == 'h') }
+  estimate(ladder.answers).label()
 }
 
 expect after_run("") == "not tried"
@@ -43,12 +47,12 @@ test "it finds the threshold of a listener who guesses blindly below it" {
   threshold = each(1.1, 2.8, 7.0)
   var rng = random.new(1), found = List<F64>()
   for _ in 0..101 {
-    var track = Track()
+    var ladder = Ladder()
     for _ in 0..25 {
-      answer(edit track, lift_db(track.strength) > threshold or rng.chance(0.11))
+      answer(edit ladder, lift_db(ladder.strength) > threshold or rng.chance(0.11))
     }
 
-    found.push(estimate(track.answers).lift() else panic("there's no estimate"))
+    found.push(estimate(ladder.answers).lift() else panic("there's no estimate"))
   }
 
   // A rung is a ratio of 1.25.
@@ -60,12 +64,12 @@ test "it finds the threshold of a listener who guesses blindly below it" {
 fn charts_after(rounds: Int, hit_rate: fn(F64) -> F64) -> List<Sensitivity> {
   var rng = random.new(1), charts = List<Sensitivity>()
   for _ in 0..500 {
-    var track = Track()
+    var ladder = Ladder()
     for _ in 0..rounds {
-      answer(edit track, rng.chance(hit_rate(lift_db(track.strength))))
+      answer(edit ladder, rng.chance(hit_rate(lift_db(ladder.strength))))
     }
 
-    charts.push(estimate(track.answers))
+    charts.push(estimate(ladder.answers))
   }
 
   charts
@@ -92,13 +96,13 @@ type RunLength = Int where 1 <= it <= 16
 test "after any runs of hits and misses, a figure is within six rungs of the latest fault" (
   runs: List<(Bool, RunLength)>,
 ) {
-  var track = Track()
+  var ladder = Ladder()
   for (is_hit, length) in runs {
     for _ in 0..length {
-      rung = Int(track.strength)
-      answer(edit track, is_hit)
-      found = estimate(track.answers)
-      if found is :no_hits { expect not track.answers.any(it => it.is_hit()) }
+      rung = Int(ladder.strength)
+      answer(edit ladder, is_hit)
+      found = estimate(ladder.answers)
+      if found is :no_hits { expect not ladder.answers.any(it => it.is_hit()) }
       lift = found.lift() else continue
       expect lift_db(max(rung - 6, 0)) - 1e-9 <= lift <= lift_db(min(rung + 6, 15)) + 1e-9
     }

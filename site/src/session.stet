@@ -1,9 +1,9 @@
 // One sitting, of up to twenty answers.
 import json { Json }
 import ./fault { Kind }
+import ./ladder { Answer, Shift }
 import ./pitch { Band }
 import ./sensitivity { Sensitivity }
-import ./track { Answer, Shift }
 
 pub const session_length = 20
 pub const longest_pause = 60m

@@ -5,14 +5,14 @@ import ./dishwasher { Dishwasher }
 import ./fault { lift_label }
 import ./feedback
 import ./game
-import ./ladders { Ladders }
+import ./ladder { Answer }
+import ./ladder_gauges { LadderGauges }
 import ./pitch { octave }
 import ./saved
 import ./session { SessionId, session_length }
 import ./settings { Hunt, Range }
 import ./speaker
 import ./switches { Switches }
-import ./track { Answer }
 import ./verdict { hit_margin, octave_margin }
 
 pub view Train(on.summary: SessionId) {
@@ -47,7 +47,7 @@ pub view Train(on.summary: SessionId) {
       if game.was_overtaken { <p>"New round: another tab changed a band"</p> }
     </div>
     <Scale on.go_on={go_on()}/>
-    <Ladders/>
+    <LadderGauges/>
     <footer class="controls"><Options/><Actions on.go_on={go_on()}/></footer>
   </div>
 }

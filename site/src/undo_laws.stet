@@ -1,8 +1,8 @@
 // What's proved of giving an answer and then taking it back. The page calls none of this.
 import ./fault { Kind }
+import ./ladder { Answer }
 import ./pitch { Band }
 import ./profile { Profile, Recorded }
-import ./track { Answer }
 
 pub data Given { kind: Kind, band: Band, answer: Answer, at: Moment }
   where band.covers(answer.truth)

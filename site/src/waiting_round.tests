@@ -230,7 +230,7 @@ test "whatever two tabs do, a round is dropped just when the other changes a str
     } else if expected[mover].is_open {
       tab.click("A: Healthy")
       hidden = listen(tab)
-      expect hidden.strength == kept(tab).track(hidden.kind, Band.of(hidden.pitch)).strength
+      expect hidden.strength == kept(tab).ladder(hidden.kind, Band.of(hidden.pitch)).strength
       point(tab, hidden.pitch)
       tab.click(if roll % 2 == 0 { "Lock in" } else { "I can’t hear it" })
       expected[mover] = Expected { is_answered: true }

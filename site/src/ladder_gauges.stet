@@ -1,15 +1,15 @@
-// The strength that's due next in each band, lined up under the scale.
+// A gauge for each ladder, of the strength that's due next, lined up under the scale.
 import ./fault { Kind, lift_db, strongest }
 import ./game
 import ./pitch { Band }
 import ./saved
 
-pub view Ladders() {
+pub view LadderGauges() {
   <ul class="ladders" aria-label="The strength that’s due next in each band, in decibels">
     for band in Band.all {
       <li class.resting={not saved.settings.range.has(band)}>
         <span class="sr-only">{band.label}</span>
-        for kind in Kind.all { <Ladder kind={kind} band={band}/> }
+        for kind in Kind.all { <LadderGauge kind={kind} band={band}/> }
       </li>
     }
   </ul>
@@ -22,8 +22,8 @@ pub view Ladders() {
   </p>
 }
 
-view Ladder(kind: Kind, band: Band) {
-  live strength = saved.profile.track(kind, band).strength
+view LadderGauge(kind: Kind, band: Band) {
+  live strength = saved.profile.ladder(kind, band).strength
 
   // Lighting the band up any sooner would give the answer away.
   live was_tested =

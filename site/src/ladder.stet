@@ -1,4 +1,4 @@
-// A track follows one kind of fault in one band. It holds the strength that's due next, and the
+// A ladder follows one kind of fault in one band. It holds the strength that's due next, and the
 // answers that led there.
 import json { Json }
 import ./fault { Strength, faintest, strongest }
@@ -27,26 +27,26 @@ pub fn Answer.error(self) -> Int? { (try @guess) - @truth }
 // How an answer moved its ladder.
 pub data Shift is Json { from: Strength, to: Strength }
 
-pub type Track {
+pub type Ladder {
   pub readonly strength: Strength = first_strength,
   pub readonly answers: List<Answer> = [],
 }
   claim @answers.size <= answers_kept
 
-pub Track is Json
+pub Ladder is Json
 
-pub fn Track.new() -> Track { Track {} }
+pub fn Ladder.new() -> Ladder { Ladder {} }
 
 // The rule for the ladder, in README.md's own figures.
-pub spec fn strength_after(track: Track, answer: Answer) -> Int {
-  if not answer.is_hit() { return min(track.strength + 2, 15) }
-  has_missed = any earlier in track.answers { not earlier.is_hit() }
-  max(track.strength - (if has_missed { 1 } else { 2 }), 0)
+pub spec fn strength_after(ladder: Ladder, answer: Answer) -> Int {
+  if not answer.is_hit() { return min(ladder.strength + 2, 15) }
+  has_missed = any earlier in ladder.answers { not earlier.is_hit() }
+  max(ladder.strength - (if has_missed { 1 } else { 2 }), 0)
 }
 
 // One rung down for a hit and two up for a miss settles where two answers in three are right.
 // Until the first miss a hit goes down two, to get through the easy rungs quickly.
-pub fn Track.record(edit self, answer: Answer) -> ignorable Shift {
+pub fn Ladder.record(edit self, answer: Answer) -> ignorable Shift {
   claim @strength == strength_after(old self, answer)
   claim result == Shift { from: old @strength, to: @strength }
 
