@@ -29,13 +29,15 @@ pub fn point(tab: BrowserTab, at: Int) {
   for _ in 0..(at + 48) % 12 { tab.press("right") }
 }
 
+// Each new choice deals another round.
+pub fn deal_again(tab: BrowserTab) {
+  for choice in ["500–8k", "All bands"] { tab.click(choice) }
+}
+
 // Drops rounds until one is of this kind, and in this band.
 pub fn deal_until(tab: BrowserTab, kind: Kind, band: Band) {
   tab.click("{kind.label}s")
-  while not band.covers(listen(tab).pitch) {
-    tab.click("500–8k")
-    tab.click("All bands")
-  }
+  while not band.covers(listen(tab).pitch) { deal_again(tab) }
 }
 
 // Listens, answers this many semitones too high, and stays on the result. An error of none is

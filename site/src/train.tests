@@ -1,11 +1,27 @@
 import test_tabs { css, open_tab }
 import ./fake_speaker { FakeSpeaker, heard_fault, playing }
 import ./fault { Fault }
-import ./readings { charted, drawn_fault, due, percent }
+import ./readings { charted, drawn_fault, due, markers, percent }
 import ./speaker { Speaker }
-import ./steps { go_on, listen, play_round, play_round_in, point }
+import ./steps { deal_again, go_on, listen, play_round, play_round_in, point }
 
 with test_tabs, Speaker = FakeSpeaker {}
+
+test "README.md's example runs as shown" {
+  set_time_limit(120s)
+  tab = open_tab("/")
+  tab.click("Peaks")
+  expect tab.texts(css("h2")) == ["There’s a peak hiding in B. Where is it?"]
+  while listen(tab).pitch != 2 { deal_again(tab) }
+  point(tab, 0)
+  expect markers(tab) == ["1.00 kHz"]
+  tab.click("Lock in")
+  expect tab.texts(css(".prompt > *"))[..2] == [
+    "Got it. It was at 1.12 kHz.",
+    "You were 2 semitones low. Peaks in the 1 kHz band get fainter, from +12.0 dB to +8.0 dB.",
+  ]
+  expect ["C: Your guess", "Next round", "Take back"].all(it => tab.is_enabled(it))
+}
 
 test "nothing can be answered until B has been heard" {
   tab = open_tab("/")
@@ -146,9 +162,7 @@ test "until the answer, the screen's words are the same wherever the fault is" {
   tab.click("Whines")
   var screens = Map<Text, Text>(), bands = Set<pitch.Band>()
   for _ in 0..20 {
-    // Each new choice deals another round.
-    tab.click("500–8k")
-    tab.click("All bands")
+    deal_again(tab)
     bands.add(pitch.Band.of(listen(tab).pitch))
     point(tab, 0)
     program = playing()?.machine.label else panic("nothing is playing")
