@@ -11,8 +11,8 @@ You need Stet, the language that it's written in, and Node 22.15 or later. Run t
 Headphones help. On a laptop's speakers, choose the 500–8k bands.
 
 1. Choose "Peaks", below the scale. The page says "There’s a peak hiding in B. Where is it?"
-2. Press A to hear the healthy machine, and B to hear it with the fault. Switch as often as you like.
-3. Click the scale where you hear the difference. For this example, click above "1k", so that the marker reads "1.00 kHz".
+2. Press A to hear the healthy machine, and B to hear it with the fault.
+3. Click the scale where you hear the difference. Say that's above "1k", so the marker reads "1.00 kHz".
 4. Press "Lock in". The fault is now drawn, and C plays it where you pointed. If this was your first round, and the peak was at 1.12 kHz, the result begins:
 
    > Got it. It was at 1.12 kHz.
@@ -32,12 +32,12 @@ Press `?` for the help, which opens at its title and ends with the keys.
 
 ## What is proved, and what is only tested
 
-A proof covers every input, and a test covers only those that it tries. It's proved that the synthesizer never passes its ceiling, that the level asked for owes nothing to the fault, and that an answer changes only the band that it tested. Each rule below says just how far its proof goes.
+A proof covers every input, and a test covers only those that it tries. It's proved that the synthesizer never passes its ceiling, that the level asked for owes nothing to the fault, and that an answer changes only the band that it tested. Each rule below says how far its proof goes.
 
 The proofs assume that Stet's pages, which are experimental, behave as its model says. Three things are only tested, for every rule.
 - **Saving** is writing each change to the browser's storage once and unaltered, reading it back, sharing it between tabs, and reading the clock.
 - **The screen** is all that's drawn, and that each control does what it says, such as marking the guess where you pointed.
-- **The speaker** passes the samples on unchanged, and says when B has sounded. Page tests listen through a fake one, and scripts check the real one in Chromium.
+- **The speaker** passes the samples on unchanged, and says that B has sounded just when the audio thread has begun on it. Page tests listen through a fake one, and scripts check the real one in Chromium.
 
 ## The rules
 
@@ -55,7 +55,7 @@ A fault is a *peak*, which is a boosted band of noise, or a *whine*, which is a 
 **A round takes no answer until its B has sounded, however briefly, and none once its fault has been shown.** Pressing B while the sound is loading or paused isn't enough, unless it's still chosen when the sound comes.
 - It's proved that a round opens only when the speaker, asked while that round's B was chosen, says that it has sounded. An answered round stays answered, and takes no second answer. The next has newly rolled dice, though by chance its fault can be in the same place.
 - It's proved that in training, the speaker is asked for no fault on A. Until you answer, B has just the fault that you'll be marked against, and the round offers no fault to be drawn.
-- It's only tested that the speaker says so just when the audio thread has begun on that B, and that no answer is taken while the sound is loading, paused or broken.
+- It's only tested that no answer is taken while the sound is loading, paused or broken.
 
 **Scrolling never changes your guess,** moves Explore's fault or starts its sound. So a finger or a pen points when it lifts from a tap, or once it has gone 16 pixels sideways. The mouse points as it's pressed. This is only tested, with an emulated finger's strokes in every direction.
 
@@ -103,16 +103,15 @@ So the dip is some clue. A perfect listener who went by it alone would hit up to
 ### Sessions and saved data
 
 **Every new answer counts in exactly one session, unless it's taken back, and nothing else does.** A session begins with its first answer, and all tabs share it. It ends with its twentieth, by "End session", or 60 minutes after its latest answer, even with the page closed. It keeps all fourteen sensitivity figures, as My chart gave them just after its last answer. Once ended, it never changes or reopens, and goes only by Start over, or as the oldest of 501. Sessions stay in the order played, even if the clock goes back. Answers from before there were sessions belong to none, and still count on My chart and in each session's figures.
-- It's proved that a session has from 1 to 20 answers, and an open one fewer than 20.
 - It's proved that an answer joins the open session if that one's latest was under 60 minutes before, and otherwise begins one. That session then has the figures that My chart's rule gives, and no other gains or loses an answer, unless it goes as the oldest of 501.
-- It's proved that ending a session keeps it just as it stood. Start over aside, the list of ended sessions only gains one at its end, and loses its oldest if that makes 501.
-- It's only tested that the page ends a session by itself when the hour is up. A script runs 500 full sessions, which are 1.2 MB, through the page, and makes its clock jump both ways.
+- It's proved that ending a session keeps it just as it stood. Start over aside, the list of ended sessions only gains one at its end, and loses the oldest of 501.
+- It's only tested that the page ends a session by itself when the hour is up. A script runs 500 full sessions, which are 1.2 MB, through the page.
 
 **Beginning, ending or viewing a session changes no band's difficulty, and gives no clue to an unanswered round.** That round stays as it is, for the next session. Summaries open under Progress, and opening one moves Train past a result whose session has ended. A result keeps its round's number until you go on, but if the clock or another tab ends its session early, Train shows the next round's number.
 - It's proved that, Start over aside, only giving an answer or taking it back changes a ladder, and that moving Train past a result never replaces an unanswered round.
 - It's only tested that the same sound is waiting afterward, with nothing of it drawn. So are the round's number, and what a summary says.
 
-**A saved profile is checked whenever it's read.** Every answer has to be under its fault's band, and every session has to be of a size given above. It's proved that the page's own profiles keep to both. If one can't be read, the page says so and begins again. The old text, sessions included, is set aside in the browser's storage, where it can be repaired by hand.
+**A saved profile is checked whenever it's read.** Every answer has to be under its fault's band, and every session has to have from 1 to 20 answers, or fewer than 20 if it's open. The page's own profiles are proved to keep to both. If one can't be read, the page says so and begins again. The old text, sessions included, is set aside in the browser's storage, where it can be repaired by hand.
 
 **Start over erases every answer and every session, including an open one.** It warns of that first, and leaves any set-aside copy. It's proved that it erases only after you confirm, and the rest is only tested.
 
@@ -166,7 +165,7 @@ The page is all in site/src.
 | The page tests' helpers | fake_speaker, steps, readings, fixtures |
 | The tests' meters | meter, loudness_meter, recipe_meter |
 
-The scripts in test/ drive the built page in Chromium. real_sound.mjs measures its output, real_silence.mjs holds up or breaks its sound, and real_sessions.mjs tries the largest profile, a jumping clock and a "Take back" that comes too late. The other files there are their helpers.
+In test/, real_sound.mjs measures the built page's output, real_silence.mjs holds up or breaks its sound, and real_sessions.mjs tries the largest profile, a clock that jumps both ways, and a late "Take back". The other files are their helpers.
 
 Saved data keeps two older names: a profile's ladders are stored as `tracks`, and a session's entries as `turns`.
 
