@@ -4,7 +4,9 @@ import ./fixtures { after_peaks, practice }
 import ./profile { Profile }
 import ./readings { charted, downloaded, drawn_fault, due, ended_sizes, kept, shifts }
 import ./speaker { Speaker }
-import ./steps { confirm_start_over, listen, miss_rounds, open_with, play_round, play_round_in, point }
+import ./steps {
+  confirm_start_over, listen, miss_rounds, open_with, play_round, play_round_in, point,
+}
 
 with test_tabs, Speaker = FakeSpeaker {}
 

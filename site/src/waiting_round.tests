@@ -10,7 +10,10 @@ import ./profile { Profile }
 import ./readings { charted, kept, ladders, markers, revealed_lift }
 import ./settings { Hunt, Range }
 import ./speaker { Speaker }
-import ./steps { confirm_start_over, deal_until, go_on, listen, miss_rounds, open_with, play_round, play_round_in, point, store_profile }
+import ./steps {
+  confirm_start_over, deal_until, go_on, listen, miss_rounds, open_with, play_round, play_round_in,
+  point, store_profile,
+}
 
 with test_tabs, Speaker = FakeSpeaker {}
 
